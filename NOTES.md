@@ -1,0 +1,16 @@
+# Notes
+
+## Open questions
+- **What should soundings with no area give?** If there are fewer than three distinct positions, or
+  they all lie on one line, no triangles can use every position. SPEC.md is silent. The call fails,
+  so that nobody takes an empty mesh for a finished one.
+- **How large is the grid?** SPEC.md says only "an integer grid". A coordinate is any 32-bit signed
+  integer, which spans 4,294 km in millimetres. Wider ones would double the memory for positions.
+
+## Rules that must always hold
+1. The same soundings give the same mesh, whatever the number of threads or their timing.
+2. The triangles cover the survey's convex hull, with no gap, no overlap and no flat triangle.
+3. No sounding is lost. Each one is a corner in the mesh, or is reported as a duplicate of a corner.
+4. No sounding lies strictly inside any triangle's circumcircle, even on a regular grid.
+5. No decision about a line or a circle is ever rounded, and ties always go the same way.
+6. Two million soundings mesh in seconds, and fifty million in minutes and several gigabytes.
