@@ -1,0 +1,77 @@
+// Puts soundings in order along a Hilbert curve, so that those which are near each other in the
+// list are near each other on the grid. The order depends only on their positions.
+
+import parallel
+import ./geometry { Point }
+
+// The sounding at `index` has the same position as the one at `first`, which is the earliest there.
+pub data Duplicate { index: u32, first: u32 }
+
+pub data Sites {
+  points: List<Point>,          // Each distinct position, in the curve's order.
+  sources: List<u32>,           // For each of those, the index of the first sounding there.
+  duplicates: List<Duplicate>,  // The other soundings, by rising index.
+}
+
+type Stop { distance: Int, source: u32 }
+
+pub fn arrange(soundings: [Point]) -> Sites {
+  require soundings.size <= 1 << 32
+
+  var stops = parallel.filled_by(soundings.size, i => {
+    Stop { distance: distance_along(soundings[i]), source: u32(i) }
+  })
+
+  // The sort is stable, so the earliest sounding at each position comes first.
+  parallel.sort_by_int(edit stops, stop => stop.distance)
+
+  var sources = List<u32>(), duplicates = List<Duplicate>()
+  sources.reserve_exact(stops.size)
+  for i, stop in stops {
+    if i > 0 and stop.distance == stops[i - 1].distance {
+      duplicates.push(Duplicate { index: stop.source, first: sources[sources.size - 1] })
+    } else {
+      sources.push(stop.source)
+    }
+  }
+
+  parallel.sort_by_int(edit duplicates, duplicate => Int(duplicate.index))
+  Sites { points: parallel.map(sources, source => soundings[source]), sources, duplicates }
+}
+
+// Returns how far along the curve a point is, counting from the least Int. The curve visits each
+// position once, so only equal points have the same distance.
+fn distance_along(point: Point) -> Int {
+  x = Int(point.x) - i32.min_value()
+  y = Int(point.y) - i32.min_value()
+  var distance: u64 = 0, turn = 0
+  for nibble in reverse 0..8 {
+    shift = 4 * nibble
+    step = steps[turn << 8 | ((x >> shift) & 15) << 4 | ((y >> shift) & 15)]
+    distance = distance <<% 8 | u64(step & 255)
+    turn = Int((step >> 8) & 3)
+  }
+
+  Int.wrap(distance ^ (1 << 63))
+}
+
+// A square's *turn* says how its piece of the curve is laid, with these two bits.
+const transposed = 1
+const inverted = 2
+
+// The curve's way through a square of 16 by 16 cells. The index is the square's turn, a column and
+// a row, and the entry is that cell's own turn, above a byte with its place in the order.
+const steps: List<u16> = List.filled_by(1024, i => step_into(i >> 8, (i >> 4) & 15, i & 15))
+
+fn step_into(square_turn: Int, column: Int, row: Int) -> u16 {
+  var turn = square_turn, place = 0
+  for bit in reverse 0..4 {
+    var right = (column >> bit) & 1, upper = (row >> bit) & 1
+    if (turn & inverted) != 0 { (right, upper) = (1 - right, 1 - upper) }
+    if (turn & transposed) != 0 { (right, upper) = (upper, right) }
+    place = 4 * place + ((3 * right) ^ upper)
+    if upper == 0 { turn ^= transposed + right * inverted }
+  }
+
+  u16(turn << 8 | place)
+}

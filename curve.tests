@@ -1,0 +1,38 @@
+fn at(x: Int, y: Int) -> Point { Point { x: i32(x), y: i32(y) } }
+
+test "the curve crosses a block of the grid one step at a time" {
+  left = each(0, -64, 1 << 20, Int(i32.min_value()), Int(i32.max_value()) - 63)
+  bottom = each(0, -64, 7 << 12)
+  points = arrange(List.filled_by(64 * 64, i => at(left + i % 64, bottom + i / 64))).points
+  expect points.size == 64 * 64
+  for i in 1..points.size {
+    expect (points[i].x - points[i - 1].x).abs() + (points[i].y - points[i - 1].y).abs() == 1
+  }
+}
+
+test "only equal points are the same distance along" (a: Point, b: Point, bit: u8) {
+  expect (distance_along(a) == distance_along(b)) == (a == b)
+
+  flip = i32.wrap(1 << (Int(bit) % 32))
+  expect distance_along(Point { ..a, x: a.x ^ flip }) != distance_along(a)
+  expect distance_along(Point { ..a, y: a.y ^ flip }) != distance_along(a)
+}
+
+test "each sounding is a site, or a duplicate of the first at its position" (cells: List<u8>) {
+  soundings = cells.map(cell => at(cell % 3, cell / 3 % 3))
+  sites = arrange(soundings)
+  var firsts = List<u32>(), duplicates = List<Duplicate>()
+  for index, point in soundings {
+    first = u32(soundings.find(point) else panic("it's in the list"))
+    if first == index {
+      firsts.push(first)
+    } else {
+      duplicates.push(Duplicate { index: u32(index), first })
+    }
+  }
+
+  expect sites.duplicates == duplicates
+  expect sites.sources.sorted() == firsts
+  expect sites.points == sites.sources.map(source => soundings[source])
+  expect arrange(soundings.reversed()).points == sites.points
+}
