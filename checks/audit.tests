@@ -1,0 +1,37 @@
+fn at(x: Int, y: Int) -> Point { Point { x: i32(x), y: i32(y) } }
+
+// A wide diamond, whose short diagonal joins 1 and 3.
+fn diamond(scale: Int = 1) -> List<Point> {
+  [at(-4 * scale, 0), at(0, -2 * scale), at(4 * scale, 0), at(0, 2 * scale)]
+}
+
+const halves: List<[u32; 3]> = [[0, 1, 3], [1, 2, 3]]
+
+test "only the short diagonal passes, at any scale" {
+  soundings = diamond(each(1, 500_000_000))
+  expect check(soundings, halves, []) succeeds
+  expect check(soundings, [[0, 1, 2], [0, 2, 3]], []) fails :circle_is_not_empty
+}
+
+test "a point's depth in a circle is exact across the whole grid" {
+  (low, high) = (-2_000_000_000, 2_000_000_000)
+  step = each(-1, 0, 1)
+  expect depth_in_circle(at(low, low), at(high, low), at(high, high), at(low, high - step)) == step
+}
+
+test "gaps, overlaps and backward triangles are caught" {
+  centered = diamond() + [at(0, 0)]
+  expect check(centered, [[0, 1, 4], [1, 2, 4], [2, 3, 4], [3, 0, 4]], []) succeeds
+  expect check(centered, [[0, 1, 4], [1, 2, 4], [2, 3, 4]], []) fails :outline_is_not_the_hull
+  expect check(diamond(), halves + halves, []) fails :repeated_edge
+  expect check(diamond(), [[0, 3, 1], [1, 2, 3]], []) fails :not_counterclockwise
+  expect check(centered, halves + [[1, 4, 3]], []) fails :not_counterclockwise
+}
+
+test "each sounding has to be a corner or a true duplicate" {
+  repeated = diamond() + [at(0, 2)]
+  expect check(repeated, halves, [Duplicate { index: 4, first: 3 }]) succeeds
+  expect check(repeated, halves, [Duplicate { index: 4, first: 2 }]) fails :wrong_duplicate
+  expect check(repeated, halves, []) fails :lost_sounding
+  expect check(repeated, [[0, 1, 3], [1, 2, 4]], []) fails :repeated_position
+}
