@@ -1,0 +1,204 @@
+// A Delaunay triangulation of some of the sites, and the planning of one more insertion into it.
+// Planning only reads the triangles, so any number of threads can plan at once.
+//
+// Each edge of the hull has a *ghost* triangle beyond it, whose third corner is infinitely far
+// away. So every edge has a triangle on both sides, and a site outside the hull is no special case.
+
+import ./geometry { Point, in_circle, orientation }
+
+pub type Site = u32  // An index into the points.
+pub type Slot = u32  // An index into the triangles.
+
+// Four times a triangle's slot, plus a side. Side k runs from corner k to the next corner.
+pub type Edge = u32
+
+// With two slots for each site, this is the most whose edges can be numbered in 32 bits.
+pub const max_sites = 1 << 29
+
+const infinity: Site = u32.max_value()
+
+// An insertion adds two triangles, so site s brings slots 2s and 2s + 1 with it. Nothing has to be
+// allocated, and triangles that are close on the grid tend to be close in memory.
+pub data Triangulation {
+  points: List<Point>,
+  corners: List<[Site; 3]>,  // These run counterclockwise.
+  twins: List<[Edge; 3]>,    // For each side, the same edge in the neighbouring triangle.
+  seeds: [Site; 3],          // The sites that it began with.
+}
+
+pub fn slot_of(edge: Edge) -> Slot { edge >> 2 }
+pub fn side_of(edge: Edge) -> Int { Int(edge & 3) }
+fn edge_at(slot: Slot, side: u32) -> Edge { 4 * slot + side }
+
+// Returns a slot that holds a triangle once the site is in, usually one that's near it.
+pub fn first_slot(site: Site) -> Slot { 2 * site }
+
+// Begins with one triangle, which has site 0 as a corner. Returns none if the points have no area.
+// They have to be distinct.
+pub fn Triangulation.seeded(take points: List<Point>) -> Triangulation? {
+  require points.size <= max_sites
+
+  if points.size < 3 { return none }
+  third = u32(try points.find_where(point => orientation(points[0], points[1], point) != 0))
+  is_left = orientation(points[0], points[1], points[third]) > 0
+  seeds: [Site; 3] = if is_left { [0, 1, third] } else { [1, 0, third] }
+
+  var corners = List.filled(2 * points.size, [u32(0); 3])
+  var twins = List.filled(2 * points.size, [u32(0); 3])
+
+  // Each seed's first slot gets a ghost. Of their second slots, site 0's gets the real triangle.
+  // The other two stay unlinked, and are dropped along with the ghosts.
+  real: Slot = 1
+  for side, seed in seeds {
+    (next, previous) = (seeds[(side + 1) % 3], seeds[(side + 2) % 3])
+    ghost = first_slot(seed)
+    corners[ghost] = [next, seed, infinity]
+    corners[ghost + 1] = [infinity; 3]
+    twins[ghost] = [
+      edge_at(real, u32(side)),
+      edge_at(first_slot(previous), 2),
+      edge_at(first_slot(next), 1),
+    ]
+    twins[real][side] = edge_at(ghost, 0)
+  }
+
+  corners[real] = seeds
+  Triangulation { points, corners, twins, seeds }
+}
+
+// Returns the real triangles, with each corner replaced by its item of `names`.
+pub fn Triangulation.into_triangles(take self, names: [u32]) -> List<[u32; 3]> {
+  var triangles = take @corners
+  triangles.retain(corners => not is_ghost(corners))
+  triangles.parallel_chunks(1 << 14, (_, edit chunk) => {
+    for edit corners in chunk {
+      corners = [names[corners[0]], names[corners[1]], names[corners[2]]]
+    }
+  })
+
+  triangles
+}
+
+fn is_ghost(corners: [Site; 3]) -> Bool { max(corners[0], max(corners[1], corners[2])) == infinity }
+
+// Walks from `start` to a triangle that inserting the site would replace. That's a real one that
+// holds it, or a ghost whose edge of the hull faces it. The walk crosses any edge that has the site
+// beyond it, which in a Delaunay triangulation can't lead in a circle.
+pub fn Triangulation.locate(self, site: Site, start: Slot) -> Slot {
+  point = @points[site]
+  var slot = start
+  if @corners[slot].find(infinity) is some(k) { slot = slot_of(@twins[slot][(k + 1) % 3]) }
+
+  loop {
+    corners = @corners[slot]
+    if is_ghost(corners) { return slot }
+    (a, b, c) = (@points[corners[0]], @points[corners[1]], @points[corners[2]])
+    side = if orientation(a, b, point) < 0 {
+      0
+    } else if orientation(b, c, point) < 0 {
+      1
+    } else if orientation(c, a, point) < 0 {
+      2
+    } else {
+      return slot
+    }
+
+    slot = slot_of(@twins[slot][side])
+  }
+}
+
+// An edge on the border of a cavity, and the slot for the triangle that will join it to the site.
+type Border { from: Site, to: Site, outside: Edge, slot: Slot }
+
+// The triangles that an insertion would replace. One value is reused, to keep its memory.
+pub type Cavity { site: Site, borders: List<Border>, unexplored: List<Border> }
+
+pub fn Cavity.new() -> Cavity { Cavity { site: 0, borders: [], unexplored: [] } }
+
+// Finds the site's cavity, given one triangle of it, and lists its borders counterclockwise.
+//
+// No site is inside a cavity, so its triangles form a tree, and the search needs no marks. It has
+// two more borders than triangles, and those get the site's own slots.
+pub fn Cavity.explore(edit self, mesh: Triangulation, site: Site, root: Slot) {
+  point = mesh.points[site]
+  (corners, twins) = (mesh.corners[root], mesh.twins[root])
+  @site = site
+  @borders.clear()
+  @unexplored.push(Border {
+    from: corners[2],
+    to: corners[0],
+    outside: twins[2],
+    slot: first_slot(site) + 1,
+  })
+
+  @unexplored.push(Border {
+    from: corners[1],
+    to: corners[2],
+    outside: twins[1],
+    slot: first_slot(site),
+  })
+
+  var border = Border { from: corners[0], to: corners[1], outside: twins[0], slot: root }
+  loop {
+    (slot, side) = (slot_of(border.outside), side_of(border.outside))
+    (second, third) = (next_side(side), next_side(next_side(side)))
+    apex = mesh.corners[slot][third]
+    if mesh.is_replaced(border.to, border.from, apex, point) {
+      @unexplored.push(Border { from: apex, to: border.to, outside: mesh.twins[slot][third], slot })
+      border = Border { ..border, to: apex, outside: mesh.twins[slot][second] }
+    } else {
+      @borders.push(border)
+      border = @unexplored.pop() else return
+    }
+  }
+}
+
+fn next_side(side: Int) -> Int {
+  if side == 2 { 0 } else { side + 1 }
+}
+
+// Says whether inserting the point would replace the triangle with these corners.
+inline fn Triangulation.is_replaced(self, a: Site, b: Site, c: Site, point: Point) -> Bool {
+  if not is_ghost([a, b, c]) { return in_circle(@points[a], @points[b], @points[c], point) }
+  (from, to) = if a == infinity { (b, c) } else if b == infinity { (c, a) } else { (a, b) }
+  in_ghost_circle(@points[from], @points[to], point)
+}
+
+// A ghost's circle is everything to the left of its edge, and the edge itself between its ends.
+fn in_ghost_circle(from: Point, to: Point, point: Point) -> Bool {
+  turn = orientation(from, to, point)
+  turn > 0 or (turn == 0 and from.precedes(point) == point.precedes(to))
+}
+
+// One new triangle. Its side 0 is on the cavity's border, so applying it writes two triangles: the
+// one in `slot`, and the neighbour across that side, which has to be linked back.
+pub data Patch { slot: Slot, corners: [Site; 3], twins: [Edge; 3] }
+
+pub fn Patch.neighbour(self) -> Slot { slot_of(@twins[0]) }
+
+// Passes each of the triangles that fill the cavity to `emit`.
+pub inline fn Cavity.fill(self, emit: fn(Patch)) {
+  var previous = @borders[@borders.size - 1].slot
+  for i, border in @borders {
+    next = @borders[if i + 1 == @borders.size { 0 } else { i + 1 }].slot
+    emit(Patch {
+      slot: border.slot,
+      corners: [border.from, border.to, @site],
+      twins: [border.outside, edge_at(next, 2), edge_at(previous, 1)],
+    })
+
+    previous = border.slot
+  }
+}
+
+// Makes those of the patch's writes that fall in one range of slots, which begins at `first`.
+pub inline fn Patch.apply(self, first: Int, edit corners: [[Site; 3]], edit twins: [[Edge; 3]]) {
+  own = @slot - first
+  if 0 <= own < corners.size {
+    corners[own] = @corners
+    twins[own] = @twins
+  }
+
+  beside = @neighbour() - first
+  if 0 <= beside < twins.size { twins[beside][side_of(@twins[0])] = edge_at(@slot, 0) }
+}
