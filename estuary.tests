@@ -1,4 +1,7 @@
+import random
 import ./checks/audit
+import ./checks/model
+import ./checks/surveys
 
 fn at(x: Int, y: Int) -> Point { Point { x: i32(x), y: i32(y) } }
 
@@ -41,4 +44,48 @@ test "soundings crowded on a small grid give a valid mesh" (cells: List<u8>) {
 test "the grid's corners and edges can be used" {
   ends = [Int(i32.min_value()), i32.min_value() + 1, 0, i32.max_value() - 1, Int(i32.max_value())]
   expect_valid_or_refused(List.filled_by(25, i => at(ends[i % 5], ends[i / 5])))
+}
+
+fn outlines(soundings: [Point]) -> List<model.Outline> {
+  triangulate(soundings).triangles.map(corners => model.outline(corners.map(i => soundings[i])))
+}
+
+fn expect_the_models_mesh(soundings: [Point]) {
+  if not has_area(soundings) { return }
+  (found, expected) = (outlines(soundings), model.triangles(soundings))
+  expect found.size == expected.size and Set.of(found) == expected
+}
+
+test "every subset of a 4 by 3 grid gives the model's mesh" {
+  set_time_limit(120s)
+  for subset in 0..1 << 12 {
+    cells = List.filled_by(12, i => i).filter(i => ((subset >> i) & 1) == 1)
+    expect_the_models_mesh(cells.map(cell => at(cell % 4, cell / 4)))
+  }
+}
+
+test "ties on a large circle go the model's way" (picks: List<u8>, is_wide: Bool) {
+  scale = if is_wide { 80_000_000 } else { 1 }
+  quarter = [(25, 0), (24, 7), (20, 15), (15, 20), (7, 24)]
+  ring = quarter.flat_map(((x, y)) => [at(x, y), at(-y, x), at(-x, -y), at(y, -x)])
+  chosen = picks.first_items(12).map(pick => ring[Int(pick) % ring.size])
+  expect_the_models_mesh(chosen.map(p => at(scale * p.x, scale * p.y)))
+}
+
+test "each shape of survey gives a valid mesh" {
+  expect_valid_or_refused(surveys.make(each(surveys.Shape.all), each(20, 3000)))
+}
+
+test "the order of the soundings doesn't change the triangles, or their order" (seed: u8) {
+  var soundings = surveys.make(each(surveys.Shape.all), 100, seed), rng = random.new(seed)
+  before = outlines(soundings)
+  rng.shuffle(edit soundings)
+  expect outlines(soundings) == before
+}
+
+test "moving the origin doesn't change the triangles" (east: i16, north: i16) {
+  soundings = surveys.make(:crowd, 150)
+  moved = soundings.map(p => at(Int(p.x) + east, Int(p.y) + north))
+  moved_back = triangulate(moved).triangles.map(t => model.outline(t.map(i => soundings[i])))
+  expect moved_back.sorted() == outlines(soundings).sorted()
 }
