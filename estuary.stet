@@ -5,7 +5,8 @@ pub module
 
 import ./curve
 import ./geometry
-import ./triangulation { Cavity, Triangulation }
+import ./rounds
+import ./triangulation { Triangulation }
 
 // A sounding's position, as `Point { x, y }`. Each coordinate can be any i32.
 pub type Point = geometry.Point
@@ -41,12 +42,6 @@ pub fn triangulate(soundings: [Point]) -> Mesh fails MeshError {
   if soundings.size > max_soundings { fail :too_many_soundings }
   curve.Sites { points, sources, duplicates } = curve.arrange(soundings)
   var mesh = Triangulation.seeded(points) else fail :no_area
-  var cavity = Cavity.new()
-  for site in 1..u32(sources.size) {
-    if mesh.seeds.has(site) { continue }
-    cavity.explore(mesh, site, mesh.locate(site, triangulation.first_slot(site - 1)))
-    cavity.fill(patch => patch.apply(0, edit mesh.corners, edit mesh.twins))
-  }
-
+  rounds.insert_all(edit mesh, rounds.Schedule.for_size(sources.size))
   Mesh { triangles: mesh.into_triangles(sources), duplicates }
 }

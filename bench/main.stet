@@ -1,0 +1,43 @@
+// Times the mesher on made-up soundings, and prints a fingerprint of the mesh.
+
+import estuary
+import ../checks/audit
+import ../checks/surveys { Shape }
+
+fn main() -> u8 {
+  args = Env.args()
+  [shape_name, count_text, ..] = args else return usage()
+  shape = Shape.from_name(shape_name.utf8_lossy()) else return usage()
+  count = Size.of(count_text.to_int() else return usage()) else return usage()
+  should_audit = args.size == 3 and args[2] == "--audit"
+  if args.size > 2 and not should_audit { return usage() }
+
+  soundings = surveys.make(shape, count)
+  start = Clock.monotonic()
+  mesh = estuary.triangulate(soundings)
+  Log.line("meshed in {Clock.monotonic() - start}")
+  if should_audit { audit.check(soundings, mesh.triangles, mesh.duplicates) }
+  Console.print(
+    "{mesh.triangles.size} triangles, {mesh.duplicates.size} duplicates, fingerprint {fingerprint(mesh).hex(16)}"
+  )
+  0
+}
+
+fn usage() -> u8 {
+  Log.line("usage: bench SHAPE COUNT [--audit]")
+  Console.print("The shapes are {Shape.all.map(shape => "{shape.name}").join(", ")}.")
+  2
+}
+
+// A hash of every number in the mesh, in order.
+fn fingerprint(mesh: estuary.Mesh) -> u64 {
+  var hash: u64 = 0
+  for triangle in mesh.triangles {
+    for corner in triangle { hash = mix(hash, corner) }
+  }
+
+  for duplicate in mesh.duplicates { hash = mix(mix(hash, duplicate.index), duplicate.first) }
+  hash
+}
+
+fn mix(hash: u64, n: u32) -> u64 { (hash.rotate_left(23) ^ u64(n)) *% 0x9e37_79b9_7f4a_7c15 }

@@ -1,0 +1,220 @@
+// Inserts the sites in rounds, on all cores, by deterministic reservations.
+//
+// The sites go in coarse to fine. A *level* takes every site that's halfway, along the curve,
+// between two that are already in. It's cut into stretches called *lanes*, and in each round every
+// lane tries to insert its next site. Lanes are far apart, so they seldom want the same triangle,
+// and each moves in small steps, so it finds its next site in a short walk.
+//
+// The slots are cut into equal ranges, and each range has an *owner*. A round has three steps, in
+// each of which the owners work in parallel:
+// 1. Plan: each lane works out its patches, and posts them to the owners of the slots they write.
+// 2. Judge: each owner gives each of its slots to the lowest lane that wants it.
+// 3. Apply: each owner applies the patches of the lanes that lost nowhere. The others try again.
+//
+// No step writes what another owner reads in that step, and nothing depends on the number of
+// threads, so every run does exactly the same work. The lowest lane always wins, so rounds end.
+
+import parallel
+import ./triangulation { Cavity, Patch, Site, Slot, Triangulation, first_slot }
+
+type Count = Int where it >= 1
+
+// How the work is divided. It affects the order of the triangles, but not which ones there are.
+pub data Schedule {
+  owners: Count,
+  lanes_per_owner: Count,
+  shortest_lane: Count,  // A level that's small uses fewer lanes, to keep them apart.
+}
+
+// The counts aren't powers of two, which could make every lane compete for the same cache sets.
+pub fn Schedule.for_size(sites: Size) -> Schedule {
+  Schedule { owners: (sites / 4000).clamp(1, 60), lanes_per_owner: 50, shortest_lane: 32 }
+}
+
+// Inserts every site that isn't a seed.
+pub fn insert_all(edit mesh: Triangulation, schedule: Schedule) {
+  var rounds = Rounds.new(schedule, mesh.corners.size)
+  for level in reverse 0..(mesh.points.size - 1).bit_width() {
+    rounds.begin_level(mesh, 1 << level)
+    while rounds.lanes.any(lane => lane.is_busy()) {
+      rounds.plan(mesh)
+      rounds.judge()
+      rounds.apply(edit mesh)
+    }
+  }
+}
+
+// A lane has still to insert the sites from `next` up to `end`, `step` apart. `near` is a triangle
+// that's close to the first of them.
+type Lane { next: Site = 0, end: Site = 0, step: u32 = 0, near: Slot = 0 }
+
+fn Lane.is_busy(self) -> Bool { @next < @end }
+
+fn Lane.skip_seeds(edit self, seeds: [Site; 3]) {
+  while @is_busy() and seeds.has(@next) { @next += @step }
+}
+
+// A patch is also its lane's claim on the two triangles that it writes. Together, a lane's patches
+// claim its whole cavity and every neighbour that borders it.
+type Message { lane: u32, patch: Patch }
+
+type Owner {
+  first: Int,          // Its first slot.
+  claimed: List<u64>,  // A bit for each of its slots. They're all clear between rounds.
+  losers: List<u32> = [],
+}
+
+type Rounds {
+  schedule: Schedule,
+  slots_per_owner: u32,
+  owners: List<Owner>,
+  lanes: List<Lane>,          // Each owner runs the lanes that mostly work in its range.
+  has_lost: List<Bool>,       // For each lane, in this round.
+  mail: List<List<Message>>,  // A row for each sender, with a box for each owner.
+}
+
+fn Rounds.new(schedule: Schedule, slot_count: Size) -> Rounds {
+  slots_per_owner = slot_count.ceil_div(schedule.owners)
+  lane_count = schedule.owners * schedule.lanes_per_owner
+  Rounds {
+    schedule,
+    slots_per_owner: u32(slots_per_owner),
+    owners: List.filled_by(schedule.owners, k => Owner {
+      first: k * slots_per_owner,
+      claimed: List.filled(slots_per_owner.ceil_div(64), u64(0)),
+    }),
+    lanes: List.filled(lane_count, Lane {}),
+    has_lost: List.filled(lane_count, false),
+    mail: List.filled(schedule.owners * schedule.owners, List<Message>()),
+  }
+}
+
+// Deals out the sites that are odd multiples of `gap`. The even multiples are all in already.
+fn Rounds.begin_level(edit self, mesh: Triangulation, gap: Int) {
+  site_count = (mesh.points.size - gap).ceil_div(2 * gap)
+  lane_count = @lanes.size
+  busy_count = (site_count / @schedule.shortest_lane).clamp(1, lane_count)
+  bounds = List.filled_by(lane_count + 1, i => {
+    stretch = i * busy_count / lane_count
+    Site(gap + 2 * gap * (stretch * site_count / busy_count))
+  })
+
+  for i, edit lane in @lanes {
+    near = first_slot(bounds[i] - u32(gap))
+    lane = Lane { next: bounds[i], end: bounds[i + 1], step: u32(2 * gap), near }
+    lane.skip_seeds(mesh.seeds)
+  }
+}
+
+fn Rounds.plan(edit self, mesh: Triangulation) {
+  Schedule { owners, lanes_per_owner, .. } = @schedule
+  slots_per_owner = @slots_per_owner
+  edit lanes = @lanes[..]
+  edit mail = @mail[..]
+  parallel.each_index(owners, k => {
+    edit boxes = mail.chunk(k, owners)
+    for edit box in boxes {
+      // An empty box is left alone, so that it stays in its reader's cache.
+      if not box.is_empty() { box.clear() }
+    }
+
+    var cavity = Cavity.new()
+    for i, edit lane in lanes.chunk(k, lanes_per_owner) {
+      if not lane.is_busy() { continue }
+      lane.near = mesh.locate(lane.next, lane.near)
+      cavity.explore(mesh, lane.next, lane.near)
+      number = u32(k * lanes_per_owner + i)
+      cavity.fill(patch => post(Message { lane: number, patch }, slots_per_owner, edit boxes))
+    }
+  })
+}
+
+inline fn post(message: Message, slots_per_owner: u32, edit boxes: [List<Message>]) {
+  owner = message.patch.slot / slots_per_owner
+  neighbours_owner = message.patch.neighbour() / slots_per_owner
+  boxes[owner].push(message)
+  if neighbours_owner != owner { boxes[neighbours_owner].push(message) }
+}
+
+fn Rounds.judge(edit self) {
+  owner_count = @schedule.owners
+  mail = @mail[..]
+  @owners.parallel_each((k, edit owner) => {
+    // Reading the senders in order takes the lanes in order, so the first claim is the best.
+    for sender in 0..owner_count { owner.grant(mail[sender * owner_count + k]) }
+    for sender in 0..owner_count { owner.release(mail[sender * owner_count + k]) }
+  })
+
+  @has_lost.fill(false)
+  for edit owner in @owners {
+    for lane in owner.losers { @has_lost[lane] = true }
+    owner.losers.clear()
+  }
+}
+
+// A lane can claim one neighbour twice, so all of its claims are tested before any is recorded.
+fn Owner.grant(edit self, box: [Message]) {
+  var start = 0
+  while start < box.size {
+    lane = box[start].lane
+    var end = start, is_beaten = false
+    while end < box.size and box[end].lane == lane {
+      patch = box[end].patch
+      is_beaten |= @is_claimed(patch.slot) | @is_claimed(patch.neighbour())
+      end += 1
+    }
+
+    if is_beaten { @losers.push(lane) }
+    for message in box[start..end] {
+      @set_claimed(message.patch.slot, true)
+      @set_claimed(message.patch.neighbour(), true)
+    }
+
+    start = end
+  }
+}
+
+fn Owner.release(edit self, box: [Message]) {
+  for message in box {
+    @set_claimed(message.patch.slot, false)
+    @set_claimed(message.patch.neighbour(), false)
+  }
+}
+
+// A patch may also name a slot of another owner's, which that owner judges.
+inline fn Owner.is_claimed(self, slot: Slot) -> Bool {
+  at = slot - @first
+  @claimed.get(at >> 6) is some(word) and ((word >> (at & 63)) & 1) == 1
+}
+
+inline fn Owner.set_claimed(edit self, slot: Slot, is_claimed: Bool) {
+  at = slot - @first
+  edit word = @claimed.get(at >> 6) else return
+  bit = u64(1) << (at & 63)
+  word = if is_claimed { word | bit } else { word & ~bit }
+}
+
+fn Rounds.apply(edit self, edit mesh: Triangulation) {
+  Schedule { owners, lanes_per_owner, .. } = @schedule
+  (slots_per_owner, seeds) = (Int(@slots_per_owner), mesh.seeds)
+  (mail, has_lost) = (@mail[..], @has_lost[..])
+  edit lanes = @lanes[..]
+  edit corners = mesh.corners[..]
+  edit twins = mesh.twins[..]
+  parallel.each_index(owners, k => {
+    edit own_corners = corners.chunk_up_to(k, slots_per_owner)
+    edit own_twins = twins.chunk_up_to(k, slots_per_owner)
+    for sender in 0..owners {
+      for message in mail[sender * owners + k] {
+        if has_lost[message.lane] { continue }
+        message.patch.apply(k * slots_per_owner, edit own_corners, edit own_twins)
+      }
+    }
+
+    for i, edit lane in lanes.chunk(k, lanes_per_owner) {
+      if not lane.is_busy() or has_lost[k * lanes_per_owner + i] { continue }
+      lane.next += lane.step
+      lane.skip_seeds(seeds)
+    }
+  })
+}
