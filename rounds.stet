@@ -8,11 +8,11 @@
 // The slots are cut into equal ranges, and each range has an *owner*. A round has three steps, in
 // each of which the owners work in parallel:
 // 1. Plan: each lane works out its patches, and posts them to the owners of the slots they write.
-// 2. Judge: each owner gives each of its slots to the lowest lane that wants it.
+// 2. Judge: each owner gives each of its slots to the insertion of lowest rank that wants it.
 // 3. Apply: each owner applies the patches of the lanes that lost nowhere. The others try again.
 //
 // No step writes what another owner reads in that step, and nothing depends on the number of
-// threads, so every run does exactly the same work. The lowest lane always wins, so rounds end.
+// threads, so every run does exactly the same work. The lowest rank always wins, so rounds end.
 
 import parallel
 import ./triangulation { Cavity, Patch, Site, Slot, Triangulation, first_slot }
@@ -45,14 +45,24 @@ pub fn insert_all(edit mesh: Triangulation, schedule: Schedule) {
 }
 
 // A lane has still to insert the sites from `next` up to `end`, `step` apart. `near` is a triangle
-// that's close to the first of them.
-type Lane { next: Site = 0, end: Site = 0, step: u32 = 0, near: Slot = 0 }
+// that's close to the first of them, and `done` counts those that it has passed in this level.
+type Lane { next: Site = 0, end: Site = 0, step: u32 = 0, near: Slot = 0, done: u32 = 0 }
 
 fn Lane.is_busy(self) -> Bool { @next < @end }
 
-fn Lane.skip_seeds(edit self, seeds: [Site; 3]) {
-  while @is_busy() and seeds.has(@next) { @next += @step }
+fn Lane.advance(edit self) {
+  @next += @step
+  @done += 1
 }
+
+fn Lane.skip_seeds(edit self, seeds: [Site; 3]) {
+  while @is_busy() and seeds.has(@next) { @advance() }
+}
+
+// An insertion's priority is fixed: every lane's first site comes before any lane's second. If it
+// went by lane alone, a huge cavity would be planned and lost again for as long as a lower lane
+// had work inside it.
+fn rank(lanes: [Lane], lane: u32) -> Int { Int(lanes[lane].done) * lanes.size + lane }
 
 // A patch is also its lane's claim on the two triangles that it writes. Together, a lane's patches
 // claim its whole cavity and every neighbour that borders it.
@@ -136,13 +146,18 @@ inline fn post(message: Message, slots_per_owner: u32, edit boxes: [List<Message
   if neighbours_owner != owner { boxes[neighbours_owner].push(message) }
 }
 
+// All that one lane has posted to one owner.
+type Bid { rank: Int, messages: [Message] }
+
 fn Rounds.judge(edit self) {
   owner_count = @schedule.owners
-  mail = @mail[..]
+  (mail, lanes) = (@mail[..], @lanes[..])
   @owners.parallel_each((k, edit owner) => {
-    // Reading the senders in order takes the lanes in order, so the first claim is the best.
-    for sender in 0..owner_count { owner.grant(mail[sender * owner_count + k]) }
-    for sender in 0..owner_count { owner.release(mail[sender * owner_count + k]) }
+    var bids = List<Bid>()
+    for sender in 0..owner_count { add_bids(mail[sender * owner_count + k], lanes, edit bids) }
+    bids.sort_by(bid => bid.rank)
+    for bid in bids { owner.grant(bid.messages) }
+    for bid in bids { owner.set_all_claimed(bid.messages, false) }
   })
 
   @has_lost.fill(false)
@@ -152,32 +167,30 @@ fn Rounds.judge(edit self) {
   }
 }
 
-// A lane can claim one neighbour twice, so all of its claims are tested before any is recorded.
-fn Owner.grant(edit self, box: [Message]) {
-  var start = 0
-  while start < box.size {
-    lane = box[start].lane
-    var end = start, is_beaten = false
-    while end < box.size and box[end].lane == lane {
-      patch = box[end].patch
-      is_beaten |= @is_claimed(patch.slot) | @is_claimed(patch.neighbour())
-      end += 1
-    }
+fn add_bids(box: [Message], lanes: [Lane], edit bids: List<Bid>) {
+  from box
 
-    if is_beaten { @losers.push(lane) }
-    for message in box[start..end] {
-      @set_claimed(message.patch.slot, true)
-      @set_claimed(message.patch.neighbour(), true)
-    }
-
-    start = end
+  var rest = box
+  while rest.first() is some(first) {
+    size = rest.find_where(message => message.lane != first.lane) else rest.size
+    bids.push(Bid { rank: rank(lanes, first.lane), messages: rest[..size] })
+    rest = rest[size..]
   }
 }
 
-fn Owner.release(edit self, box: [Message]) {
-  for message in box {
-    @set_claimed(message.patch.slot, false)
-    @set_claimed(message.patch.neighbour(), false)
+// A lane can claim one neighbour twice, so all of its claims are tested before any is recorded.
+fn Owner.grant(edit self, bid: [Message]) {
+  if bid.any(message => @is_claimed(message.patch.slot) | @is_claimed(message.patch.neighbour())) {
+    @losers.push(bid[0].lane)
+  }
+
+  @set_all_claimed(bid, true)
+}
+
+inline fn Owner.set_all_claimed(edit self, bid: [Message], is_claimed: Bool) {
+  for message in bid {
+    @set_claimed(message.patch.slot, is_claimed)
+    @set_claimed(message.patch.neighbour(), is_claimed)
   }
 }
 
@@ -213,7 +226,7 @@ fn Rounds.apply(edit self, edit mesh: Triangulation) {
 
     for i, edit lane in lanes.chunk(k, lanes_per_owner) {
       if not lane.is_busy() or has_lost[k * lanes_per_owner + i] { continue }
-      lane.next += lane.step
+      lane.advance()
       lane.skip_seeds(seeds)
     }
   })

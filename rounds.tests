@@ -42,11 +42,13 @@ fn claim_on(lane: u32, slot: Slot, neighbour: Slot) -> Message {
 
 type SmallSlot = u32 where it < 200
 
-test "a lane loses exactly when a lower one wants one of its slots" (
+test "a lane loses exactly when one of lower rank wants one of its slots" (
   wishes: [List<(SmallSlot, SmallSlot)>; 6],
+  done: [Few; 6],
 ) {
   var rounds = Rounds.new(Schedule { owners: 3, lanes_per_owner: 2, shortest_lane: 1 }, 200)
   for lane, pairs in wishes {
+    rounds.lanes[lane].done = u32(done[lane])
     for (slot, neighbour) in pairs {
       message = claim_on(u32(lane), slot, neighbour)
       post(message, rounds.slots_per_owner, edit rounds.mail.chunk(lane / 2, 3))
@@ -55,8 +57,8 @@ test "a lane loses exactly when a lower one wants one of its slots" (
 
   rounds.judge()
   var taken = Set<SmallSlot>()
-  for lane, pairs in wishes {
-    wanted = Set.of(pairs.flat_map(((slot, neighbour)) => [slot, neighbour]))
+  for lane in List.filled_by(6, i => i).sorted_by(i => (done[i], i)) {
+    wanted = Set.of(wishes[lane].flat_map(((slot, neighbour)) => [slot, neighbour]))
     expect rounds.has_lost[lane] == taken.has_any(wanted)
     taken.add_all(wanted)
   }
