@@ -26,9 +26,10 @@ pub data Schedule {
   shortest_lane: Count,  // A level that's small uses fewer lanes, to keep them apart.
 }
 
-// The counts aren't powers of two, which could make every lane compete for the same cache sets.
+// About a thousand lanes make a round worth sharing out, while their triangles still fit in cache.
+// That count isn't a power of two, which could make every lane compete for the same cache sets.
 pub fn Schedule.for_size(sites: Size) -> Schedule {
-  Schedule { owners: (sites / 4000).clamp(1, 60), lanes_per_owner: 50, shortest_lane: 32 }
+  Schedule { owners: (sites / 4000).clamp(1, 48), lanes_per_owner: 21, shortest_lane: 32 }
 }
 
 // Inserts every site that isn't a seed.
@@ -128,10 +129,18 @@ fn Rounds.plan(edit self, mesh: Triangulation) {
       if not box.is_empty() { box.clear() }
     }
 
-    var cavity = Cavity.new()
-    for i, edit lane in lanes.chunk(k, lanes_per_owner) {
+    // All of the walks go first, so that what they prefetch has time to arrive.
+    edit own_lanes = lanes.chunk(k, lanes_per_owner)
+    for edit lane in own_lanes {
       if not lane.is_busy() { continue }
       lane.near = mesh.locate(lane.next, lane.near)
+      mesh.prefetch_neighbours(lane.near)
+      mesh.prefetch_site(lane.next + 2 * lane.step)
+    }
+
+    var cavity = Cavity.new()
+    for i, lane in own_lanes {
+      if not lane.is_busy() { continue }
       cavity.explore(mesh, lane.next, lane.near)
       number = u32(k * lanes_per_owner + i)
       cavity.fill(patch => post(Message { lane: number, patch }, slots_per_owner, edit boxes))

@@ -81,6 +81,21 @@ pub fn Triangulation.into_triangles(take self, names: [u32]) -> List<[u32; 3]> {
 
 fn is_ghost(corners: [Site; 3]) -> Bool { max(corners[0], max(corners[1], corners[2])) == infinity }
 
+// Most of an insertion's time goes in waiting for memory. These hints change no result.
+fn Triangulation.prefetch(self, slot: Int) {
+  @corners.prefetch(slot)
+  @twins.prefetch(slot)
+}
+
+pub fn Triangulation.prefetch_neighbours(self, slot: Slot) {
+  for twin in @twins[slot] { @prefetch(slot_of(twin)) }
+}
+
+pub fn Triangulation.prefetch_site(self, site: Int) {
+  @points.prefetch(site)
+  @prefetch(2 * site)
+}
+
 // Walks from `start` to a triangle that inserting the site would replace. That's a real one that
 // holds it, or a ghost whose edge of the hull faces it. The walk crosses any edge that has the site
 // beyond it, which in a Delaunay triangulation can't lead in a circle.
@@ -90,6 +105,7 @@ pub fn Triangulation.locate(self, site: Site, start: Slot) -> Slot {
   if @corners[slot].find(infinity) is some(k) { slot = slot_of(@twins[slot][(k + 1) % 3]) }
 
   loop {
+    @twins.prefetch(slot)
     corners = @corners[slot]
     if is_ghost(corners) { return slot }
     (a, b, c) = (@points[corners[0]], @points[corners[1]], @points[corners[2]])
@@ -142,8 +158,10 @@ pub fn Cavity.explore(edit self, mesh: Triangulation, site: Site, root: Slot) {
   loop {
     (slot, side) = (slot_of(border.outside), side_of(border.outside))
     (second, third) = (next_side(side), next_side(next_side(side)))
+    mesh.twins.prefetch(slot)
     apex = mesh.corners[slot][third]
     if mesh.is_replaced(border.to, border.from, apex, point) {
+      mesh.prefetch(slot_of(mesh.twins[slot][third]))
       @unexplored.push(Border { from: apex, to: border.to, outside: mesh.twins[slot][third], slot })
       border = Border { ..border, to: apex, outside: mesh.twins[slot][second] }
     } else {
