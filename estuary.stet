@@ -6,7 +6,7 @@ pub module
 import ./curve
 import ./geometry
 import ./rounds
-import ./triangulation { Triangulation }
+import ./triangulation
 
 // A sounding's position, as `Point { x, y }`. Each coordinate can be any i32.
 pub type Point = geometry.Point
@@ -41,7 +41,7 @@ MeshError is Shown {
 pub fn triangulate(soundings: [Point]) -> Mesh fails MeshError {
   if soundings.size > max_soundings { fail :too_many_soundings }
   curve.Sites { points, sources, duplicates } = curve.arrange(soundings)
-  var mesh = Triangulation.seeded(points) else fail :no_area
-  rounds.insert_all(edit mesh, rounds.Schedule.for_size(sources.size))
-  Mesh { triangles: mesh.into_triangles(sources), duplicates }
+  schedule = rounds.Schedule.for_size(points.size)
+  triangles = rounds.triangulate(points, sources, schedule) else fail :no_area
+  Mesh { triangles, duplicates }
 }

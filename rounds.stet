@@ -15,6 +15,8 @@
 // threads, so every run does exactly the same work. The lowest rank always wins, so rounds end.
 
 import parallel
+import random
+import ./geometry { Point }
 import ./triangulation { Cavity, Patch, Site, Slot, Triangulation, first_slot }
 
 type Count = Int where it >= 1
@@ -32,8 +34,40 @@ pub fn Schedule.for_size(sites: Size) -> Schedule {
   Schedule { owners: (sites / 4000).clamp(1, 48), lanes_per_owner: 21, shortest_lane: 32 }
 }
 
+// Triangulates distinct points that are in the curve's order, and calls each corner by its item of
+// `names`. Returns none if the points have no area.
+pub fn triangulate(
+  take points: List<Point>,
+  take names: List<u32>,
+  schedule: Schedule,
+) -> List<[u32; 3]>? {
+  require names.size == points.size
+
+  mix_levels(edit points)
+  mix_levels(edit names)
+  var mesh = try Triangulation.seeded(points)
+  insert_all(edit mesh, schedule)
+  mesh.into_triangles(names)
+}
+
+// Moves a random item of each block of 2, 4, 8… to the block's start, so that each level is a fair
+// sample, though still close to the curve's order. Lists of one size are all mixed the same way.
+//
+// Without this, regular soundings can fall in step with the levels. If the coarse ones are all on
+// one line, every later cavity spans the whole survey, and the time is quadratic.
+fn mix_levels<T>(edit items: [T]) {
+  var rng = random.new(0), gap = 1
+  while gap < items.size {
+    for start in 0..items.size - gap by 2 * gap {
+      items.swap(start, start + gap * Int(rng.next() >> 63))
+    }
+
+    gap *= 2
+  }
+}
+
 // Inserts every site that isn't a seed.
-pub fn insert_all(edit mesh: Triangulation, schedule: Schedule) {
+fn insert_all(edit mesh: Triangulation, schedule: Schedule) {
   var rounds = Rounds.new(schedule, mesh.corners.size)
   for level in reverse 0..(mesh.points.size - 1).bit_width() {
     rounds.begin_level(mesh, 1 << level)

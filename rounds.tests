@@ -2,7 +2,6 @@ import ./checks/audit
 import ./checks/model
 import ./checks/surveys
 import ./curve
-import ./geometry { Point }
 
 type Few = Int where 1 <= it <= 6
 
@@ -10,9 +9,7 @@ const one_at_a_time = Schedule { owners: 1, lanes_per_owner: 1, shortest_lane: 1
 
 fn audited_outlines(soundings: [Point], schedule: Schedule) -> List<model.Outline> {
   sites = curve.arrange(soundings)
-  var mesh = Triangulation.seeded(sites.points) else panic("these surveys have an area")
-  insert_all(edit mesh, schedule)
-  triangles = mesh.into_triangles(sites.sources)
+  triangles = triangulate(sites.points, sites.sources, schedule) else panic("surveys have an area")
   expect audit.check(soundings, triangles, sites.duplicates) succeeds
   triangles.map(corners => model.outline(corners.map(i => soundings[i]))).sorted()
 }
@@ -64,4 +61,22 @@ test "a lane loses exactly when one of lower rank wants one of its slots" (
   }
 
   expect rounds.owners.all(owner => owner.claimed.all(word => word == 0))
+}
+
+test "mixing keeps every item, and leaves each level's items in their own blocks" (size: u8) {
+  plain = List.filled_by(size, i => i)
+  var mixed = copy plain
+  mix_levels(edit mixed)
+  expect mixed.sorted() == plain
+  for i in 1..mixed.size {
+    block = 2 << i.trailing_zeros()
+    expect mixed[i] / block == i / block
+  }
+}
+
+test "a coarse level takes evenly from a pattern that repeats" {
+  var rows = List.filled_by(8000, i => i % 4)
+  mix_levels(edit rows)
+  coarse = List.filled_by(1000, i => rows[8 * i])
+  for row in 0..4 { expect 200 < coarse.count(found => found == row) < 300 }
 }

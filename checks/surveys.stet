@@ -8,6 +8,7 @@ pub type Shape =
   | estuary   // A boat's tracks across a winding channel that widens toward the sea.
   | scatter   // Spread evenly over the whole grid, so that the arithmetic is at its widest.
   | grid      // Every cell's four corners are on one circle.
+  | strip     // Two diagonal rows, which the curve visits by turns.
   | crowd     // More soundings than positions, so there are many duplicates.
   | clusters  // Dense spots of very different sizes, with empty water between them.
   | tracks    // Three long straight lines, which make very thin triangles.
@@ -21,6 +22,7 @@ pub fn make(shape: Shape, count: Size, seed: Int = 1) -> List<Point> {
     :estuary => on_track(i, count, edit rng)
     :scatter => Point { x: i32.wrap(rng.next()), y: i32.wrap(rng.next()) }
     :grid => at(10 * (i % side), 10 * (i / side))
+    :strip => at(i / 2 * 2, i / 2 * 2 + i % 2)
     :crowd => at(rng.below(side / 2 + 2), rng.below(side / 2 + 2))
     :clusters => {
       cluster = rng.below(20)
