@@ -1,0 +1,11 @@
+#!/bin/sh
+# Meshes the full estuary's fifty million soundings twice, and audits the result. It takes over a
+# minute, and about 5 GB. Run it from the package's folder.
+set -e
+
+stet build bench/main.stet -o tmp/full-bench
+
+audited=$(timeout 1200 tmp/full-bench estuary 50000000 --audit)
+on_two=$(STET_CORES=2 timeout 600 tmp/full-bench estuary 50000000)
+echo "$audited"
+[ "$on_two" = "$audited" ]
