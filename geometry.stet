@@ -12,15 +12,19 @@ pub fn Point.precedes(self, other: Point) -> Bool {
 // Returns twice the area of the triangle. It's positive if a, b and c run counterclockwise,
 // negative if they run clockwise, and 0 if they're on one line.
 pub inline fn orientation(a: Point, b: Point, c: Point) -> i128 {
+  claim result == exact_orientation(a, b, c)
+
   cross(offset(b, a), offset(c, a))
 }
 
 // Returns 1 if p is inside the circle through a, b and c, 0 if it's on it and -1 if it's outside.
 // The signs are the other way around if a, b and c run clockwise.
 pub inline fn circle_side(a: Point, b: Point, c: Point, p: Point) -> Int {
+  claim is_sign_of(result, exact_circle(a, b, c, p))
+
   (u, v, w) = (offset(a, p), offset(b, p), offset(c, p))
   if u.is_short() & v.is_short() & w.is_short() {
-    short_circle_side(u, v, w)
+    short_circle_side(u.shortened(), v.shortened(), w.shortened())
   } else {
     long_circle_side(u, v, w)
   }
@@ -31,6 +35,8 @@ pub inline fn circle_side(a: Point, b: Point, c: Point, p: Point) -> Int {
 // If all four are on the circle, the last of them by `precedes` counts as just outside the circle
 // through the other three. That depends only on positions, so a set of points has exactly one mesh.
 pub inline fn in_circle(a: Point, b: Point, c: Point, p: Point) -> Bool {
+  claim if exact_circle(a, b, c, p) != 0 { result == (exact_circle(a, b, c, p) > 0) }
+
   side = circle_side(a, b, c, p)
   if side != 0 { side > 0 } else { wins_tie(a, b, c, p) }
 }
@@ -62,8 +68,17 @@ const short_limit = 1 << 14
 
 fn Offset.is_short(self) -> Bool { (@x.abs() <= short_limit) & (@y.abs() <= short_limit) }
 
-inline fn short_circle_side(u: Offset, v: Offset, w: Offset) -> Int {
-  require u.is_short(), v.is_short(), w.is_short()
+type ShortDifference = Int where -short_limit <= it <= short_limit
+type ShortOffset { x: ShortDifference, y: ShortDifference }
+
+inline fn Offset.shortened(self) -> ShortOffset {
+  require @is_short()
+
+  ShortOffset { x: @x, y: @y }
+}
+
+inline fn short_circle_side(u: ShortOffset, v: ShortOffset, w: ShortOffset) -> Int {
+  claim is_sign_of(result, lifted_determinant(u.x, u.y, v.x, v.y, w.x, w.y))
 
   determinant = (u.x * u.x + u.y * u.y) * (v.x * w.y - v.y * w.x)
     + (v.x * v.x + v.y * v.y) * (w.x * u.y - w.y * u.x)
@@ -75,6 +90,8 @@ const digit_base = 1 << 32
 
 // The determinant can take 132 bits, so it's added up as `high * digit_base + low`.
 fn long_circle_side(u: Offset, v: Offset, w: Offset) -> Int {
+  claim is_sign_of(result, lifted_determinant(u.x, u.y, v.x, v.y, w.x, w.y))
+
   (u_high, u_low) = circle_term(u, v, w)
   (v_high, v_low) = circle_term(v, w, u)
   (w_high, w_low) = circle_term(w, u, v)
@@ -85,7 +102,46 @@ fn long_circle_side(u: Offset, v: Offset, w: Offset) -> Int {
 
 // Returns u's squared length times the cross product of v and w, as a high and a low part.
 inline fn circle_term(u: Offset, v: Offset, w: Offset) -> (i128, i128) {
+  claim result.0 * digit_base + result.1 == (u.x * u.x + u.y * u.y) * (v.x * w.y - v.y * w.x)
+
   square = i128(u.x) * u.x + i128(u.y) * u.y
   area = cross(v, w)
   ((square >> 32) * area, (square & (digit_base - 1)) * area)
+}
+
+// The textbook formulas, in unbounded integers.
+
+spec fn exact_orientation(a: Point, b: Point, c: Point) -> Int {
+  a.x * (b.y - c.y) + b.x * (c.y - a.y) + c.x * (a.y - b.y)
+}
+
+spec fn exact_circle(a: Point, b: Point, c: Point, p: Point) -> Int {
+  lifted_determinant(a.x - p.x, a.y - p.y, b.x - p.x, b.y - p.y, c.x - p.x, c.y - p.y)
+}
+
+spec fn lifted_determinant(ux: Int, uy: Int, vx: Int, vy: Int, wx: Int, wy: Int) -> Int {
+  (ux * ux + uy * uy) * (vx * wy - vy * wx)
+    - (vx * vx + vy * vy) * (ux * wy - uy * wx)
+    + (wx * wx + wy * wy) * (ux * vy - uy * vx)
+}
+
+spec fn is_sign_of(sign: Int, n: Int) -> Bool {
+  sign == if n > 0 { 1 } else if n < 0 { -1 } else { 0 }
+}
+
+// The two triangles on an edge always agree about it, and it's kept exactly when the other diagonal
+// of their quadrilateral wouldn't be. So no tie is left open, and none is decided both ways.
+pub proof fn one_diagonal_is_kept(a: Point, b: Point, c: Point, d: Point) {
+  require orientation(a, b, c) > 0, orientation(b, c, d) > 0
+  require orientation(c, d, a) > 0, orientation(d, a, b) > 0
+
+  claim in_circle(a, b, c, d) == in_circle(c, d, a, b)
+  claim in_circle(a, b, c, d) != in_circle(b, c, d, a)
+}
+
+// It doesn't matter which of a triangle's corners is named first.
+pub proof fn any_corner_can_be_first(a: Point, b: Point, c: Point, p: Point) {
+  require orientation(a, b, c) > 0
+
+  claim in_circle(a, b, c, p) == in_circle(b, c, a, p)
 }
