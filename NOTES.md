@@ -14,3 +14,10 @@
 4. No sounding lies strictly inside any triangle's circumcircle, even on a regular grid.
 5. No decision about a line or a circle is ever rounded, and ties always go the same way.
 6. Two million soundings mesh in seconds, and fifty million in minutes and several gigabytes.
+
+## Other rules
+- A sounding that lies on an edge of the hull is a corner too.
+- Reordering the soundings changes only their indexes: the triangles come in the same order, and
+  start at the same corners.
+- That order has no other meaning. It changes if a sounding is added or the origin moves, and may
+  change between versions, so compare two surveys' triangles as sets.
