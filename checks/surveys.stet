@@ -5,6 +5,7 @@ import random
 import ../geometry { Point }
 
 pub type Shape =
+  | campaign  // Multibeam swaths, a grid over the flats and single-beam lines, with repeats.
   | estuary   // A boat's tracks across a winding channel that widens toward the sea.
   | scatter   // Spread evenly over the whole grid, so that the arithmetic is at its widest.
   | grid      // Every cell's four corners are on one circle.
@@ -18,24 +19,28 @@ pub type Shape =
 pub fn make(shape: Shape, count: Size, seed: Int = 1) -> List<Point> {
   var rng = random.new(seed)
   side = count.isqrt() + 1
-  List.filled_by(count, i => match shape {
-    :estuary => on_track(i, count, edit rng)
-    :scatter => Point { x: i32.wrap(rng.next()), y: i32.wrap(rng.next()) }
-    :grid => at(10 * (i % side), 10 * (i / side))
-    :strip => at(i / 2 * 2, i / 2 * 2 + i % 2)
-    :crowd => at(rng.below(side / 2 + 2), rng.below(side / 2 + 2))
-    :clusters => {
+  match shape {
+    :campaign => campaign(count, edit rng)
+    :estuary => List.filled_by(count, i => on_track(i, count, edit rng))
+    :scatter =>
+      List.filled_by(count, _ => Point { x: i32.wrap(rng.next()), y: i32.wrap(rng.next()) })
+    :grid => List.filled_by(count, i => at(10 * (i % side), 10 * (i / side)))
+    :strip => List.filled_by(count, i => at(i / 2 * 2, i / 2 * 2 + i % 2))
+    :crowd => List.filled_by(count, _ => at(rng.below(side / 2 + 2), rng.below(side / 2 + 2)))
+    :clusters => List.filled_by(count, _ => {
       cluster = rng.below(20)
       (x, y) = (rng.below(256 << cluster), rng.below(256 << cluster))
       at(x + cluster * 50_000_000, y + cluster * cluster % 7 * 100_000_000)
-    }
-    :tracks => at(i / 3 * 5, i / 3 * 2 + i % 3 * 100_000)
-    :fan => if i < 8 { at(rng.below(count), rng.between(-count, count)) } else { at(i, 0) }
-    :ring => {
+    })
+    :tracks => List.filled_by(count, i => at(i / 3 * 5, i / 3 * 2 + i % 3 * 100_000))
+    :fan => List.filled_by(count, i => {
+      if i < 8 { at(rng.below(count), rng.between(-count, count)) } else { at(i, 0) }
+    })
+    :ring => List.filled_by(count, _ => {
       angle = tau * rng.float()
       rounded(2e9 * angle.cos(), 2e9 * angle.sin())
-    }
-  })
+    })
+  }
 }
 
 // The estuary is 30 km long, in centimetres.
@@ -55,4 +60,75 @@ fn at(x: Int, y: Int) -> Point { Point { x: i32(x), y: i32(y) } }
 
 fn rounded(x: F64, y: F64) -> Point {
   at(x.round().to_int() else panic("x is finite"), y.round().to_int() else panic("y is finite"))
+}
+
+// A whole survey in centimetres at map coordinates, in the order that it was taken. The channel's
+// length goes with the count, and is 30 km for fifty million, so the spacing is always realistic.
+fn campaign(count: Size, edit rng: random.Rng) -> List<Point> {
+  reach = length * F64(count) / 50e6
+  var soundings = List<Point>()
+  soundings.reserve_exact(count)
+  add_swaths(edit soundings, count * 4 / 5, reach, edit rng)
+  add_flats(edit soundings, count * 19 / 100, reach)
+  add_single_beams(edit soundings, count - soundings.size, reach, edit rng)
+  for i in 1..count {
+    if rng.chance(0.01) { soundings[i] = soundings[rng.below(i)] }
+  }
+
+  soundings
+}
+
+// The channel's middle line, as a distance north.
+fn middle_at(east: F64) -> F64 {
+  150_000.0 * (east / 130_000.0).sin() + 9000.0 * (east / 31_000.0).sin()
+}
+
+fn on_map(east: F64, north: F64) -> Point { rounded(43e6 + east, 570e6 + north) }
+
+const beams = 256
+const passes = 6
+
+// The boat runs up and down the channel. A ping's beams are at equal angles, out to 65 degrees.
+fn add_swaths(edit soundings: List<Point>, count: Size, reach: F64, edit rng: random.Rng) {
+  slopes =
+    List.filled_by(beams, beam => (130.0 * (F64(beam) / F64(beams - 1) - 0.5)).to_radians().tan())
+  ping_count = count.ceil_div(beams)
+  per_pass = ping_count.ceil_div(passes)
+  for ping in 0..ping_count {
+    pass = ping / per_pass
+    progress = (F64(ping % per_pass) + 0.2 * rng.float()) / F64(per_pass)
+    east = reach * if pass % 2 == 0 { progress } else { 1.0 - progress }
+    course = (middle_at(east + 1.0) - middle_at(east)).atan()
+    aside = 5000.0 * (F64(pass) - 2.5) + 300.0 * (east / 7000.0 + F64(pass)).sin()
+    (x, y) = (east - aside * course.sin(), middle_at(east) + aside * course.cos())
+    heading = course + 0.03 * (F64(ping) / 23.0).sin()
+    (sine, cosine) = (heading.sin(), heading.cos())
+    depth = 1600.0 + 300.0 * (east / 50_000.0 + F64(pass)).sin()
+    for slope in slopes.first_items(count - ping * beams) {
+      across = slope * (depth + 4.0 * rng.float())
+      soundings.push(on_map(x - across * sine, y + across * cosine))
+    }
+  }
+}
+
+// A grid of 1 m covers the flats on both banks, a column at a time.
+fn add_flats(edit soundings: List<Point>, count: Size, reach: F64) {
+  columns = (reach / 100.0).to_int_clamped(1)
+  rows = count.ceil_div(2 * columns)
+  for i in 0..count {
+    east = 100.0 * F64(i / rows % columns)
+    bank = if i / rows < columns { 1.0 } else { -1.0 }
+    north = 100.0 * ((middle_at(east) / 100.0).round() + bank * F64(200 + i % rows))
+    soundings.push(on_map(east, north))
+  }
+}
+
+// Four nearly straight lines run the estuary's length, and cross the channel's bends.
+fn add_single_beams(edit soundings: List<Point>, count: Size, reach: F64, edit rng: random.Rng) {
+  per_line = count.ceil_div(4)
+  for i in 0..count {
+    east = reach * F64(i % per_line) / F64(per_line)
+    north = (F64(i / per_line) - 1.5) * (70_000.0 - 0.02 * east) + 200.0 * (east / 9000.0).sin()
+    soundings.push(on_map(east, north + 6.0 * rng.float()))
+  }
 }

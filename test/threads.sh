@@ -17,6 +17,7 @@ check() {
   done
 }
 
+check campaign 2000000
 check estuary 2000000
 for shape in scatter grid strip crowd clusters tracks fan ring; do
   check $shape 400000
