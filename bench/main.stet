@@ -1,4 +1,4 @@
-// Times the mesher on made-up soundings, and prints a fingerprint of the mesh.
+// Times the mesher on made-up soundings, and prints fingerprints of the mesh.
 
 import estuary
 import ../checks/audit
@@ -17,9 +17,8 @@ fn main() -> u8 {
   mesh = estuary.triangulate(soundings)
   Log.line("meshed in {Clock.monotonic() - start}")
   if should_audit { audit.check(soundings, mesh.triangles, mesh.duplicates) }
-  Console.print(
-    "{mesh.triangles.size} triangles, {mesh.duplicates.size} duplicates, fingerprint {fingerprint(mesh).hex(16)}"
-  )
+  Console.print("{mesh.triangles.size} triangles, {mesh.duplicates.size} duplicates")
+  Console.print("as a set {set_fingerprint(mesh).hex(16)}, in order {fingerprint(mesh).hex(16)}")
   0
 }
 
@@ -38,6 +37,20 @@ fn fingerprint(mesh: estuary.Mesh) -> u64 {
 
   for duplicate in mesh.duplicates { hash = mix(mix(hash, duplicate.index), duplicate.first) }
   hash
+}
+
+// A hash that doesn't depend on the triangles' order, or on which corner each starts at. So it has
+// to stay the same from one version of the mesher to the next.
+fn set_fingerprint(mesh: estuary.Mesh) -> u64 {
+  var sum: u64 = 0
+  for triangle in mesh.triangles {
+    for side, from in triangle {
+      sum +%= mix(mix(mix(1, from), triangle[(side + 1) % 3]), triangle[(side + 2) % 3])
+    }
+  }
+
+  for duplicate in mesh.duplicates { sum = mix(mix(sum, duplicate.index), duplicate.first) }
+  sum
 }
 
 fn mix(hash: u64, n: u32) -> u64 { (hash.rotate_left(23) ^ u64(n)) *% 0x9e37_79b9_7f4a_7c15 }
