@@ -1,0 +1,63 @@
+import math { tau }
+import random
+import ./geometry { Point }
+
+type Exact = Int where -(1 << 24) <= it <= 1 << 24
+
+const origin = Point { x: 0, y: 0 }
+
+fn at(x: Int, y: Int) -> Point { Point { x: i32(x), y: i32(y) } }
+fn offset(point: Point) -> Offset { Offset { x: F32(point.x), y: F32(point.y) } }
+
+fn expect_exact_turn(u: Point, v: Point) {
+  expect turns_right(offset(u), offset(v)) == (geometry.orientation(origin, u, v) < 0)
+}
+
+fn expect_honest_depth(u: Point, v: Point, w: Point) {
+  Estimate { value, error } = circle_depth(offset(u), offset(v), offset(w))
+  if value.abs() > error {
+    expect value.sign() == F32(geometry.circle_side(u, v, w, origin))
+  }
+}
+
+test "packing keeps the chosen items in order" (items: Row, chosen: Mask, count: u8) {
+  var column = [u32(7); 2 * width]
+  pack(edit column, 3, items, chosen & first(count))
+  places = List.filled_by(width, k => k).filter(k => k < count and ((chosen >> k) & 1) == 1)
+  expect column[..3].list() == [7, 7, 7]
+  expect load(column, 3)[..places.size].list() == places.map(k => items[k])
+}
+
+test "any offsets get the right answers" (xs: [Exact; 3], ys: [Exact; 3]) {
+  expect_exact_turn(at(xs[0], ys[0]), at(xs[1], ys[1]))
+  expect_honest_depth(at(xs[0], ys[0]), at(xs[1], ys[1]), at(xs[2], ys[2]))
+}
+
+test "the smallest turn is noticed, though the products are rounded alike" (n: Exact) {
+  if n.abs() > (1 << 24) - 2 { return }
+  expect_exact_turn(at(n, n + 1), at(n + 1, n + 2))
+  expect_exact_turn(at(n + 1, n + 2), at(n, n + 1))
+  expect_exact_turn(at(n, n + 1), at(-n, -n - 1))
+}
+
+test "a point that's nearly on the circle never gets the wrong side" (seed: u32) {
+  var rng = random.new(seed)
+  for _ in 0..20 {
+    (radius, heading) = (F64(1 << rng.between(2, 23)), tau * rng.float())
+    points = List.filled_by(3, _ => {
+      angle = tau * rng.float()
+      (x, y) = (radius * (heading.cos() + angle.cos()), radius * (heading.sin() + angle.sin()))
+      at(x.round().to_int_clamped(), y.round().to_int_clamped())
+    })
+
+    expect_honest_depth(points[0], points[1], points[2])
+  }
+}
+
+test "a clear case is decided, and a tie isn't" {
+  scale = each(1, 4099, (1 << 22) - 1)
+  (u, v) = (offset(at(scale, 0)), offset(at(0, scale)))
+  inside = circle_depth(u, v, offset(at(-scale, -scale)))
+  tie = circle_depth(u, offset(at(scale, scale)), v)
+  expect inside.value > inside.error and tie.value.abs() <= tie.error
+}
