@@ -2,6 +2,7 @@
 // list are near each other on the grid. The order depends only on their positions.
 
 import parallel
+import random
 import ./geometry { Point }
 
 // The sounding at `index` has the same position as the one at `first`, which is the earliest there.
@@ -37,6 +38,22 @@ pub fn arrange(soundings: [Point]) -> Sites {
 
   parallel.sort_by_int(edit duplicates, duplicate => Int(duplicate.index))
   Sites { points: parallel.map(sources, source => soundings[source]), sources, duplicates }
+}
+
+// Moves a random item of each block of 2, 4, 8… to the block's start, so that each level is a fair
+// sample, though still close to the curve's order. Lists of one size are all mixed the same way.
+//
+// Without this, regular soundings can fall in step with the levels. If the coarse ones are all on
+// one line, every later cavity spans the whole survey, and the time is quadratic.
+pub fn mix_levels<T>(edit items: [T]) {
+  var rng = random.new(0), gap = 1
+  while gap < items.size {
+    for start in 0..items.size - gap by 2 * gap {
+      items.swap(start, start + gap * Int(rng.next() >> 63))
+    }
+
+    gap *= 2
+  }
 }
 
 // Returns how far along the curve a point is, counting from the least Int. The curve visits each

@@ -36,3 +36,21 @@ test "each sounding is a site, or a duplicate of the first at its position" (cel
   expect sites.points == sites.sources.map(source => soundings[source])
   expect arrange(soundings.reversed()).points == sites.points
 }
+
+test "mixing keeps every item, and leaves each level's items in their own blocks" (size: u8) {
+  plain = List.filled_by(size, i => i)
+  var mixed = copy plain
+  mix_levels(edit mixed)
+  expect mixed.sorted() == plain
+  for i in 1..mixed.size {
+    block = 2 << i.trailing_zeros()
+    expect mixed[i] / block == i / block
+  }
+}
+
+test "a coarse level takes evenly from a pattern that repeats" {
+  var rows = List.filled_by(8000, i => i % 4)
+  mix_levels(edit rows)
+  coarse = List.filled_by(1000, i => rows[8 * i])
+  for row in 0..4 { expect 200 < coarse.count(found => found == row) < 300 }
+}

@@ -15,7 +15,7 @@
 // threads, so every run does exactly the same work. The lowest rank always wins, so rounds end.
 
 import parallel
-import random
+import ./curve
 import ./geometry { Point }
 import ./triangulation { Cavity, Patch, Site, Slot, Triangulation, first_slot }
 
@@ -43,27 +43,11 @@ pub fn triangulate(
 ) -> List<[u32; 3]>? {
   require names.size == points.size
 
-  mix_levels(edit points)
-  mix_levels(edit names)
+  curve.mix_levels(edit points)
+  curve.mix_levels(edit names)
   var mesh = try Triangulation.seeded(points)
   insert_all(edit mesh, schedule)
   mesh.into_triangles(names)
-}
-
-// Moves a random item of each block of 2, 4, 8… to the block's start, so that each level is a fair
-// sample, though still close to the curve's order. Lists of one size are all mixed the same way.
-//
-// Without this, regular soundings can fall in step with the levels. If the coarse ones are all on
-// one line, every later cavity spans the whole survey, and the time is quadratic.
-fn mix_levels<T>(edit items: [T]) {
-  var rng = random.new(0), gap = 1
-  while gap < items.size {
-    for start in 0..items.size - gap by 2 * gap {
-      items.swap(start, start + gap * Int(rng.next() >> 63))
-    }
-
-    gap *= 2
-  }
 }
 
 // Inserts every site that isn't a seed.

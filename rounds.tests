@@ -1,7 +1,6 @@
 import ./checks/audit
 import ./checks/model
 import ./checks/surveys
-import ./curve
 
 type Few = Int where 1 <= it <= 6
 
@@ -61,22 +60,4 @@ test "a lane loses exactly when one of lower rank wants one of its slots" (
   }
 
   expect rounds.owners.all(owner => owner.claimed.all(word => word == 0))
-}
-
-test "mixing keeps every item, and leaves each level's items in their own blocks" (size: u8) {
-  plain = List.filled_by(size, i => i)
-  var mixed = copy plain
-  mix_levels(edit mixed)
-  expect mixed.sorted() == plain
-  for i in 1..mixed.size {
-    block = 2 << i.trailing_zeros()
-    expect mixed[i] / block == i / block
-  }
-}
-
-test "a coarse level takes evenly from a pattern that repeats" {
-  var rows = List.filled_by(8000, i => i % 4)
-  mix_levels(edit rows)
-  coarse = List.filled_by(1000, i => rows[8 * i])
-  for row in 0..4 { expect 200 < coarse.count(found => found == row) < 300 }
 }

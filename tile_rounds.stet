@@ -1,0 +1,424 @@
+// Inserts a tile's sites in rounds, by deterministic reservations, as rounds.stet does for a
+// triangulation that threads share. A tile's triangles all have one owner, so nothing is posted,
+// and a round's insertions run side by side in vectors.
+//
+// 1. Locate: each lane walks toward its next site, until it's on a triangle that would be replaced.
+// 2. Explore: the lanes that arrived find the rest of their cavities, and the borders of those.
+// 3. Judge: each claims its cavity and its neighbours. The site with the highest number wins.
+// 4. Apply: those that lost nowhere fill their cavities and move on. The others try again.
+//
+// Each step works through queues with a column for each field, and packs its results into other
+// queues. So it doesn't branch on what it finds, which is where one insertion at a time is slow.
+
+part of tile
+
+const max_lanes = 64
+const fewest_lanes = 16
+const usual_lane_size = 24  // Lanes that are any closer often want the same triangles.
+const steps_per_round = 3   // A lane that needs more walks on in the next round.
+
+// A round's cavities have about six borders each. If they need more than this, the tile gives up.
+const max_borders = 2048
+
+// It also gives up if there are far more rounds than sites, and so before a claim could overflow.
+const max_rounds = 1 << 16
+
+// A lane has its next site, the level that it's in, and the site that it ends before.
+type Lane = u32
+
+fn lane(site: Int, level: Int, end: Int) -> Lane { Lane(end << 18 | level << 14 | site) }
+
+inline fn site_after(lane: Lane) -> u32 { site_of(lane) + (u32(2) << Int((lane >> 14) & 15)) }
+inline fn is_last(lane: Lane) -> Bool { site_after(lane) >= lane >> 18 }
+inline fn advanced(lane: Lane) -> Lane { (lane ^ site_of(lane)) | site_after(lane) }
+
+type LaneColumn = [u32; max_lanes + rows.width]
+
+// Some lanes, each with a link to the triangle that it's on.
+type Walks {
+  lanes: LaneColumn = [0; max_lanes + rows.width],
+  links: LaneColumn = [0; max_lanes + rows.width],
+}
+
+type Column = [u32; max_borders + rows.width]
+
+// Edges on the border of a cavity, as far as it has been explored. Each may become the first side
+// of a new triangle, whose third corner is the site.
+type Borders {
+  links: Column = [0; max_borders + rows.width],  // The edge's start, and the triangle outside it.
+  sites: Column = [0; max_borders + rows.width],  // The edge's end, and the site that's going in.
+  // Its new triangle's slot, and the previous one's.
+  slots: Column = [0; max_borders + rows.width],
+}
+
+type BorderRow { links: Row, sites: Row, slots: Row }
+
+inline fn sites_word(end: u32, site: u32) -> u32 { site_of(end) << 18 | site_of(site) }
+inline fn end_of(sites: u32) -> u32 { sites >> 18 }
+
+inline fn slots_word(own: u32, previous: u32) -> u32 { own << 17 | previous }
+inline fn own_slot(slots: u32) -> u32 { slots >> 17 }
+inline fn previous_slot(slots: u32) -> u32 { slots & 0x7fff }
+
+inline fn Borders.row_at(self, at: Size) -> BorderRow {
+  BorderRow { links: load(@links, at), sites: load(@sites, at), slots: load(@slots, at) }
+}
+
+inline fn Borders.pack(edit self, at: Size, borders: BorderRow, chosen: Mask) {
+  pack(edit @links, at, borders.links, chosen)
+  pack(edit @sites, at, borders.sites, chosen)
+  pack(edit @slots, at, borders.slots, chosen)
+}
+
+inline fn Borders.set(edit self, at: Size, link: Link, sites: u32, slots: u32) {
+  (@links[at], @sites[at], @slots[at]) = (link, sites, slots)
+}
+
+// How many borders are in each of the queues of these names.
+type Counts { crossed: Size = 0, kept: Size = 0, doubtful: Size = 0 }
+
+type Rounds {
+  walking: Walks = Walks {},
+  arrived: Walks = Walks {},
+  crossed: Borders = Borders {},  // The triangle outside each of these is in the cavity too.
+  kept: Borders = Borders {},  // These are borders of the whole cavity.
+  doubtful: Borders = Borders {},  // Floats couldn't tell which kind these are.
+  far_links: Column = [0; max_borders + rows.width],  // The last side beyond each crossed border.
+  losers: Column = [0; max_borders + rows.width],
+  patches: [Column; 4] = [[0; max_borders + rows.width]; 4],
+  lost_in: [u32; site_room] = [0; site_room],  // The latest round that each site lost.
+  number: u32 = 0,
+}
+
+// Inserts the sites from coarse to fine. Each level is cut into lanes, which start as room is made
+// for them. Returns false if it gave up.
+fn Tile.insert_all(edit self) -> Bool {
+  count = @site_count
+  @start_lane(0, lane(0, 0, 0))
+  var busy = @run_round(1) else return false
+  for level in reverse 0..(count - 1).bit_width() {
+    step = 2 << level
+    level_size = (count - step / 2).ceil_div(step)
+    lanes = min((level_size / usual_lane_size).clamp(fewest_lanes, max_lanes), level_size / 4 + 1)
+    span = step * level_size.ceil_div(lanes)
+    for site in step / 2..count by span {
+      while busy >= lanes { busy = @run_round(busy) else return false }
+      @start_lane(busy, lane(site, level, min(site + span, count)))
+      busy += 1
+    }
+  }
+
+  while busy > 0 { busy = @run_round(busy) else return false }
+  true
+}
+
+// Starts a lane near its first site, at the closest coarser one that's in already.
+fn Tile.start_lane(edit self, at: Size, lane: Lane) {
+  var near = Int(site_of(lane))
+  while near > 0 and @words[2 * near * words_per_slot] == 0 { near &= near - 1 }
+  slot = if near > 0 { 2 * near } else { @frame_slot() }
+  @rounds.walking.lanes[at] = lane
+  @rounds.walking.links[at] = link_to(u32(slot * words_per_slot), 0)
+}
+
+// Returns how many lanes are still busy, or none to give up.
+simd fn Tile.run_round(edit self, busy: Size) -> Size? {
+  require busy <= max_lanes
+
+  hint.no_inline()
+  simd.enable_gathers()
+  simd512.enable()
+  if @rounds.number >= max_rounds { return none }
+  @rounds.number += 1
+  (walking, arrived) = @locate(busy)
+  counts = try @explore(arrived)
+  @judge(arrived, counts)
+  @apply(counts.kept)
+  @move_lanes_on(walking, arrived)
+}
+
+// The links of a row of triangles.
+inline fn Tile.sides(self, links: Row) -> (Row, Row, Row) {
+  (
+    row(k => @words[slot_of(links[k]) * words_per_slot]),
+    row(k => @words[slot_of(links[k]) * words_per_slot + 1]),
+    row(k => @words[slot_of(links[k]) * words_per_slot + 2]),
+  )
+}
+
+// A walk crosses any edge that has the site beyond it, and stops early in any circle that clearly
+// holds the site. Returns how many lanes are still walking, and how many have arrived.
+inline fn Tile.locate(edit self, busy: Size) -> (Size, Size) {
+  var walking = busy, arrived: Size = 0
+  for _ in 0..steps_per_round {
+    var moved: Size = 0
+    for at in 0..walking by rows.width {
+      (lanes, links) = (load(@rounds.walking.lanes, at), load(@rounds.walking.links, at))
+      (first, second, third) = @sides(links)
+      (p, a, b, c) = (@spots(lanes), @spots(first), @spots(second), @spots(third))
+      next = row(k => {
+        (u, v, w) = (offset(a[k], p[k]), offset(b[k], p[k]), offset(c[k], p[k]))
+        depth = rows.circle_depth(u, v, w)
+        past_third = if rows.turns_right(w, u) { third[k] } else { links[k] }
+        past_second = if rows.turns_right(v, w) { second[k] } else { past_third }
+        past_any = if rows.turns_right(u, v) { first[k] } else { past_second }
+        if depth.value > depth.error { links[k] } else { past_any }
+      })
+
+      live = rows.first(walking - at)
+      moves = bitmask_x16(k => next[k] != links[k]) & live
+      @rounds.walking.pack(moved, lanes, next, moves)
+      moved += moves.count_ones()
+      @rounds.arrived.pack(arrived, lanes, links, live & ~moves)
+      arrived += (live & ~moves).count_ones()
+    }
+
+    walking = moved
+  }
+
+  (walking, arrived)
+}
+
+inline fn Walks.pack(edit self, at: Size, lanes: Row, links: Row, chosen: Mask) {
+  pack(edit @lanes, at, lanes, chosen)
+  pack(edit @links, at, links, chosen)
+}
+
+// Grows all of the cavities at once, a layer at a time. A cavity's triangles form a tree, so that
+// needs no marks. Returns none if they outgrow the queues.
+inline fn Tile.explore(edit self, arrived: Size) -> Counts? {
+  var counts = Counts {}, done: Size = 0
+  for at in 0..arrived by rows.width { @probe_roots(at, rows.first(arrived - at), edit counts) }
+  loop {
+    if counts.doubtful > 0 { counts = @settle_doubts(counts) }
+    end = counts.crossed
+    if done == end { return counts }
+    if end + max(3 * arrived, 2 * (end - done)) > max_borders { return none }
+    for at in done..end by rows.width { @probe_beyond(at, rows.first(end - at), edit counts) }
+    done = end
+  }
+}
+
+// A cavity starts as the triangle that its lane is on. Its three borders get that triangle's slot
+// and the site's own two.
+inline fn Tile.probe_roots(edit self, at: Size, live: Mask, edit counts: Counts) {
+  (lanes, roots) = (load(@rounds.arrived.lanes, at), load(@rounds.arrived.links, at))
+  (first, second, third) = @sides(roots)
+  (p, a, b, c) = (@spots(lanes), @spots(first), @spots(second), @spots(third))
+  @probe(
+    BorderRow {
+      links: first,
+      sites: row(k => sites_word(second[k], lanes[k])),
+      slots: row(k => slots_word(slot_of(roots[k]), 2 * site_of(lanes[k]) + 1)),
+    },
+    a,
+    b,
+    p,
+    live,
+    edit counts,
+  )
+  @probe(
+    BorderRow {
+      links: second,
+      sites: row(k => sites_word(third[k], lanes[k])),
+      slots: row(k => slots_word(2 * site_of(lanes[k]), slot_of(roots[k]))),
+    },
+    b,
+    c,
+    p,
+    live,
+    edit counts,
+  )
+  @probe(
+    BorderRow {
+      links: third,
+      sites: row(k => sites_word(first[k], lanes[k])),
+      slots: row(k => slots_word(2 * site_of(lanes[k]) + 1, 2 * site_of(lanes[k]))),
+    },
+    c,
+    a,
+    p,
+    live,
+    edit counts,
+  )
+}
+
+// Replaces each crossed border with the other two sides of the triangle beyond it. The first gets
+// that triangle's slot, and the second keeps the border's, which the next border refers to.
+inline fn Tile.probe_beyond(edit self, at: Size, live: Mask, edit counts: Counts) {
+  BorderRow { links, sites, slots } = @rounds.crossed.row_at(at)
+  (near, far) = (row(k => @words[edge_after(links[k])]), load(@rounds.far_links, at))
+  (p, start, apex) = (@spots(sites), @spots(links), @spots(far))
+  end = @spots(row(k => end_of(sites[k])))
+  @probe(
+    BorderRow {
+      links: far,
+      sites,
+      slots: row(k => slots_word(own_slot(slots[k]), slot_of(links[k]))),
+    },
+    apex,
+    end,
+    p,
+    live,
+    edit counts,
+  )
+  @probe(
+    BorderRow {
+      links: near,
+      sites: row(k => sites_word(far[k], sites[k])),
+      slots: row(k => slots_word(slot_of(links[k]), previous_slot(slots[k]))),
+    },
+    start,
+    apex,
+    p,
+    live,
+    edit counts,
+  )
+}
+
+// Tests whether p is in the circle of the triangle outside each border, and queues the border.
+inline fn Tile.probe(
+  edit self,
+  borders: BorderRow,
+  start: Spots,
+  end: Spots,
+  p: Spots,
+  live: Mask,
+  edit counts: Counts,
+) {
+  far = row(k => @words[edge_before(borders.links[k])])
+  apex = @spots(far)
+  var depth = [F32(0); rows.width], error = [F32(0); rows.width]
+  for k in 0..rows.width {
+    estimate =
+      rows.circle_depth(offset(end[k], p[k]), offset(start[k], p[k]), offset(apex[k], p[k]))
+    (depth[k], error[k]) = (estimate.value, estimate.error)
+  }
+
+  inside = bitmask_x16(k => depth[k] > error[k]) & live
+  @rounds.crossed.pack(counts.crossed, borders, inside)
+  pack(edit @rounds.far_links, counts.crossed, far, inside)
+  counts.crossed += inside.count_ones()
+
+  outside = bitmask_x16(k => depth[k] < -error[k]) & live
+  @rounds.kept.pack(counts.kept, borders, outside)
+  counts.kept += outside.count_ones()
+
+  doubtful = live & ~(inside | outside)
+  if doubtful != 0 {
+    @rounds.doubtful.pack(counts.doubtful, borders, doubtful)
+    counts.doubtful += doubtful.count_ones()
+  }
+}
+
+// Moves each doubtful border to its proper queue, by the exact test and its rule for ties.
+fn Tile.settle_doubts(edit self, counts: Counts) -> Counts {
+  hint.no_inline()
+  var crossed = counts.crossed, kept = counts.kept
+  for i in 0..counts.doubtful {
+    (link, sites, slots) =
+      (@rounds.doubtful.links[i], @rounds.doubtful.sites[i], @rounds.doubtful.slots[i])
+    far = @words[edge_before(link)]
+    (start, end) = (@points[site_of(link)], @points[end_of(sites)])
+    is_inside = geometry.in_circle(end, start, @points[site_of(far)], @points[site_of(sites)])
+
+    // Both queues are written and one is kept, since a branch here would be hard to predict.
+    @rounds.crossed.set(crossed, link, sites, slots)
+    @rounds.far_links[crossed] = far
+    @rounds.kept.set(kept, link, sites, slots)
+    crossed += Int(is_inside)
+    kept += Int(not is_inside)
+  }
+
+  Counts { crossed, kept }
+}
+
+// A claim is the round's number above the site's, so those of earlier rounds need no clearing.
+//
+// A claim on a neighbour only has to keep it from being replaced, since two insertions that share a
+// neighbour write different sides of it. So it's tested against the cavities, and isn't recorded.
+inline fn Tile.judge(edit self, arrived: Size, counts: Counts) {
+  round = @rounds.number
+  for i in 0..arrived {
+    @stake(@rounds.arrived.links[i], @rounds.arrived.lanes[i], round)
+  }
+
+  for i in 0..counts.crossed {
+    @stake(@rounds.crossed.links[i], @rounds.crossed.sites[i], round)
+  }
+
+  var loser_count: Size = 0
+  for at in 0..counts.kept by rows.width {
+    (links, sites) = (load(@rounds.kept.links, at), load(@rounds.kept.sites, at))
+    held = row(k => @words[edge_of(links[k]) | claim_word])
+    clashes = bitmask_x16(k => (held[k] >> 14 == round) & (site_of(held[k]) != site_of(sites[k])))
+      & rows.first(counts.kept - at)
+    losers = row(k => min(site_of(held[k]), site_of(sites[k])))
+    pack(edit @rounds.losers, loser_count, losers, clashes)
+    loser_count += clashes.count_ones()
+  }
+
+  for i in 0..loser_count { @rounds.lost_in[@rounds.losers[i]] = round }
+}
+
+// Claims the linked triangle for a site's cavity.
+inline fn Tile.stake(edit self, link: Link, claimant: u32, round: u32) {
+  (at, own) = (edge_of(link) | claim_word, round << 14 | site_of(claimant))
+  held = @words[at]
+  if held >> 14 == round {
+    hint.cold_path()
+    @rounds.lost_in[site_of(min(held, own))] = round
+    @words[at] = max(held, own)
+  } else {
+    @words[at] = own
+  }
+}
+
+inline fn Tile.losers_among(self, sites: Row) -> Mask {
+  (round, lost_in) = (@rounds.number, row(k => @rounds.lost_in[site_of(sites[k])]))
+  bitmask_x16(k => lost_in[k] == round)
+}
+
+// Each of a winner's borders makes two pairs of links, and the links of a pair lead to each other.
+// One pair is along the border, and one runs between the site and the border's start.
+inline fn Tile.apply(edit self, border_count: Size) {
+  var count: Size = 0
+  for at in 0..border_count by rows.width {
+    BorderRow { links, sites, slots } = @rounds.kept.row_at(at)
+    won = ~@losers_among(sites) & rows.first(border_count - at)
+    back = row(k => link_to(own_slot(slots[k]) * words_per_slot, end_of(sites[k])))
+    from_site = row(k => link_to(previous_slot(slots[k]) * words_per_slot + 1, site_of(sites[k])))
+    to_site = row(k => link_to(own_slot(slots[k]) * words_per_slot + 2, site_of(links[k])))
+    pack(edit @rounds.patches[0], count, links, won)
+    pack(edit @rounds.patches[1], count, back, won)
+    pack(edit @rounds.patches[2], count, from_site, won)
+    pack(edit @rounds.patches[3], count, to_site, won)
+    count += won.count_ones()
+  }
+
+  for i in 0..count {
+    (out, back) = (@rounds.patches[0][i], @rounds.patches[1][i])
+    (from_site, to_site) = (@rounds.patches[2][i], @rounds.patches[3][i])
+    @words[edge_of(back)] = out
+    @words[edge_of(to_site)] = from_site
+    @words[edge_of(from_site)] = to_site
+    @words[edge_of(out)] = back
+  }
+}
+
+// Puts the lanes that arrived back among those that are walking, unless they've finished.
+inline fn Tile.move_lanes_on(edit self, walking: Size, arrived: Size) -> Size {
+  var busy = walking
+  round = @rounds.number
+  for at in 0..arrived by rows.width {
+    (lanes, links) = (load(@rounds.arrived.lanes, at), load(@rounds.arrived.links, at))
+    lost_in = row(k => @rounds.lost_in[site_of(lanes[k])])
+    next = row(k => if lost_in[k] == round { lanes[k] } else { advanced(lanes[k]) })
+    go_on =
+      bitmask_x16(k => (lost_in[k] == round) | (not is_last(lanes[k]))) & rows.first(arrived - at)
+    @rounds.walking.pack(busy, next, links, go_on)
+    busy += go_on.count_ones()
+  }
+
+  busy
+}
