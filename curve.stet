@@ -3,6 +3,8 @@
 
 import parallel
 import random
+import sorted/numbers
+import ./cell { Cell, max_float_level }
 import ./geometry { Point }
 
 // The sounding at `index` has the same position as the one at `first`, which is the earliest there.
@@ -40,6 +42,40 @@ pub fn arrange(soundings: [Point]) -> Sites {
   Sites { points: parallel.map(sources, source => soundings[source]), sources, duplicates }
 }
 
+// Orders some points of one cell along a curve through that cell, and returns the index of the
+// first at each position. It calls `on_repeat` with each other index, and that first one.
+pub inline fn order_in(
+  cell: Cell,
+  count: Size,
+  point_at: fn(Int) -> Point,
+  on_repeat: fn(u16, u16),
+) -> List<u16> {
+  require count <= 1 << 16, cell.level <= max_float_level
+
+  // The cell is scaled to fill whole nibbles, so that the curve crosses its left half first.
+  bits = (cell.level + 1) / 2
+  nibbles = bits.ceil_div(4)
+  scale = 4 * nibbles - bits
+  var keys = List.filled_by(count, i => {
+    point = point_at(i)
+    (x, y) = (Int(point.x) - cell.corner.x, Int(point.y) - cell.corner.y)
+    distance_in_square(x << scale, y << scale, nibbles) << 16 | u64(i)
+  })
+
+  numbers.sort_u64s(edit keys)
+  var order = List<u16>()
+  order.reserve_exact(count)
+  for i, key in keys {
+    if i > 0 and key >> 16 == keys[i - 1] >> 16 {
+      on_repeat(u16.wrap(key), order[order.size - 1])
+    } else {
+      order.push(u16.wrap(key))
+    }
+  }
+
+  order
+}
+
 // Moves a random item of each block of 2, 4, 8… to the block's start, so that each level is a fair
 // sample, though still close to the curve's order. Lists of one size are all mixed the same way.
 //
@@ -61,15 +97,19 @@ pub fn mix_levels<T>(edit items: [T]) {
 fn distance_along(point: Point) -> Int {
   x = Int(point.x) - i32.min_value()
   y = Int(point.y) - i32.min_value()
+  Int.wrap(distance_in_square(x, y, 8) ^ (1 << 63))
+}
+
+inline fn distance_in_square(x: Int, y: Int, nibbles: Int) -> u64 {
   var distance: u64 = 0, turn = 0
-  for nibble in reverse 0..8 {
+  for nibble in reverse 0..nibbles {
     shift = 4 * nibble
     step = steps[turn << 8 | ((x >> shift) & 15) << 4 | ((y >> shift) & 15)]
     distance = distance <<% 8 | u64(step & 255)
     turn = Int((step >> 8) & 3)
   }
 
-  Int.wrap(distance ^ (1 << 63))
+  distance
 }
 
 // A square's *turn* says how its piece of the curve is laid, with these two bits.

@@ -54,3 +54,21 @@ test "a coarse level takes evenly from a pattern that repeats" {
   coarse = List.filled_by(1000, i => rows[8 * i])
   for row in 0..4 { expect 200 < coarse.count(found => found == row) < 300 }
 }
+
+test "the curve through a cell takes one step at a time, and reports repeats" {
+  cell = Cell.around(each(at(0, 0), at(-1, 570_000_000)), each(0, 1, 5, 8, 9))
+  size = cell.width() * cell.height()
+  points = List.filled_by(size + 1, i => {
+    at(cell.corner.x + i % cell.width(), cell.corner.y + i % size / cell.width())
+  })
+
+  var repeats = List<(u16, u16)>()
+  order =
+    order_in(cell, points.size, i => points[i], (later, first) => repeats.push((later, first)))
+  expect repeats == [(u16(size), 0)]
+  expect order.sorted() == List.filled_by(size, i => u16(i))
+  for i in 1..size {
+    (from, to) = (points[order[i - 1]], points[order[i]])
+    expect (to.x - from.x).abs() + (to.y - from.y).abs() == 1
+  }
+}

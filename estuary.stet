@@ -5,7 +5,7 @@ pub module
 
 import ./curve
 import ./geometry
-import ./rounds
+import ./regions
 import ./triangulation
 
 // A sounding's position, as `Point { x, y }`. Each coordinate can be any i32.
@@ -40,8 +40,6 @@ MeshError is Shown {
 // and no sounding strictly inside any circumcircle.
 pub fn triangulate(soundings: [Point]) -> Mesh fails MeshError {
   if soundings.size > max_soundings { fail :too_many_soundings }
-  curve.Sites { points, sources, duplicates } = curve.arrange(soundings)
-  schedule = rounds.Schedule.for_size(points.size)
-  triangles = rounds.triangulate(points, sources, schedule) else fail :no_area
+  (triangles, duplicates) = regions.triangulate(soundings, regions.usual_sizes) else fail :no_area
   Mesh { triangles, duplicates }
 }

@@ -1,0 +1,195 @@
+// Meshes a survey cell by cell, so that nearly all of the work is done in a core's own cache.
+//
+// The grid is halved until a cell's soundings fit in a tile. A tile's triangle is *closed* if its
+// circle stays inside the cell, and then it belongs to the finished mesh. A site is *open* while
+// it's a corner of any other triangle. The open sites of neighbouring cells are meshed together in
+// a tile for the cell around them, and so on, and the few that stay open go to rounds.stet.
+//
+// Every missing triangle has only open corners, so it turns up when those are meshed. So do others,
+// which cover the ground of the sites that were left out. But leaving out a site only makes circles
+// within those of its own triangles. So the ones to drop are exactly those whose circles stay
+// inside a cell that has been meshed already.
+
+import parallel
+import ./cell { Cell, Level, max_float_level, rank }
+import ./curve { Duplicate }
+import ./geometry { Point }
+import ./rounds
+import ./runs { Run }
+import ./tile { Tile }
+
+type Triangle = [u32; 3]
+
+// How many sites a tile is used for. It affects the triangles' order, but not which ones there are.
+pub data TileSizes { fewest: Size, most: Size } where 1 <= fewest <= most <= tile.max_sites
+
+// Below that many, setting up a tile takes longer than it saves.
+pub const usual_sizes = TileSizes { fewest: 256, most: tile.max_sites }
+
+// An open site. `meshed` is the level of the largest cell that it has been meshed in, if any.
+type Site { point: Point, source: u32, meshed: u8 = 0 }
+
+// Says whether this triangle of open sites is only on ground that's covered already.
+fn is_covered(a: Site, b: Site, c: Site) -> Bool {
+  a.meshed > 0 and Cell.around(a.point, a.meshed).holds_circle(a.point, b.point, c.point)
+}
+
+// What's been done in a cell. Its triangles are at the start of its *room*, which is a part of the
+// result with two places for each of its soundings.
+type Region {
+  triangle_count: Size = 0,
+  open: List<Site> = [],
+  duplicates: List<Duplicate> = [],
+  has_seams: Bool = false,  // Whether the open sites come from more than one tile.
+}
+
+// Returns the triangles and the duplicates, or none if the soundings have no area.
+pub fn triangulate(soundings: [Point], sizes: TileSizes) -> (List<Triangle>, List<Duplicate>)? {
+  var triangles = List.filled(2 * soundings.size, [u32(0); 3])
+  whole = Part { cell: cell.whole_grid, runs: runs.covering(soundings.size), run_level: 64 }
+  Region { triangle_count, open, duplicates, .. } =
+    mesh_part(soundings, whole, sizes, edit triangles)
+  triangles.truncate(triangle_count)
+
+  var all_duplicates = duplicates
+  triangles.append(try mesh_remainder(open, edit all_duplicates))
+  parallel.sort_by_int(edit all_duplicates, duplicate => Int(duplicate.index))
+  (triangles, all_duplicates)
+}
+
+// A cell's soundings, as runs that each stay in one cell of `run_level`.
+type Part { cell: Cell, runs: [Run], run_level: Level }
+
+fn mesh_part(soundings: [Point], part: Part, sizes: TileSizes, edit room: [Triangle]) -> Region {
+  count = room.size / 2
+  is_tile = sizes.fewest <= count <= sizes.most and part.cell.level <= max_float_level
+  if is_tile or count < sizes.fewest or part.cell.level == 0 {
+    var region = Region { open: sites_of(soundings, part.runs, count) }
+    if is_tile { region.close(part.cell, edit room) }
+    return region
+  }
+
+  if part.cell.level > part.run_level { return mesh_halves(soundings, part, sizes, edit room) }
+  guess = runs.fitting_level(soundings, part.runs, sizes.most.ceil_div(16))
+  run_level = min(guess, part.cell.level - 1)
+  shorter = runs.cut(soundings, part.runs, run_level)
+  mesh_halves(soundings, Part { cell: part.cell, runs: shorter, run_level }, sizes, edit room)
+}
+
+fn sites_of(soundings: [Point], runs: [Run], count: Size) -> List<Site> {
+  var sites = List<Site>()
+  sites.reserve_exact(count)
+  for run in runs {
+    for i in run.start..run.end() { sites.push(Site { point: soundings[i], source: u32(i) }) }
+  }
+
+  sites
+}
+
+fn mesh_halves(soundings: [Point], part: Part, sizes: TileSizes, edit room: [Triangle]) -> Region {
+  cells = part.cell.halves()
+  split = part.runs.partition_point(run => run.rank < rank(cells[1].corner))
+  halves = [
+    Part { ..part, cell: cells[0], runs: part.runs[..split] },
+    Part { ..part, cell: cells[1], runs: part.runs[split..] },
+  ]
+
+  if split == 0 { return mesh_part(soundings, halves[1], sizes, edit room) }
+  if split == part.runs.size { return mesh_part(soundings, halves[0], sizes, edit room) }
+
+  middle = 2 * runs.sounding_count(halves[0].runs)
+  bounds = [0, middle, room.size]
+  var regions = parallel.map_parts(edit room, bounds, (k, edit own) => {
+    mesh_part(soundings, halves[k], sizes, edit own)
+  })
+
+  // Seams wait until they'd no longer fit in one tile, so that each tile closes as many as it can.
+  if regions[0].open.size + regions[1].open.size > sizes.most or part.cell.level > max_float_level {
+    waiting = regions
+    regions = parallel.map_parts(edit room, bounds, (k, edit own) => {
+      var region = copy waiting[k]
+      if region.has_seams
+          and region.open.size >= sizes.fewest
+          and region.open.size <= sizes.most
+          and cells[k].level <= max_float_level {
+        region.close(cells[k], edit own)
+      }
+
+      region
+    })
+  }
+
+  second = regions.remove(1)
+  regions[0].join(second, middle, edit room)
+  regions.remove(0)
+}
+
+// Adds a region whose room starts at `start`, and moves its last triangles into the gap before it.
+fn Region.join(edit self, take other: Region, start: Size, edit room: [Triangle]) {
+  moved = min(start - @triangle_count, other.triangle_count)
+  room.copy_items(start + other.triangle_count - moved, @triangle_count, moved)
+  @triangle_count += other.triangle_count
+  @open.append(other.open)
+  @duplicates.append(other.duplicates)
+  @has_seams = true
+}
+
+// Meshes the open sites in a tile, and keeps those that are still open. If the tile gives up, they
+// all stay open.
+fn Region.close(edit self, cell: Cell, edit room: [Triangle]) {
+  @has_seams = false
+  sites = @open.take()
+  var order = curve.order_in(
+    cell,
+    sites.size,
+    i => sites[i].point,
+    (later, first) => {
+      @duplicates.push(Duplicate { index: sites[later].source, first: sites[first].source })
+    },
+  )
+
+  curve.mix_levels(edit order)
+  var tile = Tile.of(cell, order.map(i => sites[i].point)) else {
+    @open = order.map(i => sites[i])
+    return
+  }
+
+  for i, is_open in tile.find_open(cell) {
+    if is_open {
+      @open.push(Site { ..sites[order[i]], meshed: u8(cell.level) })
+    }
+  }
+
+  is_fresh = sites.all(site => site.meshed == 0)
+  sources = order.map(i => sites[i].source)
+  var count = @triangle_count
+  tile.each_closed(([a, b, c]) => {
+    if is_fresh or not is_covered(sites[order[a]], sites[order[b]], sites[order[c]]) {
+      room[count] = [sources[a], sources[b], sources[c]]
+      count += 1
+    }
+  })
+
+  @triangle_count = count
+}
+
+// Returns the triangles that no tile closed, or none if there's no area. The hull's corners are
+// always open, so that's the same as for all of the soundings.
+fn mesh_remainder(open: [Site], edit duplicates: List<Duplicate>) -> List<Triangle>? {
+  curve.Sites { points, sources, duplicates: repeats } = curve.arrange(open.map(site => site.point))
+  for repeat in repeats {
+    duplicates.push(Duplicate {
+      index: open[repeat.index].source,
+      first: open[repeat.first].source,
+    })
+  }
+
+  schedule = rounds.Schedule.for_size(points.size)
+  var triangles = try rounds.triangulate(points, sources, schedule)
+  triangles = parallel.filter(triangles, ([a, b, c]) => not is_covered(open[a], open[b], open[c]))
+  triangles.parallel_each((_, edit corners) => {
+    corners = [open[corners[0]].source, open[corners[1]].source, open[corners[2]].source]
+  })
+
+  triangles
+}

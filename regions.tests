@@ -1,0 +1,92 @@
+import random
+import ./checks/surveys
+
+type Few = Int where 1 <= it <= 40
+
+fn at(x: Int, y: Int) -> Point { Point { x: i32(x), y: i32(y) } }
+
+// The plain version puts every sounding through the shared rounds, with no cells, tiles or floats.
+fn plain_triangulate(soundings: [Point]) -> (List<Triangle>, List<Duplicate>)? {
+  sites = curve.arrange(soundings)
+  schedule = rounds.Schedule.for_size(sites.points.size)
+  (try rounds.triangulate(sites.points, sites.sources, schedule), sites.duplicates)
+}
+
+fn from_least(corners: Triangle) -> Triangle {
+  first = corners.find_min_by(corner => corner) else panic("a triangle has corners")
+  [corners[first], corners[(first + 1) % 3], corners[(first + 2) % 3]]
+}
+
+fn expect_the_plain_mesh(soundings: [Point], sizes: TileSizes) {
+  (expected, expected_duplicates) = plain_triangulate(soundings) else {
+    expect triangulate(soundings, sizes) is none
+    return
+  }
+
+  (triangles, duplicates) = triangulate(soundings, sizes) else panic("they have an area")
+  expect triangles.map(t => from_least(t)).sorted() == expected.map(t => from_least(t)).sorted()
+  expect duplicates == expected_duplicates
+}
+
+test "tiles of any size give the plain mesh" (
+  shape: surveys.Shape,
+  seed: u8,
+  fewest: Few,
+  more: u8,
+) {
+  sizes = TileSizes { fewest, most: fewest + more }
+  expect_the_plain_mesh(surveys.make(shape, 100 + Int(seed), seed), sizes)
+}
+
+test "any soundings give the plain mesh" (soundings: List<Point>, most: Few) {
+  expect_the_plain_mesh(soundings, TileSizes { fewest: 1, most })
+}
+
+test "crowded soundings give the plain mesh, anywhere on the grid" (seed: u32, most: Few) {
+  var rng = random.new(seed)
+  (side, step) = (rng.between(1, 20), rng.between(1, 1 << rng.below(22)))
+  starts = [Int(i32.min_value()), -side / 2 * step, i32.max_value() - (side - 1) * step]
+  (left, bottom) = (starts[rng.below(3)], starts[rng.below(3)])
+  soundings = List.filled_by(rng.below(250), _ => {
+    at(left + step * rng.below(side), bottom + step * rng.below(side))
+  })
+
+  expect_the_plain_mesh(soundings, TileSizes { fewest: 1, most: 3 * most })
+}
+
+test "a survey that takes several tiles of the usual size gives the plain mesh" {
+  set_time_limit(120s)
+  expect_the_plain_mesh(surveys.make(:campaign, 40_000), usual_sizes)
+}
+
+test "a long line has no area, and one position can be repeated more often than a tile has room" {
+  sizes = TileSizes { fewest: 4, most: 50 }
+  expect triangulate(List.filled_by(500, i => at(3 * i, -7 * i)), sizes) is none
+  expect triangulate(List.filled(500, at(5, 5)), sizes) is none
+  expect_the_plain_mesh(surveys.make(:grid, 200) + List.filled(500, at(50, 50)), sizes)
+}
+
+test "the order of the soundings doesn't change the order of the tiles' triangles" (
+  shape: surveys.Shape,
+  seed: u8,
+  most: Few,
+) {
+  sizes = TileSizes { fewest: 3, most: 3 * most }
+  var soundings = surveys.make(shape, 300, seed), rng = random.new(seed)
+  before = positions(soundings, sizes)
+  rng.shuffle(edit soundings)
+  expect positions(soundings, sizes) == before
+}
+
+fn positions(soundings: [Point], sizes: TileSizes) -> List<List<Point>> {
+  (triangles, _) = triangulate(soundings, sizes) else panic("surveys have an area")
+  triangles.map(corners => corners.map(i => soundings[i]))
+}
+
+test "tiles close nearly all of a survey's sites" {
+  soundings = surveys.make(:grid, 10_000)
+  var room = List.filled(2 * soundings.size, [u32(0); 3])
+  whole = Part { cell: cell.whole_grid, runs: runs.covering(soundings.size), run_level: 64 }
+  region = mesh_part(soundings, whole, TileSizes { fewest: 10, most: 1500 }, edit room)
+  expect region.open.size < soundings.size / 10
+}
