@@ -92,6 +92,28 @@ pub fn mix_levels<T>(edit items: [T]) {
   }
 }
 
+// Like `mix_levels`, but puts each level's items together, from the coarsest on. The finest is one
+// of each pair, in the last half of the result, and the first half is the others, treated likewise.
+pub fn by_level(take items: List<u16>) -> List<u16> {
+  var levels = List.filled(items.size, u16(0)), size = items.size
+  var rng = random.new(0), coins: u64 = 0
+  while size > 1 {
+    coarser = size.ceil_div(2)
+    for pair in 0..size / 2 {
+      if pair % 64 == 0 { coins = rng.next() }
+      coin = Int((coins >> (pair % 64)) & 1)
+      levels[coarser + pair] = items[2 * pair + coin]
+      items[pair] = items[2 * pair + 1 - coin]
+    }
+
+    if size % 2 == 1 { items[coarser - 1] = items[size - 1] }
+    size = coarser
+  }
+
+  if size == 1 { levels[0] = items[0] }
+  levels
+}
+
 // Returns how far along the curve a point is, counting from the least Int. The curve visits each
 // position once, so only equal points have the same distance.
 fn distance_along(point: Point) -> Int {

@@ -72,3 +72,20 @@ test "the curve through a cell takes one step at a time, and reports repeats" {
     expect (to.x - from.x).abs() + (to.y - from.y).abs() == 1
   }
 }
+
+test "grouping by level keeps every item, and takes a level's from one block after another" (
+  size: u8,
+) {
+  plain = List.filled_by(size, i => u16(i))
+  levels = by_level(plain)
+  expect levels.sorted() == plain
+  for block in [2, 4, 8] {
+    first = Int(size).ceil_div(block)
+    for i in first..Int(size).ceil_div(block / 2) { expect levels[i] / block == i - first }
+  }
+}
+
+test "grouping by level takes evenly from a pattern that repeats" {
+  coarse = by_level(List.filled_by(8000, i => u16(i % 4))).first_items(1000).list()
+  for row in 0..4 { expect 200 < coarse.count(found => found == row) < 300 }
+}

@@ -139,7 +139,7 @@ fn Region.join(edit self, take other: Region, start: Size, edit room: [Triangle]
 fn Region.close(edit self, cell: Cell, edit room: [Triangle]) {
   @has_seams = false
   sites = @open.take()
-  var order = curve.order_in(
+  along_curve = curve.order_in(
     cell,
     sites.size,
     i => sites[i].point,
@@ -148,7 +148,7 @@ fn Region.close(edit self, cell: Cell, edit room: [Triangle]) {
     },
   )
 
-  curve.mix_levels(edit order)
+  order = curve.by_level(along_curve)
   var tile = Tile.of(cell, order.map(i => sites[i].point)) else {
     @open = order.map(i => sites[i])
     return

@@ -50,7 +50,7 @@ pub type Tile {
   site_count: Int = 0,  // The frame's corners come after these.
 }
 
-// Triangulates distinct points of a cell, which are in order from `curve.mix_levels`. Returns none
+// Triangulates distinct points of a cell, which are in order from `curve.by_level`. Returns none
 // if they're too awkward for a tile's small queues.
 pub fn Tile.of(cell: Cell, points: [Point]) -> Box<Tile>? {
   require cell.level <= max_float_level, 1 <= points.size <= max_sites

@@ -6,9 +6,8 @@ import ./rounds
 fn at(x: Int, y: Int) -> Point { Point { x: i32(x), y: i32(y) } }
 
 fn in_order(soundings: [Point]) -> List<Point> {
-  var points = curve.arrange(soundings).points
-  curve.mix_levels(edit points)
-  points
+  points = curve.arrange(soundings).points
+  curve.by_level(List.filled_by(points.size, i => u16(i))).map(i => points[i])
 }
 
 // The plain version is the triangulation that threads share, which uses no floats and no frame.

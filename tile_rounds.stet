@@ -13,24 +13,23 @@
 part of tile
 
 const max_lanes = 64
-const fewest_lanes = 16
-const usual_lane_size = 24  // Lanes that are any closer often want the same triangles.
+const fewest_lanes = 8
+const usual_lane_size = 32  // Lanes that are any closer often want the same triangles.
 const steps_per_round = 3   // A lane that needs more walks on in the next round.
 
-// A round's cavities have about six borders each. If they need more than this, the tile gives up.
+// A cavity has about six borders. If one has more than this, the tile gives up.
 const max_borders = 2048
 
 // It also gives up if there are far more rounds than sites, and so before a claim could overflow.
 const max_rounds = 1 << 16
 
-// A lane has its next site, the level that it's in, and the site that it ends before.
+// A lane has its next site, and its last one.
 type Lane = u32
 
-fn lane(site: Int, level: Int, end: Int) -> Lane { Lane(end << 18 | level << 14 | site) }
+fn lane(site: Int, last: Int) -> Lane { Lane(last << 18 | site) }
 
-inline fn site_after(lane: Lane) -> u32 { site_of(lane) + (u32(2) << Int((lane >> 14) & 15)) }
-inline fn is_last(lane: Lane) -> Bool { site_after(lane) >= lane >> 18 }
-inline fn advanced(lane: Lane) -> Lane { (lane ^ site_of(lane)) | site_after(lane) }
+inline fn is_last(lane: Lane) -> Bool { site_of(lane) == lane >> 18 }
+inline fn advanced(lane: Lane) -> Lane { (lane >> 18) << 18 | (site_of(lane) + 1) }
 
 type LaneColumn = [u32; max_lanes + rows.width]
 
@@ -86,36 +85,38 @@ type Rounds {
   far_links: Column = [0; max_borders + rows.width],  // The last side beyond each crossed border.
   losers: Column = [0; max_borders + rows.width],
   patches: [Column; 4] = [[0; max_borders + rows.width]; 4],
-  lost_in: [u32; site_room] = [0; site_room],  // The latest round that each site lost.
   number: u32 = 0,
 }
 
 // Inserts the sites from coarse to fine. Each level is cut into lanes, which start as room is made
 // for them. Returns false if it gave up.
 fn Tile.insert_all(edit self) -> Bool {
-  count = @site_count
-  @start_lane(0, lane(0, 0, 0))
+  @start_lane(0, lane(0, 0))
   var busy = @run_round(1) else return false
-  for level in reverse 0..(count - 1).bit_width() {
-    step = 2 << level
-    level_size = (count - step / 2).ceil_div(step)
-    lanes = min((level_size / usual_lane_size).clamp(fewest_lanes, max_lanes), level_size / 4 + 1)
-    span = step * level_size.ceil_div(lanes)
-    for site in step / 2..count by span {
+  var first = 1
+  for level in reverse 0..(@site_count - 1).bit_width() {
+    end = @site_count.ceil_div(1 << level)
+    size = end - first
+    lanes = min((size / usual_lane_size).clamp(fewest_lanes, max_lanes), size / 4 + 1)
+    span = size.ceil_div(lanes)
+    for site in first..end by span {
       while busy >= lanes { busy = @run_round(busy) else return false }
-      @start_lane(busy, lane(site, level, min(site + span, count)))
+      @start_lane(busy, lane(site, min(site + span, end) - 1))
       busy += 1
     }
+
+    first = end
   }
 
   while busy > 0 { busy = @run_round(busy) else return false }
   true
 }
 
-// Starts a lane near its first site, at the closest coarser one that's in already.
+// Each level is twice as long as the last, so half of a site's number is a coarser one that's near
+// it. The lane starts at such a site, once it's found one that's in already.
 fn Tile.start_lane(edit self, at: Size, lane: Lane) {
-  var near = Int(site_of(lane))
-  while near > 0 and @words[2 * near * words_per_slot] == 0 { near &= near - 1 }
+  var near = Int(site_of(lane)) / 2
+  while near > 0 and @words[2 * near * words_per_slot] == 0 { near /= 2 }
   slot = if near > 0 { 2 * near } else { @frame_slot() }
   @rounds.walking.lanes[at] = lane
   @rounds.walking.links[at] = link_to(u32(slot * words_per_slot), 0)
@@ -131,10 +132,19 @@ simd fn Tile.run_round(edit self, busy: Size) -> Size? {
   if @rounds.number >= max_rounds { return none }
   @rounds.number += 1
   (walking, arrived) = @locate(busy)
-  counts = try @explore(arrived)
-  @judge(arrived, counts)
-  @apply(counts.kept)
-  @move_lanes_on(walking, arrived)
+  var racing = arrived
+  loop {
+    if @explore(racing) is some(counts) {
+      @judge(racing, counts)
+      @apply(counts.kept)
+      return @move_lanes_on(walking, arrived)
+    }
+
+    // The cavities don't all fit in the queues, so only the first one goes ahead.
+    if racing == 1 { return none }
+    for i in 1..racing { @mark_lost(@rounds.arrived.lanes[i], @rounds.number) }
+    racing = 1
+  }
 }
 
 // The links of a row of triangles.
@@ -358,7 +368,7 @@ inline fn Tile.judge(edit self, arrived: Size, counts: Counts) {
     loser_count += clashes.count_ones()
   }
 
-  for i in 0..loser_count { @rounds.lost_in[@rounds.losers[i]] = round }
+  for i in 0..loser_count { @mark_lost(@rounds.losers[i], round) }
 }
 
 // Claims the linked triangle for a site's cavity.
@@ -367,25 +377,30 @@ inline fn Tile.stake(edit self, link: Link, claimant: u32, round: u32) {
   held = @words[at]
   if held >> 14 == round {
     hint.cold_path()
-    @rounds.lost_in[site_of(min(held, own))] = round
+    @mark_lost(min(held, own), round)
     @words[at] = max(held, own)
   } else {
     @words[at] = own
   }
 }
 
-inline fn Tile.losers_among(self, sites: Row) -> Mask {
-  (round, lost_in) = (@rounds.number, row(k => @rounds.lost_in[site_of(sites[k])]))
-  bitmask_x16(k => lost_in[k] == round)
-}
+// A site's own slots are empty until it's in, so the claim on one can record the round that it
+// lost.
+inline fn loss_word(site: u32) -> u32 { 2 * site_of(site) * words_per_slot + claim_word }
+
+inline fn Tile.mark_lost(edit self, site: u32, round: u32) { @words[loss_word(site)] = round << 14 }
+
+inline fn Tile.lost_rounds(self, sites: Row) -> Row { row(k => @words[loss_word(sites[k])] >> 14) }
 
 // Each of a winner's borders makes two pairs of links, and the links of a pair lead to each other.
 // One pair is along the border, and one runs between the site and the border's start.
 inline fn Tile.apply(edit self, border_count: Size) {
   var count: Size = 0
+  round = @rounds.number
   for at in 0..border_count by rows.width {
     BorderRow { links, sites, slots } = @rounds.kept.row_at(at)
-    won = ~@losers_among(sites) & rows.first(border_count - at)
+    lost_in = @lost_rounds(sites)
+    won = bitmask_x16(k => lost_in[k] != round) & rows.first(border_count - at)
     back = row(k => link_to(own_slot(slots[k]) * words_per_slot, end_of(sites[k])))
     from_site = row(k => link_to(previous_slot(slots[k]) * words_per_slot + 1, site_of(sites[k])))
     to_site = row(k => link_to(own_slot(slots[k]) * words_per_slot + 2, site_of(links[k])))
@@ -412,7 +427,7 @@ inline fn Tile.move_lanes_on(edit self, walking: Size, arrived: Size) -> Size {
   round = @rounds.number
   for at in 0..arrived by rows.width {
     (lanes, links) = (load(@rounds.arrived.lanes, at), load(@rounds.arrived.links, at))
-    lost_in = row(k => @rounds.lost_in[site_of(lanes[k])])
+    lost_in = @lost_rounds(lanes)
     next = row(k => if lost_in[k] == round { lanes[k] } else { advanced(lanes[k]) })
     go_on =
       bitmask_x16(k => (lost_in[k] == round) | (not is_last(lanes[k]))) & rows.first(arrived - at)
