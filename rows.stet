@@ -60,6 +60,26 @@ pub inline fn circle_depth(u: Offset, v: Offset, w: Offset) -> Estimate {
   }
 }
 
+// `near_circle_depth` can be used if an estimate's error is below this.
+pub const near_error: F32 = F32(1 << 31)
+
+// For corners that run counterclockwise, this is positive just when `geometry.in_circle` is true.
+// They have to be so near that every step is a whole number below 2^53, which an F64 holds exactly.
+pub inline fn near_circle_depth(u: Offset, v: Offset, w: Offset) -> F64 {
+  (ux, uy, vx, vy, wx, wy) = (F64(u.x), F64(u.y), F64(v.x), F64(v.y), F64(w.x), F64(w.y))
+  (facing_u, facing_v, facing_w) = (vx * wy - vy * wx, wx * uy - wy * ux, ux * vy - uy * vx)
+  depth =
+    (ux * ux + uy * uy) * facing_u + (vx * vx + vy * vy) * facing_v + (wx * wx + wy * wy) * facing_w
+
+  // A tie goes by which of the four is last, by x and then y. The point's own place is 0.
+  (u_place, v_place, w_place) = (ux * x_weight + uy, vx * x_weight + vy, wx * x_weight + wy)
+  (place, facing) = if u_place > v_place { (u_place, facing_u) } else { (v_place, facing_v) }
+  (last, tie) = if place > w_place { (place, facing) } else { (w_place, facing_w) }
+  if depth != 0.0 { depth } else if last > 0.0 { tie } else { last }
+}
+
+const x_weight = F64(1 << 26)  // This is more than any difference in y.
+
 const eight_roundings: F32 = 8.0 / F32(1 << 24)
 
 inline fn square(u: Offset) -> F32 { u.x.mul_add(u.x, u.y * u.y) }

@@ -61,3 +61,18 @@ test "a clear case is decided, and a tie isn't" {
   tie = circle_depth(u, offset(at(scale, scale)), v)
   expect inside.value > inside.error and tie.value.abs() <= tie.error
 }
+
+test "near points get the exact test's answer, ties included" {
+  scale = each(1, 100, 577, 1201)
+  points = List.filled_by(16, i => at(scale * (i % 4 - 2), scale * (i / 4 - 1)))
+  corners = points.filter(point => point != origin)
+  for a in corners {
+    for b in corners {
+      for c in corners.filter(c => geometry.orientation(a, b, c) > 0) {
+        (u, v, w) = (offset(a), offset(b), offset(c))
+        expect circle_depth(u, v, w).error < near_error
+        expect (near_circle_depth(u, v, w) > 0.0) == geometry.in_circle(a, b, c, origin)
+      }
+    }
+  }
+}

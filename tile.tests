@@ -85,3 +85,11 @@ test "a tile gives up on a cavity that outgrows its queues" {
   expect Tile.of(cell, line) is not none
   expect Tile.of(cell, line + [at(max_borders, 100)]) is none
 }
+
+test "ties between points that are far apart go the plain mesh's way" {
+  step = each(3000, 500_001)
+  expect_the_plain_mesh(
+    Cell.around(at(0, 0), max_float_level),
+    List.filled_by(144, i => at(step * (2 + i % 12), step * (2 + i / 12))),
+  )
+}

@@ -305,20 +305,31 @@ inline fn Tile.probe(
     (depth[k], error[k]) = (estimate.value, estimate.error)
   }
 
-  inside = bitmask_x16(k => depth[k] > error[k]) & live
+  var inside = bitmask_x16(k => depth[k] > error[k]) & live
+  var outside = bitmask_x16(k => depth[k] < -error[k]) & live
+  unclear = live & ~(inside | outside)
+  if unclear != 0 {
+    // On a grid, about one test in ten is a tie, and its points are close together.
+    near = unclear & bitmask_x16(k => error[k] < rows.near_error)
+    var exact = [F32(0); rows.width]
+    for k in 0..rows.width {
+      exact[k] = F32(
+        rows.near_circle_depth(offset(end[k], p[k]), offset(start[k], p[k]), offset(apex[k], p[k]))
+      )
+    }
+
+    is_inside = bitmask_x16(k => exact[k] > 0.0)
+    inside |= near & is_inside
+    outside |= near & ~is_inside
+    @rounds.doubtful.pack(counts.doubtful, borders, unclear & ~near)
+    counts.doubtful += (unclear & ~near).count_ones()
+  }
+
   @rounds.crossed.pack(counts.crossed, borders, inside)
   pack(edit @rounds.far_links, counts.crossed, far, inside)
   counts.crossed += inside.count_ones()
-
-  outside = bitmask_x16(k => depth[k] < -error[k]) & live
   @rounds.kept.pack(counts.kept, borders, outside)
   counts.kept += outside.count_ones()
-
-  doubtful = live & ~(inside | outside)
-  if doubtful != 0 {
-    @rounds.doubtful.pack(counts.doubtful, borders, doubtful)
-    counts.doubtful += doubtful.count_ones()
-  }
 }
 
 // Moves each doubtful border to its proper queue, by the exact test and its rule for ties.
