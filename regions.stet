@@ -16,7 +16,7 @@ import ./curve { Duplicate }
 import ./geometry { Point }
 import ./rounds
 import ./runs { Run }
-import ./tile { Tile }
+import ./tile { Site }
 
 type Triangle = [u32; 3]
 
@@ -25,9 +25,6 @@ pub data TileSizes { fewest: Size, most: Size } where 1 <= fewest <= most <= til
 
 // Below that many, setting up a tile takes longer than it saves.
 pub const usual_sizes = TileSizes { fewest: 256, most: tile.max_sites }
-
-// An open site. `meshed` is the level of the largest cell that it has been meshed in, if any.
-type Site { point: Point, source: u32, meshed: u8 = 0 }
 
 // Says whether this triangle of open sites is only on ground that's covered already.
 fn is_covered(a: Site, b: Site, c: Site) -> Bool {
@@ -149,28 +146,12 @@ fn Region.close(edit self, cell: Cell, edit room: [Triangle]) {
   )
 
   order = curve.by_level(along_curve)
-  var tile = Tile.of(cell, order.map(i => sites[i].point)) else {
+  if tile.mesh(cell, sites, order, edit room[@triangle_count..]) is some(closing) {
+    @triangle_count += closing.triangle_count
+    @open = closing.open
+  } else {
     @open = order.map(i => sites[i])
-    return
   }
-
-  for i, is_open in tile.find_open(cell) {
-    if is_open {
-      @open.push(Site { ..sites[order[i]], meshed: u8(cell.level) })
-    }
-  }
-
-  is_fresh = sites.all(site => site.meshed == 0)
-  sources = order.map(i => sites[i].source)
-  var count = @triangle_count
-  tile.each_closed(([a, b, c]) => {
-    if is_fresh or not is_covered(sites[order[a]], sites[order[b]], sites[order[c]]) {
-      room[count] = [sources[a], sources[b], sources[c]]
-      count += 1
-    }
-  })
-
-  @triangle_count = count
 }
 
 // Returns the triangles that no tile closed, or none if there's no area. The hull's corners are

@@ -32,6 +32,14 @@ pub inline fn pack(edit column: [u32], at: Size, items: Row, chosen: Mask) {
 // Chooses the first `count` items, or all of them.
 pub inline fn first(count: Size) -> Mask { Mask((1 << min(count, width)) - 1) }
 
+pub inline fn each_chosen(chosen: Mask, visit: fn(Lane16)) {
+  var rest = chosen
+  while rest != 0 {
+    visit(rest.trailing_zeros())
+    rest &= rest - 1
+  }
+}
+
 // The step from one point to another, in whole numbers of at most 2^24, which an F32 holds exactly.
 pub data Offset { x: F32, y: F32 }
 
@@ -84,3 +92,37 @@ const eight_roundings: F32 = 8.0 / F32(1 << 24)
 
 inline fn square(u: Offset) -> F32 { u.x.mul_add(u.x, u.y * u.y) }
 inline fn cross(u: Offset, v: Offset) -> F32 { u.x.mul_add(v.y, -(u.y * v.x)) }
+
+// A triangle's circumcircle, with every length multiplied by `scale` so that nothing is divided.
+// The centre is `east` and `north` of the first corner.
+pub type Circle { east: F32, north: F32, radius: F32, scale: F32, error: F32 }
+
+// Takes the offsets from the first corner to the others, which run counterclockwise.
+pub inline fn Circle.through(u: Offset, v: Offset) -> Circle {
+  // Without this factor, which rounds nothing, the radius's square could overflow.
+  shrink = F32(1) / F32(1 << 24)
+  (uu, vv, product) = (square(u) * shrink, square(v) * shrink, u.y * v.x)
+  (east, north) = (v.y * uu - u.y * vv, u.x * vv - v.x * uu)
+  Circle {
+    east,
+    north,
+    radius: (east * east + north * north).sqrt(),
+    scale: (u.x.mul_add(v.y, -product) - u.y.mul_add(v.x, -product)) * (2.0 * shrink),
+
+    // The errors in a clearance that's near 0 add up to less than 20 roundings of this sum.
+    error: ((v.x.abs() + v.y.abs()) * uu + (u.x.abs() + u.y.abs()) * vv) * (4.0 * eight_roundings),
+  }
+}
+
+// Estimates how far the circle stays inside a rectangle, given the offsets from the first corner of
+// the triangle to the rectangle's least and greatest corners. Only the sign means anything.
+pub inline fn Circle.clearance(self, least: Offset, greatest: Offset) -> Estimate {
+  across = lesser(@east - @scale * least.x, @scale * greatest.x - @east)
+  along = lesser(@north - @scale * least.y, @scale * greatest.y - @north)
+  Estimate { value: lesser(across, along) - @radius, error: @error }
+}
+
+// This is one instruction, where `min` has to allow for NaN.
+inline fn lesser(a: F32, b: F32) -> F32 {
+  if a < b { a } else { b }
+}

@@ -1,5 +1,6 @@
 import math { tau }
 import random
+import ./cell { Cell }
 import ./geometry { Point }
 
 type Exact = Int where -(1 << 24) <= it <= 1 << 24
@@ -74,5 +75,29 @@ test "near points get the exact test's answer, ties included" {
         expect (near_circle_depth(u, v, w) > 0.0) == geometry.in_circle(a, b, c, origin)
       }
     }
+  }
+}
+
+test "a circle's clearance never has the wrong sign, however thin its triangle" (seed: u32) {
+  var rng = random.new(seed)
+  for _ in 0..40 {
+    area = Cell.around(origin, rng.between(2, cell.max_float_level))
+
+    // The circle passes through or near the last column outside the cell.
+    radius = F64(rng.between(1, area.width() / 2))
+    (start, arc) = (tau * rng.float(), tau / F64(3 << rng.below(12)))
+    [a, b, c] = List.filled_by(3, i => {
+      angle = start + F64(i) * arc
+      (x, y) = (radius * (1.0 + angle.cos()) - 1.0, F64(area.height() / 2) + radius * angle.sin())
+      at(x.round().to_int_clamped(), y.round().to_int_clamped())
+    }) else panic("there are three")
+
+    if geometry.orientation(a, b, c) <= 0 { continue }
+    [u, v, least, greatest] = [b, c, at(-1, -1), at(area.width(), area.height())].map(point => {
+      offset(at(point.x - a.x, point.y - a.y))
+    }) else panic("there are four")
+
+    Estimate { value, error } = Circle.through(u, v).clearance(least, greatest)
+    if value.abs() > error { expect (value > 0.0) == area.holds_circle(a, b, c) }
   }
 }

@@ -4,7 +4,7 @@
 // a triangle from the start. The frame's back is covered by two more triangles, which run clockwise
 // and so are never replaced. That gives every edge a triangle on both sides.
 
-part tile_rounds
+part tile_rounds, tile_closing
 
 import hint
 import masks { Lane16, bitmask_x16 }
@@ -42,38 +42,54 @@ inline fn turned(link: Link, sides: u32) -> u32 {
   slot_of(link) << 2 | ((sides >> Int((link >> 14) & 6)) & 3)
 }
 
-pub type Tile {
+// A sounding that's still to be meshed. `meshed` is the level of the largest cell that it has been
+// meshed in already, or 0.
+pub data Site { point: Point, source: u32, meshed: u8 = 0 }
+
+type Tile {
   words: [u32; 2 * site_room * words_per_slot] = [0; 2 * site_room * words_per_slot],
-  floats: [u64; site_room] = [0; site_room],  // Each point as two F32s, which one read fetches.
-  points: [Point; site_room] = [Point { x: 0, y: 0 }; site_room],  // From the cell's corner.
+  spots: [Spot; site_room] = [0; site_room],
+  sources: [u32; site_room] = [0; site_room],
+  meshed: [u32; site_room] = [0; site_room],
   rounds: Rounds = Rounds {},
   site_count: Int = 0,  // The frame's corners come after these.
 }
 
-// Triangulates distinct points of a cell, which are in order from `curve.by_level`. Returns none
-// if they're too awkward for a tile's small queues.
-pub fn Tile.of(cell: Cell, points: [Point]) -> Box<Tile>? {
-  require cell.level <= max_float_level, 1 <= points.size <= max_sites
+// What a tile leaves: how many triangles it closed, and its open sites.
+pub data Closing { triangle_count: Size, open: List<Site> }
+
+// Meshes distinct sites of a cell, in an order from `curve.by_level`, and writes the new closed
+// triangles at the start of `room`. Returns none if the sites are too awkward for a tile's queues.
+pub fn mesh(cell: Cell, sites: [Site], order: [u16], edit room: [[u32; 3]]) -> Closing? {
+  require cell.level <= max_float_level, 1 <= order.size <= max_sites
 
   var tile = Box.of(Tile {})
-  tile.place(cell, points)
-  if tile.insert_all() { tile } else { none }
-}
+  tile.place(cell, sites, order)
+  if not tile.insert_all() { return none }
 
-simd fn Tile.place(edit self, cell: Cell, points: [Point]) {
-  require points.size <= max_sites
-
-  count = points.size
-  @site_count = count
-  for site, point in points {
-    @points[site] = Point { x: point.x - cell.corner.x, y: point.y - cell.corner.y }
+  var is_open = List.filled(order.size + 4, false), open = List<Site>()
+  triangle_count = tile.close(cell, edit room, edit is_open)
+  for site, i in order {
+    if is_open[site] { open.push(Site { ..sites[i], meshed: u8(cell.level) }) }
   }
 
-  (right, top) = (i32(cell.width()), i32(cell.height()))
-  frame: [(i32, i32); 4] = [(-1, -1), (right, -1), (right, top), (-1, top)]
-  for i, (x, y) in frame { @points[count + i] = Point { x, y } }
-  for site in 0..count + 4 {
-    @floats[site] = u64(F32(@points[site].x).bits()) | u64(F32(@points[site].y).bits()) << 32
+  Closing { triangle_count, open }
+}
+
+fn Tile.place(edit self, cell: Cell, sites: [Site], order: [u16]) {
+  require order.size <= max_sites
+
+  count = order.size
+  @site_count = count
+  for site, i in order {
+    Site { point, source, meshed } = sites[i]
+    @spots[site] = spot_at(point.x - cell.corner.x, point.y - cell.corner.y)
+    (@sources[site], @meshed[site]) = (source, meshed)
+  }
+
+  (right, top) = (cell.width(), cell.height())
+  for i, (x, y) in [(-1, -1), (right, -1), (right, top), (-1, top)] {
+    @spots[count + i] = spot_at(x, y)
   }
 
   for slot, sides in frame_triangles {
@@ -94,57 +110,27 @@ const frame_triangles: [[(Int, Int); 3]; 4] = [
 
 fn Tile.frame_slot(self) -> Int { 2 * @site_count }
 
-inline fn Tile.corners(self, slot: Int) -> [u32; 3] {
-  at = slot * words_per_slot
-  [site_of(@words[at]), site_of(@words[at + 1]), site_of(@words[at + 2])]
+// A position that's measured from the cell's corner, as two F32s that one read can fetch.
+type Spot = u64
+type Spots = [Spot; rows.width]
+
+inline fn spot_at(x: Int, y: Int) -> Spot { u64(F32(x).bits()) | u64(F32(y).bits()) << 32 }
+inline fn x_of(spot: Spot) -> F32 { F32.from_bits(u32.wrap(spot)) }
+inline fn y_of(spot: Spot) -> F32 { F32.from_bits(u32(spot >> 32)) }
+
+inline fn offset(to: Spot, from: Spot) -> Offset {
+  Offset { x: x_of(to) - x_of(from), y: y_of(to) - y_of(from) }
 }
 
-// A row of positions, as the bits of F32s.
-type Spots = [u64; rows.width]
-
-inline fn Tile.spots(self, words: Row) -> Spots {
-  var spots = [u64(0); rows.width]
-  for k in 0..rows.width { spots[k] = @floats[site_of(words[k])] }
+inline fn Tile.spots_of(self, words: Row) -> Spots {
+  var spots = [Spot(0); rows.width]
+  for k in 0..rows.width { spots[k] = @spots[site_of(words[k])] }
   spots
 }
 
-inline fn offset(to: u64, from: u64) -> Offset {
-  Offset { x: low_float(to) - low_float(from), y: low_float(to >> 32) - low_float(from >> 32) }
+fn Tile.point_of(self, word: u32) -> Point {
+  spot = @spots[site_of(word)]
+  Point { x: whole(x_of(spot)), y: whole(y_of(spot)) }
 }
 
-inline fn low_float(bits: u64) -> F32 { F32.from_bits(u32.wrap(bits)) }
-
-// No claim has this value, so it can mark a triangle once the rounds are over.
-const open_mark = u32.max_value()
-
-// Marks the triangles whose circles reach outside the cell, which are *open*, and returns whether
-// each site is a corner of one.
-//
-// If a circle holds a point, so does that of the next triangle toward it. So every open triangle is
-// joined to the frame by others, and the search never has to enter the rest.
-pub fn Tile.find_open(edit self, cell: Cell) -> List<Bool> {
-  inside = Cell { corner: Point { x: 0, y: 0 }, level: cell.level }
-  var is_open = List.filled(@site_count + 4, false), unexplored: List<Int> = [@frame_slot() + 2]
-  while unexplored.pop() is some(slot) {
-    for side in 0..3 {
-      link = @words[slot * words_per_slot + side]
-      is_open[site_of(link)] = true
-      next = Int(slot_of(link))
-      if @words[next * words_per_slot + claim_word] == open_mark { continue }
-      [a, b, c] = @corners(next)
-      if inside.holds_circle(@points[a], @points[b], @points[c]) { continue }
-      @words[next * words_per_slot + claim_word] = open_mark
-      unexplored.push(next)
-    }
-  }
-
-  is_open.truncate(@site_count)
-  is_open
-}
-
-// Passes the corners of each triangle that `find_open` didn't mark to `emit`, counterclockwise.
-pub inline fn Tile.each_closed(self, emit: fn([u32; 3])) {
-  for slot in 0..@frame_slot() + 2 {
-    if @words[slot * words_per_slot + claim_word] != open_mark { emit(@corners(slot)) }
-  }
-}
+fn whole(coordinate: F32) -> i32 { i32(coordinate.to_int() else panic("a spot is finite")) }

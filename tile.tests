@@ -5,9 +5,18 @@ import ./rounds
 
 fn at(x: Int, y: Int) -> Point { Point { x: i32(x), y: i32(y) } }
 
-fn in_order(soundings: [Point]) -> List<Point> {
-  points = curve.arrange(soundings).points
-  curve.by_level(List.filled_by(points.size, i => u16(i))).map(i => points[i])
+type Meshed { closed: List<[u32; 3]>, open: List<Site> }
+
+fn fresh(points: [Point]) -> List<Site> {
+  List.filled_by(points.size, i => Site { point: points[i], source: u32(i) })
+}
+
+fn run(cell: Cell, sites: [Site]) -> Meshed? {
+  order = curve.by_level(curve.order_in(cell, sites.size, i => sites[i].point, (_, _) => {}))
+  var closed = List.filled(2 * order.size, [u32(0); 3])
+  closing = try mesh(cell, sites, order, edit closed)
+  closed.truncate(closing.triangle_count)
+  Meshed { closed, open: closing.open }
 }
 
 // The plain version is the triangulation that threads share, which uses no floats and no frame.
@@ -22,21 +31,23 @@ fn outlines(triangles: [[u32; 3]], points: [Point]) -> List<model.Outline> {
 
 // The closed triangles have to be just those of the plain mesh whose circles the cell holds, and
 // the corners of all the others have to be open.
-fn expect_the_plain_mesh(cell: Cell, soundings: [Point]) {
-  points = in_order(soundings)
-  var tile = Tile.of(cell, points) else panic("these points aren't awkward")
-  is_open = tile.find_open(cell)
-  var closed = List<[u32; 3]>(), expected = List<[u32; 3]>()
-  tile.each_closed(corners => closed.push(corners))
+fn expect_the_plain_mesh(cell: Cell, points: [Point]) {
+  Meshed { closed, open } = run(cell, fresh(points)) else panic("these points aren't awkward")
+  open_sources = Set.of(open.map(site => site.source))
+  var expected = List<[u32; 3]>()
   for corners in plain_triangles(points) {
     if cell.holds_circle(points[corners[0]], points[corners[1]], points[corners[2]]) {
       expected.push(corners)
     } else {
-      expect corners.all(site => is_open[site])
+      expect corners.all(corner => open_sources.has(corner))
     }
   }
 
   expect outlines(closed, points) == outlines(expected, points)
+
+  // Meshing the open sites again finds only ground that's covered, and closes nothing more.
+  again = run(cell, open) else panic("nor are these")
+  expect again.closed.is_empty() and again.open.size == open.size
 }
 
 type FloatLevel = Int where 0 <= it <= max_float_level
@@ -68,12 +79,12 @@ test "each shape of survey gives the plain mesh" {
 
 test "a full tile on a grid closes all but its rim" {
   cell = Cell.around(at(0, 0), 14)
-  points = in_order(List.filled_by(max_sites, i => at(i % 128, i / 128)))
-  var tile = Tile.of(cell, points) else panic("a grid isn't awkward")
-  is_open = tile.find_open(cell)
-  for site, point in points {
+  points = List.filled_by(max_sites, i => at(i % 128, i / 128))
+  meshed = run(cell, fresh(points)) else panic("a grid isn't awkward")
+  open = Set.of(meshed.open.map(site => site.point))
+  for point in points {
     if point.y < 120 {
-      expect is_open[site] == (point.x == 0 or point.x == 127 or point.y == 0)
+      expect open.has(point) == (point.x == 0 or point.x == 127 or point.y == 0)
     }
   }
 }
@@ -81,9 +92,11 @@ test "a full tile on a grid closes all but its rim" {
 test "a tile gives up on a cavity that outgrows its queues" {
   // The last site goes in with the finest level, beside a long line that has nothing else near it.
   cell = Cell.around(at(0, 0), 40)
-  line = in_order(List.filled_by(3 * max_borders + 1, i => at(i, 0)))
-  expect Tile.of(cell, line) is not none
-  expect Tile.of(cell, line + [at(max_borders, 100)]) is none
+  sites = fresh(List.filled_by(3 * max_borders + 1, i => at(i, 0)) + [at(max_borders, 100)])
+  line = curve.by_level(List.filled_by(sites.size - 1, i => u16(i)))
+  var room = List.filled(2 * sites.size, [u32(0); 3])
+  expect mesh(cell, sites, line, edit room) is not none
+  expect mesh(cell, sites, line + [u16(line.size)], edit room) is none
 }
 
 test "ties between points that are far apart go the plain mesh's way" {

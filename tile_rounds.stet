@@ -165,7 +165,7 @@ inline fn Tile.locate(edit self, busy: Size) -> (Size, Size) {
     for at in 0..walking by rows.width {
       (lanes, links) = (load(@rounds.walking.lanes, at), load(@rounds.walking.links, at))
       (first, second, third) = @sides(links)
-      (p, a, b, c) = (@spots(lanes), @spots(first), @spots(second), @spots(third))
+      (p, a, b, c) = (@spots_of(lanes), @spots_of(first), @spots_of(second), @spots_of(third))
       next = row(k => {
         (u, v, w) = (offset(a[k], p[k]), offset(b[k], p[k]), offset(c[k], p[k]))
         depth = rows.circle_depth(u, v, w)
@@ -214,7 +214,7 @@ inline fn Tile.explore(edit self, arrived: Size) -> Counts? {
 inline fn Tile.probe_roots(edit self, at: Size, live: Mask, edit counts: Counts) {
   (lanes, roots) = (load(@rounds.arrived.lanes, at), load(@rounds.arrived.links, at))
   (first, second, third) = @sides(roots)
-  (p, a, b, c) = (@spots(lanes), @spots(first), @spots(second), @spots(third))
+  (p, a, b, c) = (@spots_of(lanes), @spots_of(first), @spots_of(second), @spots_of(third))
   @probe(
     BorderRow {
       links: first,
@@ -258,8 +258,8 @@ inline fn Tile.probe_roots(edit self, at: Size, live: Mask, edit counts: Counts)
 inline fn Tile.probe_beyond(edit self, at: Size, live: Mask, edit counts: Counts) {
   BorderRow { links, sites, slots } = @rounds.crossed.row_at(at)
   (near, far) = (row(k => @words[edge_after(links[k])]), load(@rounds.far_links, at))
-  (p, start, apex) = (@spots(sites), @spots(links), @spots(far))
-  end = @spots(row(k => end_of(sites[k])))
+  (p, start, apex) = (@spots_of(sites), @spots_of(links), @spots_of(far))
+  end = @spots_of(row(k => end_of(sites[k])))
   @probe(
     BorderRow {
       links: far,
@@ -297,7 +297,7 @@ inline fn Tile.probe(
   edit counts: Counts,
 ) {
   far = row(k => @words[edge_before(borders.links[k])])
-  apex = @spots(far)
+  apex = @spots_of(far)
   var depth = [F32(0); rows.width], error = [F32(0); rows.width]
   for k in 0..rows.width {
     estimate =
@@ -340,8 +340,8 @@ fn Tile.settle_doubts(edit self, counts: Counts) -> Counts {
     (link, sites, slots) =
       (@rounds.doubtful.links[i], @rounds.doubtful.sites[i], @rounds.doubtful.slots[i])
     far = @words[edge_before(link)]
-    (start, end) = (@points[site_of(link)], @points[end_of(sites)])
-    is_inside = geometry.in_circle(end, start, @points[site_of(far)], @points[site_of(sites)])
+    (start, end) = (@point_of(link), @point_of(end_of(sites)))
+    is_inside = geometry.in_circle(end, start, @point_of(far), @point_of(sites))
 
     // Both queues are written and one is kept, since a branch here would be hard to predict.
     @rounds.crossed.set(crossed, link, sites, slots)

@@ -1,0 +1,103 @@
+// Sorts a finished tile's triangles into three kinds (regions.stet says why):
+// - *Open* ones, whose circles reach outside the cell. Their corners have to be meshed again.
+// - *Covered* ones, whose circles are inside a cell that was meshed earlier. They're dropped.
+// - The rest, which are newly closed, and go in the result.
+
+part of tile
+
+// Writes the newly closed triangles and returns how many there are. Marks the open ones' corners.
+simd fn Tile.close(self, cell: Cell, edit room: [[u32; 3]], edit is_open: [Bool]) -> Size {
+  simd.enable_gathers()
+  simd512.enable()
+  slot_count = @frame_slot() + 2
+  greatest = spot_at(cell.width(), cell.height())
+  var count: Size = 0
+  for at in 0..slot_count by rows.width {
+    words = @words[at * words_per_slot..][..rows.width * words_per_slot]
+    first = row(k => site_of(words[k * words_per_slot]))
+    second = row(k => site_of(words[k * words_per_slot + 1]))
+    third = row(k => site_of(words[k * words_per_slot + 2]))
+    live = rows.first(slot_count - at)
+    var kinds = @estimate_kinds(first, second, third, greatest)
+    if (kinds.unclear & live) != 0 {
+      hint.cold_path()
+      kinds = @settle_kinds(at, cell, Kinds { ..kinds, unclear: kinds.unclear & live })
+    }
+
+    rows.each_chosen(kinds.open & live, k => {
+      for site in @corners(at + k) { is_open[site] = true }
+    })
+
+    closed = live & ~(kinds.open | kinds.covered)
+    if closed == Mask.max_value() {
+      for k, edit triangle in room[count..][..rows.width] { triangle = @sources_at(at + k) }
+      count += rows.width
+    } else {
+      rows.each_chosen(closed, k => {
+        room[count] = @sources_at(at + k)
+        count += 1
+      })
+    }
+  }
+
+  count
+}
+
+inline fn Tile.corners(self, slot: Int) -> [u32; 3] {
+  words = @words[slot * words_per_slot..][..3]
+  [site_of(words[0]), site_of(words[1]), site_of(words[2])]
+}
+
+inline fn Tile.sources_at(self, slot: Int) -> [u32; 3] {
+  [a, b, c] = @corners(slot)
+  [@sources[a], @sources[b], @sources[c]]
+}
+
+// The first two mean nothing for a triangle that's unclear.
+type Kinds { open: Mask, covered: Mask, unclear: Mask }
+
+inline fn Tile.estimate_kinds(self, first: Row, second: Row, third: Row, greatest: Spot) -> Kinds {
+  (a, b, c) = (@spots_of(first), @spots_of(second), @spots_of(third))
+  meshed = row(k => @meshed[site_of(first[k])])
+  var outer = [F32(0); rows.width], inner = [F32(0); rows.width], error = [F32(0); rows.width]
+  for k in 0..rows.width {
+    circle = rows.Circle.through(offset(b[k], a[k]), offset(c[k], a[k]))
+    in_cell = circle.clearance(offset(spot_at(-1, -1), a[k]), offset(greatest, a[k]))
+    (left, right) = span_around(x_of(a[k]), meshed[k] >> 1)
+    (below, above) = span_around(y_of(a[k]), (meshed[k] >> 1) + (meshed[k] & 1))
+    in_earlier = circle.clearance(Offset { x: left, y: below }, Offset { x: right, y: above })
+    (outer[k], inner[k], error[k]) = (in_cell.value, in_earlier.value, in_cell.error)
+  }
+
+  Kinds {
+    open: bitmask_x16(k => outer[k] < 0.0),
+    covered: bitmask_x16(k => inner[k] > 0.0),
+    unclear: bitmask_x16(k => (outer[k].abs() <= error[k]) | (inner[k].abs() <= error[k])),
+  }
+}
+
+// Returns the offsets from a coordinate to the nearest ones outside its block of 2^bits.
+inline fn span_around(coordinate: F32, bits: u32) -> (F32, F32) {
+  (size, inverse) = (power_of_two(127 + (bits & 31)), power_of_two(127 - (bits & 31)))
+  start = (coordinate * inverse).floor() * size - coordinate
+  (start - 1.0, start + size)
+}
+
+inline fn power_of_two(biased_exponent: u32) -> F32 { F32.from_bits(biased_exponent << 23) }
+
+// Decides the unclear triangles of the row at slot `at` exactly.
+fn Tile.settle_kinds(self, at: Int, cell: Cell, kinds: Kinds) -> Kinds {
+  hint.no_inline()
+  var open = kinds.open & ~kinds.unclear, covered = kinds.covered & ~kinds.unclear
+  rows.each_chosen(kinds.unclear, k => {
+    corners = @corners(at + k)
+    (a, b, c) = (@point_of(corners[0]), @point_of(corners[1]), @point_of(corners[2]))
+    if not Cell.around(Point { x: 0, y: 0 }, cell.level).holds_circle(a, b, c) {
+      open |= Mask(1 << k)
+    } else if Cell.around(a, @meshed[corners[0]]).holds_circle(a, b, c) {
+      covered |= Mask(1 << k)
+    }
+  })
+
+  Kinds { open, covered, unclear: 0 }
+}
