@@ -3,9 +3,12 @@
 
 import parallel
 import random
+import cpu/simd
+import cpu/simd512
 import sorted/numbers
 import ./cell { Cell, max_float_level }
 import ./geometry { Point }
+import ./rows
 
 // The sounding at `index` has the same position as the one at `first`, which is the earliest there.
 pub data Duplicate { index: u32, first: u32 }
@@ -43,37 +46,67 @@ pub fn arrange(soundings: [Point]) -> Sites {
 }
 
 // Orders some points of one cell along a curve through that cell, and returns the index of the
-// first at each position. It calls `on_repeat` with each other index, and that first one.
-pub inline fn order_in(
-  cell: Cell,
-  count: Size,
-  point_at: fn(Int) -> Point,
-  on_repeat: fn(u16, u16),
-) -> List<u16> {
-  require count <= 1 << 16, cell.level <= max_float_level
+// first at each position. Adds each other index to `repeats`.
+pub fn order_in(cell: Cell, points: [Point], edit repeats: List<Duplicate>) -> List<u16> {
+  require points.size <= 1 << 16, cell.level <= max_float_level
 
-  // The cell is scaled to fill whole nibbles, so that the curve crosses its left half first.
-  bits = (cell.level + 1) / 2
-  nibbles = bits.ceil_div(4)
-  scale = 4 * nibbles - bits
-  var keys = List.filled_by(count, i => {
-    point = point_at(i)
-    (x, y) = (Int(point.x) - cell.corner.x, Int(point.y) - cell.corner.y)
-    distance_in_square(x << scale, y << scale, nibbles) << 16 | u64(i)
-  })
-
+  var keys = keys_in(cell, points)
   numbers.sort_u64s(edit keys)
-  var order = List<u16>()
-  order.reserve_exact(count)
-  for i, key in keys {
-    if i > 0 and key >> 16 == keys[i - 1] >> 16 {
-      on_repeat(u16.wrap(key), order[order.size - 1])
+  var order = List.filled(keys.size, u16(0)), size = 0, previous = u64.max_value()
+  for key in keys {
+    if key >> 16 == previous {
+      repeats.push(Duplicate { index: u16.wrap(key), first: order[size - 1] })
     } else {
-      order.push(u16.wrap(key))
+      order[size] = u16.wrap(key)
+      size += 1
     }
+
+    previous = key >> 16
   }
 
+  order.truncate(size)
   order
+}
+
+// A key is a point's distance along the curve, above its index.
+simd fn keys_in(cell: Cell, points: [Point]) -> List<u64> {
+  require cell.level <= max_float_level
+
+  simd.enable_gathers()
+  simd512.enable()
+  var keys = List.filled(points.size.round_up(rows.width), u64(0))
+  whole = points.size.round_down(rows.width)
+  for at in 0..whole by rows.width {
+    write_keys(cell, points[at..][..rows.width], at, edit keys[at..][..rows.width])
+  }
+
+  if whole < points.size {
+    var last = [cell.corner; rows.width]
+    last[..points.size - whole].copy_from(points[whole..])
+    write_keys(cell, last, whole, edit keys[whole..][..rows.width])
+  }
+
+  keys.truncate(points.size)
+  keys
+}
+
+inline fn write_keys(cell: Cell, points: [Point], first_index: Size, edit keys: [u64]) {
+  require points.size == rows.width, keys.size == rows.width, cell.level <= max_float_level
+
+  // The top bits of a position are its cell's, and are shifted out. The cell then fills the height
+  // of the curve's square, so the curve crosses a narrow one before it leaves for the other half.
+  bits = (cell.level + 1) / 2
+  (x_mask, spare) = (u32(cell.width() - 1), 31 - bits)
+  var xs = rows.row(k => (u32.wrap(points[k].x) & x_mask) <<% spare <<% 1)
+  var ys = rows.row(k => u32.wrap(points[k].y) <<% spare <<% 1)
+  var step = [u32(0); rows.width], distances = [u64(0); rows.width]
+  for _ in 0..bits.ceil_div(4) {
+    step = rows.row(k => steps[(step[k] & 0x300) | (xs[k] >> 28) << 4 | ys[k] >> 28])
+    for k in 0..rows.width { distances[k] = distances[k] <<% 8 | u64(step[k] & 255) }
+    (xs, ys) = (rows.row(k => xs[k] <<% 4), rows.row(k => ys[k] <<% 4))
+  }
+
+  for k in 0..rows.width { keys[k] = distances[k] <<% 16 | u64(first_index + k) }
 }
 
 // Moves a random item of each block of 2, 4, 8… to the block's start, so that each level is a fair
@@ -119,19 +152,15 @@ pub fn by_level(take items: List<u16>) -> List<u16> {
 fn distance_along(point: Point) -> Int {
   x = Int(point.x) - i32.min_value()
   y = Int(point.y) - i32.min_value()
-  Int.wrap(distance_in_square(x, y, 8) ^ (1 << 63))
-}
-
-inline fn distance_in_square(x: Int, y: Int, nibbles: Int) -> u64 {
   var distance: u64 = 0, turn = 0
-  for nibble in reverse 0..nibbles {
+  for nibble in reverse 0..8 {
     shift = 4 * nibble
     step = steps[turn << 8 | ((x >> shift) & 15) << 4 | ((y >> shift) & 15)]
     distance = distance <<% 8 | u64(step & 255)
     turn = Int((step >> 8) & 3)
   }
 
-  distance
+  Int.wrap(distance ^ (1 << 63))
 }
 
 // A square's *turn* says how its piece of the curve is laid, with these two bits.
@@ -140,9 +169,9 @@ const inverted = 2
 
 // The curve's way through a square of 16 by 16 cells. The index is the square's turn, a column and
 // a row, and the entry is that cell's own turn, above a byte with its place in the order.
-const steps: List<u16> = List.filled_by(1024, i => step_into(i >> 8, (i >> 4) & 15, i & 15))
+const steps: List<u32> = List.filled_by(1024, i => step_into(i >> 8, (i >> 4) & 15, i & 15))
 
-fn step_into(square_turn: Int, column: Int, row: Int) -> u16 {
+fn step_into(square_turn: Int, column: Int, row: Int) -> u32 {
   var turn = square_turn, place = 0
   for bit in reverse 0..4 {
     var right = (column >> bit) & 1, upper = (row >> bit) & 1
@@ -152,5 +181,5 @@ fn step_into(square_turn: Int, column: Int, row: Int) -> u16 {
     if upper == 0 { turn ^= transposed + right * inverted }
   }
 
-  u16(turn << 8 | place)
+  u32(turn << 8 | place)
 }

@@ -62,10 +62,9 @@ test "the curve through a cell takes one step at a time, and reports repeats" {
     at(cell.corner.x + i % cell.width(), cell.corner.y + i % size / cell.width())
   })
 
-  var repeats = List<(u16, u16)>()
-  order =
-    order_in(cell, points.size, i => points[i], (later, first) => repeats.push((later, first)))
-  expect repeats == [(u16(size), 0)]
+  var repeats = List<Duplicate>()
+  order = order_in(cell, points, edit repeats)
+  expect repeats == [Duplicate { index: u32(size), first: 0 }]
   expect order.sorted() == List.filled_by(size, i => u16(i))
   for i in 1..size {
     (from, to) = (points[order[i - 1]], points[order[i]])
@@ -88,4 +87,18 @@ test "grouping by level keeps every item, and takes a level's from one block aft
 test "grouping by level takes evenly from a pattern that repeats" {
   coarse = by_level(List.filled_by(8000, i => u16(i % 4))).first_items(1000).list()
   for row in 0..4 { expect 200 < coarse.count(found => found == row) < 300 }
+}
+
+test "points of a large cell are repeats only if they're equal" (point: Point, bit: u8) {
+  cell = Cell.around(point, each(32, 33, 45, max_float_level))
+  flip = i32(1 << (Int(bit) % (cell.level / 2)))
+  points = [
+    point,
+    Point { ..point, x: point.x ^ flip },
+    Point { ..point, y: point.y ^ flip },
+    point,
+  ]
+  var repeats = List<Duplicate>()
+  expect order_in(cell, points, edit repeats).sorted() == [0, 1, 2]
+  expect repeats == [Duplicate { index: 3, first: 0 }]
 }

@@ -16,7 +16,7 @@ import ./curve { Duplicate }
 import ./geometry { Point }
 import ./rounds
 import ./runs { Run }
-import ./tile { Site }
+import ./tile { OpenSites }
 
 type Triangle = [u32; 3]
 
@@ -26,16 +26,11 @@ pub data TileSizes { fewest: Size, most: Size } where 1 <= fewest <= most <= til
 // Below that many, setting up a tile takes longer than it saves.
 pub const usual_sizes = TileSizes { fewest: 256, most: tile.max_sites }
 
-// Says whether this triangle of open sites is only on ground that's covered already.
-fn is_covered(a: Site, b: Site, c: Site) -> Bool {
-  a.meshed > 0 and Cell.around(a.point, a.meshed).holds_circle(a.point, b.point, c.point)
-}
-
 // What's been done in a cell. Its triangles are at the start of its *room*, which is a part of the
 // result with two places for each of its soundings.
 type Region {
   triangle_count: Size = 0,
-  open: List<Site> = [],
+  open: OpenSites = OpenSites {},
   duplicates: List<Duplicate> = [],
   has_seams: Bool = false,  // Whether the open sites come from more than one tile.
 }
@@ -73,14 +68,22 @@ fn mesh_part(soundings: [Point], part: Part, sizes: TileSizes, edit room: [Trian
   mesh_halves(soundings, Part { cell: part.cell, runs: shorter, run_level }, sizes, edit room)
 }
 
-fn sites_of(soundings: [Point], runs: [Run], count: Size) -> List<Site> {
-  var sites = List<Site>()
-  sites.reserve_exact(count)
-  for run in runs {
-    for i in run.start..run.end() { sites.push(Site { point: soundings[i], source: u32(i) }) }
+fn sites_of(soundings: [Point], runs: [Run], count: Size) -> OpenSites {
+  var points = List<Point>(), sources = List<u32>()
+  points.reserve_exact(count)
+  sources.reserve_exact(count)
+  for i, run in runs {
+    if runs.get(i + 4) is some(later) {
+      for start in later.start..min(later.end(), later.start + 64) by 8 {
+        soundings.prefetch(start)
+      }
+    }
+
+    points.extend(soundings[run.start..run.end()])
+    for source in run.start..run.end() { sources.push(u32(source)) }
   }
 
-  sites
+  OpenSites { points, sources, meshed: List.filled(count, 0) }
 }
 
 fn mesh_halves(soundings: [Point], part: Part, sizes: TileSizes, edit room: [Triangle]) -> Region {
@@ -101,13 +104,14 @@ fn mesh_halves(soundings: [Point], part: Part, sizes: TileSizes, edit room: [Tri
   })
 
   // Seams wait until they'd no longer fit in one tile, so that each tile closes as many as it can.
-  if regions[0].open.size + regions[1].open.size > sizes.most or part.cell.level > max_float_level {
+  if regions[0].open.size() + regions[1].open.size() > sizes.most
+      or part.cell.level > max_float_level {
     waiting = regions
     regions = parallel.map_parts(edit room, bounds, (k, edit own) => {
       var region = copy waiting[k]
       if region.has_seams
-          and region.open.size >= sizes.fewest
-          and region.open.size <= sizes.most
+          and region.open.size() >= sizes.fewest
+          and region.open.size() <= sizes.most
           and cells[k].level <= max_float_level {
         region.close(cells[k], edit own)
       }
@@ -135,42 +139,37 @@ fn Region.join(edit self, take other: Region, start: Size, edit room: [Triangle]
 // all stay open.
 fn Region.close(edit self, cell: Cell, edit room: [Triangle]) {
   @has_seams = false
-  sites = @open.take()
-  along_curve = curve.order_in(
-    cell,
-    sites.size,
-    i => sites[i].point,
-    (later, first) => {
-      @duplicates.push(Duplicate { index: sites[later].source, first: sites[first].source })
-    },
-  )
-
-  order = curve.by_level(along_curve)
-  if tile.mesh(cell, sites, order, edit room[@triangle_count..]) is some(closing) {
+  var repeats = List<Duplicate>()
+  order = curve.by_level(curve.order_in(cell, @open.points, edit repeats))
+  @duplicates.extend(renamed(repeats, @open.sources))
+  if tile.mesh(cell, @open, order, edit room[@triangle_count..]) is some(closing) {
     @triangle_count += closing.triangle_count
     @open = closing.open
   } else {
-    @open = order.map(i => sites[i])
+    @open = @open.chosen(order)
   }
+}
+
+fn renamed(repeats: [Duplicate], names: [u32]) -> List<Duplicate> {
+  repeats.map(repeat => Duplicate { index: names[repeat.index], first: names[repeat.first] })
 }
 
 // Returns the triangles that no tile closed, or none if there's no area. The hull's corners are
 // always open, so that's the same as for all of the soundings.
-fn mesh_remainder(open: [Site], edit duplicates: List<Duplicate>) -> List<Triangle>? {
-  curve.Sites { points, sources, duplicates: repeats } = curve.arrange(open.map(site => site.point))
-  for repeat in repeats {
-    duplicates.push(Duplicate {
-      index: open[repeat.index].source,
-      first: open[repeat.first].source,
-    })
-  }
-
-  schedule = rounds.Schedule.for_size(points.size)
-  var triangles = try rounds.triangulate(points, sources, schedule)
-  triangles = parallel.filter(triangles, ([a, b, c]) => not is_covered(open[a], open[b], open[c]))
+fn mesh_remainder(open: OpenSites, edit duplicates: List<Duplicate>) -> List<Triangle>? {
+  curve.Sites { points, sources, duplicates: repeats } = curve.arrange(open.points)
+  duplicates.append(renamed(repeats, open.sources))
+  var triangles = try rounds.triangulate(points, sources, rounds.Schedule.for_size(points.size))
+  triangles = parallel.filter(triangles, corners => not is_covered(corners, open))
   triangles.parallel_each((_, edit corners) => {
-    corners = [open[corners[0]].source, open[corners[1]].source, open[corners[2]].source]
+    corners = [open.sources[corners[0]], open.sources[corners[1]], open.sources[corners[2]]]
   })
 
   triangles
+}
+
+// Says whether this triangle of open sites is on ground that a tile has covered already.
+fn is_covered(corners: Triangle, open: OpenSites) -> Bool {
+  (a, b, c) = (open.points[corners[0]], open.points[corners[1]], open.points[corners[2]])
+  Cell.around(a, open.meshed[corners[0]]).holds_circle(a, b, c)
 }

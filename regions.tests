@@ -88,5 +88,5 @@ test "tiles close nearly all of a survey's sites" {
   var room = List.filled(2 * soundings.size, [u32(0); 3])
   whole = Part { cell: cell.whole_grid, runs: runs.covering(soundings.size), run_level: 64 }
   region = mesh_part(soundings, whole, TileSizes { fewest: 10, most: 1500 }, edit room)
-  expect region.open.size < soundings.size / 10
+  expect region.open.size() < soundings.size / 10
 }

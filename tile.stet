@@ -42,9 +42,29 @@ inline fn turned(link: Link, sides: u32) -> u32 {
   slot_of(link) << 2 | ((sides >> Int((link >> 14) & 6)) & 3)
 }
 
-// A sounding that's still to be meshed. `meshed` is the level of the largest cell that it has been
-// meshed in already, or 0.
-pub data Site { point: Point, source: u32, meshed: u8 = 0 }
+// Soundings that are still to be meshed.
+pub data OpenSites {
+  points: List<Point> = [],
+  sources: List<u32> = [],  // Their indexes among all of the soundings.
+  meshed: List<u8> = [],    // The level of the largest cell that each has been meshed in, or 0.
+}
+
+pub fn OpenSites.size(self) -> Size { @points.size }
+
+pub fn OpenSites.append(edit self, take more: OpenSites) {
+  OpenSites { points, sources, meshed } = take more
+  @points.append(points)
+  @sources.append(sources)
+  @meshed.append(meshed)
+}
+
+pub fn OpenSites.chosen(self, indexes: [u16]) -> OpenSites {
+  OpenSites {
+    points: indexes.map(i => @points[i]),
+    sources: indexes.map(i => @sources[i]),
+    meshed: indexes.map(i => @meshed[i]),
+  }
+}
 
 type Tile {
   words: [u32; 2 * site_room * words_per_slot] = [0; 2 * site_room * words_per_slot],
@@ -56,41 +76,43 @@ type Tile {
 }
 
 // What a tile leaves: how many triangles it closed, and its open sites.
-pub data Closing { triangle_count: Size, open: List<Site> }
+pub data Closing { triangle_count: Size, open: OpenSites }
 
 // Meshes distinct sites of a cell, in an order from `curve.by_level`, and writes the new closed
 // triangles at the start of `room`. Returns none if the sites are too awkward for a tile's queues.
-pub fn mesh(cell: Cell, sites: [Site], order: [u16], edit room: [[u32; 3]]) -> Closing? {
+pub fn mesh(cell: Cell, sites: OpenSites, order: [u16], edit room: [[u32; 3]]) -> Closing? {
   require cell.level <= max_float_level, 1 <= order.size <= max_sites
 
   var tile = Box.of(Tile {})
   tile.place(cell, sites, order)
   if not tile.insert_all() { return none }
 
-  var is_open = List.filled(order.size + 4, false), open = List<Site>()
+  var is_open = List.filled(order.size + 4, false)
   triangle_count = tile.close(cell, edit room, edit is_open)
+  var chosen = List.filled(order.size, u16(0)), open_count = 0
   for site, i in order {
-    if is_open[site] { open.push(Site { ..sites[i], meshed: u8(cell.level) }) }
+    chosen[open_count] = i
+    open_count += Int(is_open[site])
   }
 
+  var open = sites.chosen(chosen[..open_count])
+  open.meshed.fill(u8(cell.level))
   Closing { triangle_count, open }
 }
 
-fn Tile.place(edit self, cell: Cell, sites: [Site], order: [u16]) {
+simd fn Tile.place(edit self, cell: Cell, sites: OpenSites, order: [u16]) {
   require order.size <= max_sites
 
   count = order.size
   @site_count = count
+  spots = sites.points.map(point => spot_at(point.x - cell.corner.x, point.y - cell.corner.y))
   for site, i in order {
-    Site { point, source, meshed } = sites[i]
-    @spots[site] = spot_at(point.x - cell.corner.x, point.y - cell.corner.y)
-    (@sources[site], @meshed[site]) = (source, meshed)
+    (@spots[site], @sources[site], @meshed[site]) = (spots[i], sites.sources[i], sites.meshed[i])
   }
 
-  (right, top) = (cell.width(), cell.height())
-  for i, (x, y) in [(-1, -1), (right, -1), (right, top), (-1, top)] {
-    @spots[count + i] = spot_at(x, y)
-  }
+  (right, top) = (i32(cell.width()), i32(cell.height()))
+  frame = [spot_at(-1, -1), spot_at(right, -1), spot_at(right, top), spot_at(-1, top)]
+  @spots[count..][..4].copy_from(frame)
 
   for slot, sides in frame_triangles {
     for side, (corner, twin) in sides {
@@ -114,7 +136,7 @@ fn Tile.frame_slot(self) -> Int { 2 * @site_count }
 type Spot = u64
 type Spots = [Spot; rows.width]
 
-inline fn spot_at(x: Int, y: Int) -> Spot { u64(F32(x).bits()) | u64(F32(y).bits()) << 32 }
+inline fn spot_at(x: i32, y: i32) -> Spot { u64(F32(x).bits()) | u64(F32(y).bits()) << 32 }
 inline fn x_of(spot: Spot) -> F32 { F32.from_bits(u32.wrap(spot)) }
 inline fn y_of(spot: Spot) -> F32 { F32.from_bits(u32(spot >> 32)) }
 

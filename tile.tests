@@ -5,14 +5,16 @@ import ./rounds
 
 fn at(x: Int, y: Int) -> Point { Point { x: i32(x), y: i32(y) } }
 
-type Meshed { closed: List<[u32; 3]>, open: List<Site> }
+type Meshed { closed: List<[u32; 3]>, open: OpenSites }
 
-fn fresh(points: [Point]) -> List<Site> {
-  List.filled_by(points.size, i => Site { point: points[i], source: u32(i) })
+fn fresh(points: [Point]) -> OpenSites {
+  sources = List.filled_by(points.size, i => u32(i))
+  OpenSites { points, sources, meshed: List.filled(points.size, 0) }
 }
 
-fn run(cell: Cell, sites: [Site]) -> Meshed? {
-  order = curve.by_level(curve.order_in(cell, sites.size, i => sites[i].point, (_, _) => {}))
+fn run(cell: Cell, sites: OpenSites) -> Meshed? {
+  var repeats = List<curve.Duplicate>()
+  order = curve.by_level(curve.order_in(cell, sites.points, edit repeats))
   var closed = List.filled(2 * order.size, [u32(0); 3])
   closing = try mesh(cell, sites, order, edit closed)
   closed.truncate(closing.triangle_count)
@@ -33,7 +35,7 @@ fn outlines(triangles: [[u32; 3]], points: [Point]) -> List<model.Outline> {
 // the corners of all the others have to be open.
 fn expect_the_plain_mesh(cell: Cell, points: [Point]) {
   Meshed { closed, open } = run(cell, fresh(points)) else panic("these points aren't awkward")
-  open_sources = Set.of(open.map(site => site.source))
+  open_sources = Set.of(open.sources)
   var expected = List<[u32; 3]>()
   for corners in plain_triangles(points) {
     if cell.holds_circle(points[corners[0]], points[corners[1]], points[corners[2]]) {
@@ -47,7 +49,7 @@ fn expect_the_plain_mesh(cell: Cell, points: [Point]) {
 
   // Meshing the open sites again finds only ground that's covered, and closes nothing more.
   again = run(cell, open) else panic("nor are these")
-  expect again.closed.is_empty() and again.open.size == open.size
+  expect again.closed.is_empty() and again.open.size() == open.size()
 }
 
 type FloatLevel = Int where 0 <= it <= max_float_level
@@ -81,7 +83,7 @@ test "a full tile on a grid closes all but its rim" {
   cell = Cell.around(at(0, 0), 14)
   points = List.filled_by(max_sites, i => at(i % 128, i / 128))
   meshed = run(cell, fresh(points)) else panic("a grid isn't awkward")
-  open = Set.of(meshed.open.map(site => site.point))
+  open = Set.of(meshed.open.points)
   for point in points {
     if point.y < 120 {
       expect open.has(point) == (point.x == 0 or point.x == 127 or point.y == 0)
@@ -93,8 +95,8 @@ test "a tile gives up on a cavity that outgrows its queues" {
   // The last site goes in with the finest level, beside a long line that has nothing else near it.
   cell = Cell.around(at(0, 0), 40)
   sites = fresh(List.filled_by(3 * max_borders + 1, i => at(i, 0)) + [at(max_borders, 100)])
-  line = curve.by_level(List.filled_by(sites.size - 1, i => u16(i)))
-  var room = List.filled(2 * sites.size, [u32(0); 3])
+  line = curve.by_level(List.filled_by(sites.size() - 1, i => u16(i)))
+  var room = List.filled(2 * sites.size(), [u32(0); 3])
   expect mesh(cell, sites, line, edit room) is not none
   expect mesh(cell, sites, line + [u16(line.size)], edit room) is none
 }

@@ -10,7 +10,7 @@ simd fn Tile.close(self, cell: Cell, edit room: [[u32; 3]], edit is_open: [Bool]
   simd.enable_gathers()
   simd512.enable()
   slot_count = @frame_slot() + 2
-  greatest = spot_at(cell.width(), cell.height())
+  greatest = spot_at(i32(cell.width()), i32(cell.height()))
   var count: Size = 0
   for at in 0..slot_count by rows.width {
     words = @words[at * words_per_slot..][..rows.width * words_per_slot]
