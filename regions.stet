@@ -15,7 +15,7 @@ import ./cell { Cell, Level, max_float_level, rank }
 import ./curve { Duplicate }
 import ./geometry { Point }
 import ./rounds
-import ./runs { Run }
+import ./runs { Batch }
 import ./tile { OpenSites }
 
 type Triangle = [u32; 3]
@@ -38,9 +38,7 @@ type Region {
 // Returns the triangles and the duplicates, or none if the soundings have no area.
 pub fn triangulate(soundings: [Point], sizes: TileSizes) -> (List<Triangle>, List<Duplicate>)? {
   var triangles = List.filled(2 * soundings.size, [u32(0); 3])
-  whole = Part { cell: cell.whole_grid, runs: runs.covering(soundings.size), run_level: 64 }
-  Region { triangle_count, open, duplicates, .. } =
-    mesh_part(soundings, whole, sizes, edit triangles)
+  Region { triangle_count, open, duplicates, .. } = mesh_grid(soundings, sizes, edit triangles)
   triangles.truncate(triangle_count)
 
   var all_duplicates = duplicates
@@ -50,30 +48,42 @@ pub fn triangulate(soundings: [Point], sizes: TileSizes) -> (List<Triangle>, Lis
 }
 
 // A cell's soundings, as runs that each stay in one cell of `run_level`.
-type Part { cell: Cell, runs: [Run], run_level: Level }
+type Part { cell: Cell, batches: List<Batch>, run_level: Level }
+
+fn mesh_grid(soundings: [Point], sizes: TileSizes, edit room: [Triangle]) -> Region {
+  all = runs.covering(soundings.size)
+  whole = Part { cell: cell.whole_grid, batches: all.map(batch => batch[..]), run_level: 64 }
+  mesh_part(soundings, whole, sizes, edit room)
+}
 
 fn mesh_part(soundings: [Point], part: Part, sizes: TileSizes, edit room: [Triangle]) -> Region {
   count = room.size / 2
   is_tile = sizes.fewest <= count <= sizes.most and part.cell.level <= max_float_level
   if is_tile or count < sizes.fewest or part.cell.level == 0 {
-    var region = Region { open: sites_of(soundings, part.runs, count) }
+    var region = Region { open: sites_of(soundings, part.batches, count) }
     if is_tile { region.close(part.cell, edit room) }
     return region
   }
 
   if part.cell.level > part.run_level { return mesh_halves(soundings, part, sizes, edit room) }
-  guess = runs.fitting_level(soundings, part.runs, sizes.most.ceil_div(16))
+  guess = runs.fitting_level(soundings, part.batches, sizes.most.ceil_div(16))
   run_level = min(guess, part.cell.level - 1)
-  shorter = runs.cut(soundings, part.runs, run_level)
-  mesh_halves(soundings, Part { cell: part.cell, runs: shorter, run_level }, sizes, edit room)
+  shorter = runs.cut(soundings, part.batches, run_level)
+  mesh_halves(
+    soundings,
+    Part { cell: part.cell, batches: shorter.map(batch => batch[..]), run_level },
+    sizes,
+    edit room,
+  )
 }
 
-fn sites_of(soundings: [Point], runs: [Run], count: Size) -> OpenSites {
+fn sites_of(soundings: [Point], batches: [Batch], count: Size) -> OpenSites {
   var points = List<Point>(), sources = List<u32>()
   points.reserve_exact(count)
   sources.reserve_exact(count)
-  for i, run in runs {
-    if runs.get(i + 4) is some(later) {
+  all = batches.flat_map(batch => batch.list())
+  for i, run in all {
+    if all.get(i + 4) is some(later) {
       for start in later.start..min(later.end(), later.start + 64) by 8 {
         soundings.prefetch(start)
       }
@@ -88,16 +98,16 @@ fn sites_of(soundings: [Point], runs: [Run], count: Size) -> OpenSites {
 
 fn mesh_halves(soundings: [Point], part: Part, sizes: TileSizes, edit room: [Triangle]) -> Region {
   cells = part.cell.halves()
-  split = part.runs.partition_point(run => run.rank < rank(cells[1].corner))
+  (before, rest) = runs.split(part.batches, cells[1])
   halves = [
-    Part { ..part, cell: cells[0], runs: part.runs[..split] },
-    Part { ..part, cell: cells[1], runs: part.runs[split..] },
+    Part { cell: cells[0], batches: before, run_level: part.run_level },
+    Part { cell: cells[1], batches: rest, run_level: part.run_level },
   ]
 
-  if split == 0 { return mesh_part(soundings, halves[1], sizes, edit room) }
-  if split == part.runs.size { return mesh_part(soundings, halves[0], sizes, edit room) }
+  if halves[0].batches.is_empty() { return mesh_part(soundings, halves[1], sizes, edit room) }
+  if halves[1].batches.is_empty() { return mesh_part(soundings, halves[0], sizes, edit room) }
 
-  middle = 2 * runs.sounding_count(halves[0].runs)
+  middle = 2 * runs.sounding_count(halves[0].batches)
   bounds = [0, middle, room.size]
   var regions = parallel.map_parts(edit room, bounds, (k, edit own) => {
     mesh_part(soundings, halves[k], sizes, edit own)

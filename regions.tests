@@ -86,7 +86,6 @@ fn positions(soundings: [Point], sizes: TileSizes) -> List<List<Point>> {
 test "tiles close nearly all of a survey's sites" {
   soundings = surveys.make(:grid, 10_000)
   var room = List.filled(2 * soundings.size, [u32(0); 3])
-  whole = Part { cell: cell.whole_grid, runs: runs.covering(soundings.size), run_level: 64 }
-  region = mesh_part(soundings, whole, TileSizes { fewest: 10, most: 1500 }, edit room)
+  region = mesh_grid(soundings, TileSizes { fewest: 10, most: 1500 }, edit room)
   expect region.open.size() < soundings.size / 10
 }

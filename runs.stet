@@ -1,6 +1,7 @@
 // Groups soundings by cell without copying them. A survey's next sounding is usually close to its
 // last, so a few runs of consecutive indexes name all those in a cell.
 
+import masks
 import parallel
 import ./cell { Cell, Level, level_joining, rank }
 import ./geometry { Point }
@@ -10,33 +11,52 @@ pub data Run { rank: Int, start: u32, size: u32 }
 
 pub inline fn Run.end(self) -> Int { Int(@start) + @size }
 
-// How many soundings one thread takes at a time.
-const batch_size = 1 << 18
+// The soundings are divided into *batches* of this many, whose runs are kept apart. So a thread can
+// cut and sort a batch's runs in its own cache, and nothing has to be merged.
+const batch_size = 1 << 19
 
-// Returns runs for the whole grid.
-pub fn covering(count: Size) -> List<Run> {
-  List.filled_by(count.ceil_div(batch_size), i => Run {
-    rank: rank(cell.whole_grid.corner),
-    start: u32(i * batch_size),
-    size: u32(min(batch_size, count - i * batch_size)),
+pub type Batch = [Run]  // In order of rank, and then of index.
+
+// Returns a batch of one run for each part of the soundings, with the whole grid as its cell.
+pub fn covering(count: Size) -> List<List<Run>> {
+  List.filled_by(count.ceil_div(batch_size), i => {
+    (start, size) = (i * batch_size, min(batch_size, count - i * batch_size))
+    [Run { rank: rank(cell.whole_grid.corner), start: u32(start), size: u32(size) }]
   })
 }
 
-pub fn sounding_count(runs: [Run]) -> Size { runs.sum(run => Int(run.size)) }
+pub fn sounding_count(batches: [Batch]) -> Size {
+  batches.sum(batch => batch.sum(run => Int(run.size)))
+}
+
+// Returns the runs that come before a cell, and the rest. Empty batches are left out.
+pub fn split(batches: [Batch], cell: Cell) -> (List<Batch>, List<Batch>) {
+  var before = List<Batch>(), rest = List<Batch>()
+  first = rank(cell.corner)
+  for batch in batches {
+    count = batch.partition_point(run => run.rank < first)
+    if count > 0 { before.push(batch[..count]) }
+    if count < batch.size { rest.push(batch[count..]) }
+  }
+
+  (before, rest)
+}
 
 // Guesses a level at which most soundings have a few times `spacing` in their cell. The guess
 // depends on the soundings' order, so it must only ever affect speed.
-pub fn fitting_level(soundings: [Point], runs: [Run], spacing: Size) -> Level {
+pub fn fitting_level(soundings: [Point], batches: [Batch], spacing: Size) -> Level {
   require spacing > 0
 
   var ranks = List<Int>(), skip = 0
-  for run in runs {
-    while skip < run.size {
-      ranks.push(rank(soundings[run.start + skip]))
-      skip += spacing
-    }
+  for batch in batches {
+    for run in batch {
+      while skip < run.size {
+        ranks.push(rank(soundings[run.start + skip]))
+        skip += spacing
+      }
 
-    skip -= run.size
+      skip -= run.size
+    }
   }
 
   if ranks.size < 2 { return 0 }
@@ -45,28 +65,43 @@ pub fn fitting_level(soundings: [Point], runs: [Run], spacing: Size) -> Level {
   levels[levels.size / 2]
 }
 
-// Cuts one cell's runs wherever they leave a cell of the given level. The result is in order of
-// rank, and each cell's soundings stay in their own order.
-pub fn cut(soundings: [Point], runs: [Run], level: Level) -> List<Run> {
-  var pieces = parallel.fold(
-    runs.size,
-    sounding_count(runs) / batch_size + 1,
-    List<Run>(),
-    (edit pieces, i) => cut_one(soundings, runs[i], level, edit pieces),
-    (edit pieces, take more) => pieces.append(more),
-  )
+// Cuts one cell's runs wherever they leave a cell of the given level.
+pub fn cut(soundings: [Point], batches: [Batch], level: Level) -> List<List<Run>> {
+  parallel.map(batches, batch => {
+    var pieces = List<Run>()
+    for run in batch {
+      cut_one(soundings[..run.end()], run.start, level, edit pieces)
+    }
 
-  parallel.sort_by_int(edit pieces, piece => piece.rank)
-  pieces
+    pieces.sort_by_int(piece => piece.rank)
+    pieces.shrink_to_fit()
+    pieces
+  })
 }
 
-fn cut_one(soundings: [Point], run: Run, level: Level, edit pieces: List<Run>) {
-  var start = Int(run.start)
-  while start < run.end() {
+simd fn cut_one(soundings: [Point], first: Size, level: Level, edit pieces: List<Run>) {
+  var start = first
+  while start < soundings.size {
     cell = Cell.around(soundings[start], level)
-    rest = soundings[start..run.end()]
-    size = rest.find_where(point => not cell.has(point)) else rest.size
+    size = count_inside(cell, soundings[start..])
     pieces.push(Run { rank: rank(cell.corner), start: u32(start), size: u32(size) })
     start += size
   }
+}
+
+// Counts the points before the first that's outside the cell. Those inside differ from its corner
+// only in their low bits.
+inline fn count_inside(cell: Cell, points: [Point]) -> Size {
+  (x, y) = (cell.corner.x, cell.corner.y)
+  (x_bits, y_bits) = (i32.wrap(-cell.width()), i32.wrap(-cell.height()))
+  var count: Size = 0
+  while count + 16 <= points.size {
+    row = points[count..][..16]
+    outside = masks.bitmask_x16(k => (((row[k].x ^ x) & x_bits) | ((row[k].y ^ y) & y_bits)) != 0)
+    if outside != 0 { return count + outside.trailing_zeros() }
+    count += 16
+  }
+
+  while count < points.size and cell.has(points[count]) { count += 1 }
+  count
 }
