@@ -214,90 +214,70 @@ inline fn Tile.explore(edit self, arrived: Size) -> Counts? {
 inline fn Tile.probe_roots(edit self, at: Size, live: Mask, edit counts: Counts) {
   (lanes, roots) = (load(@rounds.arrived.lanes, at), load(@rounds.arrived.links, at))
   (first, second, third) = @sides(roots)
+  (far_1, far_2, far_3) = (@far_links(first), @far_links(second), @far_links(third))
   (p, a, b, c) = (@spots_of(lanes), @spots_of(first), @spots_of(second), @spots_of(third))
-  @probe(
-    BorderRow {
-      links: first,
-      sites: row(k => sites_word(second[k], lanes[k])),
-      slots: row(k => slots_word(slot_of(roots[k]), 2 * site_of(lanes[k]) + 1)),
-    },
-    a,
-    b,
-    p,
-    live,
-    edit counts,
-  )
-  @probe(
-    BorderRow {
-      links: second,
-      sites: row(k => sites_word(third[k], lanes[k])),
-      slots: row(k => slots_word(2 * site_of(lanes[k]), slot_of(roots[k]))),
-    },
-    b,
-    c,
-    p,
-    live,
-    edit counts,
-  )
-  @probe(
-    BorderRow {
-      links: third,
-      sites: row(k => sites_word(first[k], lanes[k])),
-      slots: row(k => slots_word(2 * site_of(lanes[k]) + 1, 2 * site_of(lanes[k]))),
-    },
-    c,
-    a,
-    p,
-    live,
-    edit counts,
-  )
+  (apex_1, apex_2, apex_3) = (@spots_of(far_1), @spots_of(far_2), @spots_of(far_3))
+  side_1 = BorderRow {
+    links: first,
+    sites: row(k => sites_word(second[k], lanes[k])),
+    slots: row(k => slots_word(slot_of(roots[k]), 2 * site_of(lanes[k]) + 1)),
+  }
+
+  @probe(side_1, far_1, (b, a, apex_1, p), live, edit counts)
+  side_2 = BorderRow {
+    links: second,
+    sites: row(k => sites_word(third[k], lanes[k])),
+    slots: row(k => slots_word(2 * site_of(lanes[k]), slot_of(roots[k]))),
+  }
+
+  @probe(side_2, far_2, (c, b, apex_2, p), live, edit counts)
+  side_3 = BorderRow {
+    links: third,
+    sites: row(k => sites_word(first[k], lanes[k])),
+    slots: row(k => slots_word(2 * site_of(lanes[k]) + 1, 2 * site_of(lanes[k]))),
+  }
+
+  @probe(side_3, far_3, (a, c, apex_3, p), live, edit counts)
 }
 
 // Replaces each crossed border with the other two sides of the triangle beyond it. The first gets
 // that triangle's slot, and the second keeps the border's, which the next border refers to.
 inline fn Tile.probe_beyond(edit self, at: Size, live: Mask, edit counts: Counts) {
   BorderRow { links, sites, slots } = @rounds.crossed.row_at(at)
-  (near, far) = (row(k => @words[edge_after(links[k])]), load(@rounds.far_links, at))
-  (p, start, apex) = (@spots_of(sites), @spots_of(links), @spots_of(far))
+  (first, second) = (row(k => @words[edge_after(links[k])]), load(@rounds.far_links, at))
+  (far_2, far_1) = (@far_links(second), @far_links(first))
+  (p, start, middle) = (@spots_of(sites), @spots_of(links), @spots_of(second))
+  (apex_2, apex_1) = (@spots_of(far_2), @spots_of(far_1))
   end = @spots_of(row(k => end_of(sites[k])))
-  @probe(
-    BorderRow {
-      links: far,
-      sites,
-      slots: row(k => slots_word(own_slot(slots[k]), slot_of(links[k]))),
-    },
-    apex,
-    end,
-    p,
-    live,
-    edit counts,
-  )
-  @probe(
-    BorderRow {
-      links: near,
-      sites: row(k => sites_word(far[k], sites[k])),
-      slots: row(k => slots_word(slot_of(links[k]), previous_slot(slots[k]))),
-    },
-    start,
-    apex,
-    p,
-    live,
-    edit counts,
-  )
+  side_2 = BorderRow {
+    links: second,
+    sites,
+    slots: row(k => slots_word(own_slot(slots[k]), slot_of(links[k]))),
+  }
+
+  @probe(side_2, far_2, (end, middle, apex_2, p), live, edit counts)
+  side_1 = BorderRow {
+    links: first,
+    sites: row(k => sites_word(second[k], sites[k])),
+    slots: row(k => slots_word(slot_of(links[k]), previous_slot(slots[k]))),
+  }
+
+  @probe(side_1, far_1, (middle, start, apex_1, p), live, edit counts)
 }
+
+// The links that start at the far corners of the linked triangles.
+inline fn Tile.far_links(self, links: Row) -> Row { row(k => @words[edge_before(links[k])]) }
 
 // Tests whether p is in the circle of the triangle outside each border, and queues the border.
 inline fn Tile.probe(
   edit self,
   borders: BorderRow,
-  start: Spots,
-  end: Spots,
-  p: Spots,
+  far: Row,
+  spots: (Spots, Spots, Spots, Spots),
   live: Mask,
   edit counts: Counts,
 ) {
-  far = row(k => @words[edge_before(borders.links[k])])
-  apex = @spots_of(far)
+  (end, start, apex, p) = spots
   var depth = [F32(0); rows.width], error = [F32(0); rows.width]
   for k in 0..rows.width {
     estimate =
