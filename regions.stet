@@ -11,7 +11,7 @@
 // inside a cell that has been meshed already.
 
 import parallel
-import ./cell { Cell, Level, max_float_level, rank }
+import ./cell { Cell, Level, max_float_level }
 import ./curve { Duplicate }
 import ./geometry { Point }
 import ./rounds
@@ -23,17 +23,16 @@ type Triangle = [u32; 3]
 // How many sites a tile is used for. It affects the triangles' order, but not which ones there are.
 pub data TileSizes { fewest: Size, most: Size } where 1 <= fewest <= most <= tile.max_sites
 
+fn TileSizes.can_hold(self, cell: Cell, count: Size) -> Bool {
+  count <= @most and cell.level <= max_float_level
+}
+
+fn TileSizes.suit(self, cell: Cell, count: Size) -> Bool {
+  count >= @fewest and @can_hold(cell, count)
+}
+
 // Below that many, setting up a tile takes longer than it saves.
 pub const usual_sizes = TileSizes { fewest: 256, most: tile.max_sites }
-
-// What's been done in a cell. Its triangles are at the start of its *room*, which is a part of the
-// result with two places for each of its soundings.
-type Region {
-  triangle_count: Size = 0,
-  open: OpenSites = OpenSites {},
-  duplicates: List<Duplicate> = [],
-  has_seams: Bool = false,  // Whether the open sites come from more than one tile.
-}
 
 // Returns the triangles and the duplicates, or none if the soundings have no area.
 pub fn triangulate(soundings: [Point], sizes: TileSizes) -> (List<Triangle>, List<Duplicate>)? {
@@ -47,34 +46,107 @@ pub fn triangulate(soundings: [Point], sizes: TileSizes) -> (List<Triangle>, Lis
   (triangles, all_duplicates)
 }
 
+// What's been done in a cell. Its triangles are at the start of its *room*, which is a part of the
+// result with two places for each of its soundings.
+type Region {
+  triangle_count: Size = 0,
+  open: OpenSites = OpenSites {},
+  duplicates: List<Duplicate> = [],
+  has_seams: Bool = false,  // Whether the open sites come from more than one tile.
+}
+
+// Adds a region whose room starts at `start`, and moves its last triangles into the gap before it.
+fn Region.join(edit self, take other: Region, start: Size, edit room: [Triangle]) {
+  moved = min(start - @triangle_count, other.triangle_count)
+  room.copy_items(start + other.triangle_count - moved, @triangle_count, moved)
+  @triangle_count += other.triangle_count
+  @open.append(other.open)
+  @duplicates.append(other.duplicates)
+  @has_seams = true
+}
+
 // A cell's soundings, as runs that each stay in one cell of `run_level`.
 type Part { cell: Cell, batches: List<Batch>, run_level: Level }
+
+// Meshes parts one after another, on one thread.
+type Worker { soundings: [Point], sizes: TileSizes, tiles: tile.Tiles = tile.Tiles.new() }
+
+// A cell's halves go to workers of their own until they have about this share of the soundings.
+const worker_shares = 256
 
 fn mesh_grid(soundings: [Point], sizes: TileSizes, edit room: [Triangle]) -> Region {
   all = runs.covering(soundings.size)
   whole = Part { cell: cell.whole_grid, batches: all.map(batch => batch[..]), run_level: 64 }
-  mesh_part(soundings, whole, sizes, edit room)
+  var worker = Worker { soundings, sizes }
+  worker.mesh(whole, edit room)
 }
 
-fn mesh_part(soundings: [Point], part: Part, sizes: TileSizes, edit room: [Triangle]) -> Region {
+fn Worker.mesh(edit self, part: Part, edit room: [Triangle]) -> Region {
   count = room.size / 2
-  is_tile = sizes.fewest <= count <= sizes.most and part.cell.level <= max_float_level
-  if is_tile or count < sizes.fewest or part.cell.level == 0 {
-    var region = Region { open: sites_of(soundings, part.batches, count) }
-    if is_tile { region.close(part.cell, edit room) }
+  is_tile = @sizes.suit(part.cell, count)
+  if is_tile or count < @sizes.fewest or part.cell.level == 0 {
+    var region = Region { open: sites_of(@soundings, part.batches, count) }
+    if is_tile { @close(edit region, part.cell, edit room) }
     return region
   }
 
-  if part.cell.level > part.run_level { return mesh_halves(soundings, part, sizes, edit room) }
-  guess = runs.fitting_level(soundings, part.batches, sizes.most.ceil_div(16))
+  if part.cell.level > part.run_level { return @mesh_halves(part, edit room) }
+  guess = runs.fitting_level(@soundings, part.batches, @sizes.most.ceil_div(16))
   run_level = min(guess, part.cell.level - 1)
-  shorter = runs.cut(soundings, part.batches, run_level)
-  mesh_halves(
-    soundings,
-    Part { cell: part.cell, batches: shorter.map(batch => batch[..]), run_level },
-    sizes,
-    edit room,
-  )
+  shorter = runs.cut(@soundings, part.batches, run_level)
+  finer = Part { cell: part.cell, batches: shorter.map(batch => batch[..]), run_level }
+  @mesh_halves(finer, edit room)
+}
+
+fn Worker.mesh_halves(edit self, part: Part, edit room: [Triangle]) -> Region {
+  cells = part.cell.halves()
+  (before, rest) = runs.split(part.batches, cells[1])
+  halves = [
+    Part { cell: cells[0], batches: before, run_level: part.run_level },
+    Part { cell: cells[1], batches: rest, run_level: part.run_level },
+  ]
+
+  if halves[0].batches.is_empty() { return @mesh(halves[1], edit room) }
+  if halves[1].batches.is_empty() { return @mesh(halves[0], edit room) }
+
+  bounds = [0, 2 * runs.sounding_count(halves[0].batches), room.size]
+  (soundings, sizes) = (@soundings, @sizes)
+  var regions = if room.size / 2 > max(soundings.size / worker_shares, sizes.most) {
+    parallel.map_parts(edit room, bounds, (k, edit own) => {
+      var worker = Worker { soundings, sizes }
+      worker.mesh(halves[k], edit own)
+    })
+  } else {
+    List.filled_by(2, k => @mesh(halves[k], edit room[bounds[k]..bounds[k + 1]]))
+  }
+
+  // Seams wait until they'd no longer fit in one tile, so that each tile closes as many as it can.
+  if not sizes.can_hold(part.cell, regions[0].open.size() + regions[1].open.size()) {
+    for k, edit region in regions {
+      if region.has_seams and sizes.suit(cells[k], region.open.size()) {
+        @close(edit region, cells[k], edit room[bounds[k]..bounds[k + 1]])
+      }
+    }
+  }
+
+  second = regions.remove(1)
+  regions[0].join(second, bounds[1], edit room)
+  regions.remove(0)
+}
+
+// Meshes a region's open sites in a tile, and keeps those that are still open. If the tile gives
+// up, they all stay open.
+fn Worker.close(edit self, edit region: Region, cell: Cell, edit room: [Triangle]) {
+  var repeats = List<Duplicate>()
+  order = curve.by_level(curve.order_in(cell, region.open.points, edit repeats))
+  region.duplicates.extend(renamed(repeats, region.open.sources))
+  region.has_seams = false
+  if @tiles.mesh(cell, region.open, order, edit room[region.triangle_count..]) is some(closing) {
+    region.triangle_count += closing.triangle_count
+    region.open = closing.open
+  } else {
+    region.open = region.open.chosen(order)
+  }
 }
 
 fn sites_of(soundings: [Point], batches: [Batch], count: Size) -> OpenSites {
@@ -94,70 +166,6 @@ fn sites_of(soundings: [Point], batches: [Batch], count: Size) -> OpenSites {
   }
 
   OpenSites { points, sources, meshed: List.filled(count, 0) }
-}
-
-fn mesh_halves(soundings: [Point], part: Part, sizes: TileSizes, edit room: [Triangle]) -> Region {
-  cells = part.cell.halves()
-  (before, rest) = runs.split(part.batches, cells[1])
-  halves = [
-    Part { cell: cells[0], batches: before, run_level: part.run_level },
-    Part { cell: cells[1], batches: rest, run_level: part.run_level },
-  ]
-
-  if halves[0].batches.is_empty() { return mesh_part(soundings, halves[1], sizes, edit room) }
-  if halves[1].batches.is_empty() { return mesh_part(soundings, halves[0], sizes, edit room) }
-
-  middle = 2 * runs.sounding_count(halves[0].batches)
-  bounds = [0, middle, room.size]
-  var regions = parallel.map_parts(edit room, bounds, (k, edit own) => {
-    mesh_part(soundings, halves[k], sizes, edit own)
-  })
-
-  // Seams wait until they'd no longer fit in one tile, so that each tile closes as many as it can.
-  if regions[0].open.size() + regions[1].open.size() > sizes.most
-      or part.cell.level > max_float_level {
-    waiting = regions
-    regions = parallel.map_parts(edit room, bounds, (k, edit own) => {
-      var region = copy waiting[k]
-      if region.has_seams
-          and region.open.size() >= sizes.fewest
-          and region.open.size() <= sizes.most
-          and cells[k].level <= max_float_level {
-        region.close(cells[k], edit own)
-      }
-
-      region
-    })
-  }
-
-  second = regions.remove(1)
-  regions[0].join(second, middle, edit room)
-  regions.remove(0)
-}
-
-// Adds a region whose room starts at `start`, and moves its last triangles into the gap before it.
-fn Region.join(edit self, take other: Region, start: Size, edit room: [Triangle]) {
-  moved = min(start - @triangle_count, other.triangle_count)
-  room.copy_items(start + other.triangle_count - moved, @triangle_count, moved)
-  @triangle_count += other.triangle_count
-  @open.append(other.open)
-  @duplicates.append(other.duplicates)
-  @has_seams = true
-}
-
-// Meshes the open sites in a tile, and keeps those that are still open. If the tile gives up, they
-// all stay open.
-fn Region.close(edit self, cell: Cell, edit room: [Triangle]) {
-  @has_seams = false
-  var repeats = List<Duplicate>()
-  order = curve.by_level(curve.order_in(cell, @open.points, edit repeats))
-  @duplicates.extend(renamed(repeats, @open.sources))
-  if tile.mesh(cell, @open, order, edit room[@triangle_count..]) is some(closing) {
-    @triangle_count += closing.triangle_count
-    @open = closing.open
-  } else {
-    @open = @open.chosen(order)
-  }
 }
 
 fn renamed(repeats: [Duplicate], names: [u32]) -> List<Duplicate> {

@@ -75,15 +75,27 @@ type Tile {
   site_count: Int = 0,  // The frame's corners come after these.
 }
 
+// Meshes one tile after another in the same memory, which is allocated for the first.
+pub type Tiles { spare: Box<Tile>? }
+
+pub fn Tiles.new() -> Tiles { Tiles { spare: none } }
+
 // What a tile leaves: how many triangles it closed, and its open sites.
 pub data Closing { triangle_count: Size, open: OpenSites }
 
 // Meshes distinct sites of a cell, in an order from `curve.by_level`, and writes the new closed
 // triangles at the start of `room`. Returns none if the sites are too awkward for a tile's queues.
-pub fn mesh(cell: Cell, sites: OpenSites, order: [u16], edit room: [[u32; 3]]) -> Closing? {
+pub fn Tiles.mesh(
+  edit self,
+  cell: Cell,
+  sites: OpenSites,
+  order: [u16],
+  edit room: [[u32; 3]],
+) -> Closing? {
   require cell.level <= max_float_level, 1 <= order.size <= max_sites
 
-  var tile = Box.of(Tile {})
+  if @spare is none { @spare = Box.of(Tile {}) }
+  edit tile = @spare else panic("it was just made")
   tile.place(cell, sites, order)
   if not tile.insert_all() { return none }
 
@@ -104,7 +116,8 @@ simd fn Tile.place(edit self, cell: Cell, sites: OpenSites, order: [u16]) {
   require order.size <= max_sites
 
   count = order.size
-  @site_count = count
+  (@site_count, @rounds.number) = (count, 0)
+  @words[..(@frame_slot() + 4) * words_per_slot].fill(0)
   spots = sites.points.map(point => spot_at(point.x - cell.corner.x, point.y - cell.corner.y))
   for site, i in order {
     (@spots[site], @sources[site], @meshed[site]) = (spots[i], sites.sources[i], sites.meshed[i])

@@ -12,11 +12,11 @@ fn fresh(points: [Point]) -> OpenSites {
   OpenSites { points, sources, meshed: List.filled(points.size, 0) }
 }
 
-fn run(cell: Cell, sites: OpenSites) -> Meshed? {
+fn run(edit tiles: Tiles, cell: Cell, sites: OpenSites) -> Meshed? {
   var repeats = List<curve.Duplicate>()
   order = curve.by_level(curve.order_in(cell, sites.points, edit repeats))
   var closed = List.filled(2 * order.size, [u32(0); 3])
-  closing = try mesh(cell, sites, order, edit closed)
+  closing = try tiles.mesh(cell, sites, order, edit closed)
   closed.truncate(closing.triangle_count)
   Meshed { closed, open: closing.open }
 }
@@ -34,7 +34,9 @@ fn outlines(triangles: [[u32; 3]], points: [Point]) -> List<model.Outline> {
 // The closed triangles have to be just those of the plain mesh whose circles the cell holds, and
 // the corners of all the others have to be open.
 fn expect_the_plain_mesh(cell: Cell, points: [Point]) {
-  Meshed { closed, open } = run(cell, fresh(points)) else panic("these points aren't awkward")
+  var tiles = Tiles.new()
+  Meshed { closed, open } =
+    run(edit tiles, cell, fresh(points)) else panic("these points aren't awkward")
   open_sources = Set.of(open.sources)
   var expected = List<[u32; 3]>()
   for corners in plain_triangles(points) {
@@ -48,7 +50,7 @@ fn expect_the_plain_mesh(cell: Cell, points: [Point]) {
   expect outlines(closed, points) == outlines(expected, points)
 
   // Meshing the open sites again finds only ground that's covered, and closes nothing more.
-  again = run(cell, open) else panic("nor are these")
+  again = run(edit tiles, cell, open) else panic("nor are these")
   expect again.closed.is_empty() and again.open.size() == open.size()
 }
 
@@ -82,7 +84,8 @@ test "each shape of survey gives the plain mesh" {
 test "a full tile on a grid closes all but its rim" {
   cell = Cell.around(at(0, 0), 14)
   points = List.filled_by(max_sites, i => at(i % 128, i / 128))
-  meshed = run(cell, fresh(points)) else panic("a grid isn't awkward")
+  var tiles = Tiles.new()
+  meshed = run(edit tiles, cell, fresh(points)) else panic("a grid isn't awkward")
   open = Set.of(meshed.open.points)
   for point in points {
     if point.y < 120 {
@@ -96,9 +99,10 @@ test "a tile gives up on a cavity that outgrows its queues" {
   cell = Cell.around(at(0, 0), 40)
   sites = fresh(List.filled_by(3 * max_borders + 1, i => at(i, 0)) + [at(max_borders, 100)])
   line = curve.by_level(List.filled_by(sites.size() - 1, i => u16(i)))
-  var room = List.filled(2 * sites.size(), [u32(0); 3])
-  expect mesh(cell, sites, line, edit room) is not none
-  expect mesh(cell, sites, line + [u16(line.size)], edit room) is none
+  var room = List.filled(2 * sites.size(), [u32(0); 3]), tiles = Tiles.new()
+  expect tiles.mesh(cell, sites, line, edit room) is not none
+  expect tiles.mesh(cell, sites, line + [u16(line.size)], edit room) is none
+  expect tiles.mesh(cell, sites, line, edit room) is not none
 }
 
 test "ties between points that are far apart go the plain mesh's way" {
