@@ -40,8 +40,12 @@ pub fn triangulate(soundings: [Point], sizes: TileSizes) -> (List<Triangle>, Lis
   Region { triangle_count, open, duplicates, .. } = mesh_grid(soundings, sizes, edit triangles)
   triangles.truncate(triangle_count)
 
+  // If tiles closed little, or most soundings were repeats, the room isn't worth keeping.
+  if triangle_count < soundings.size { triangles.shrink_to_fit() }
   var all_duplicates = duplicates
-  triangles.append(try mesh_remainder(open, edit all_duplicates))
+  var others = try mesh_remainder(soundings, open, edit all_duplicates)
+  if others.size > triangles.size { swap(edit triangles, edit others) }
+  triangles.append(others)
   parallel.sort_by_int(edit all_duplicates, duplicate => Int(duplicate.index))
   (triangles, all_duplicates)
 }
@@ -174,20 +178,33 @@ fn renamed(repeats: [Duplicate], names: [u32]) -> List<Duplicate> {
 
 // Returns the triangles that no tile closed, or none if there's no area. The hull's corners are
 // always open, so that's the same as for all of the soundings.
-fn mesh_remainder(open: OpenSites, edit duplicates: List<Duplicate>) -> List<Triangle>? {
-  curve.Sites { points, sources, duplicates: repeats } = curve.arrange(open.points)
-  duplicates.append(renamed(repeats, open.sources))
-  var triangles = try rounds.triangulate(points, sources, rounds.Schedule.for_size(points.size))
-  triangles = parallel.filter(triangles, corners => not is_covered(corners, open))
+fn mesh_remainder(
+  soundings: [Point],
+  take open: OpenSites,
+  edit duplicates: List<Duplicate>,
+) -> List<Triangle>? {
+  OpenSites { points, sources, meshed } = take open
+  sites = arranged(points)
+  duplicates.append(renamed(sites.duplicates, sources))
+  schedule = rounds.Schedule.for_size(sites.points.size)
+  var triangles = try rounds.triangulate(take sites.points, take sites.sources, schedule)
   triangles.parallel_each((_, edit corners) => {
-    corners = [open.sources[corners[0]], open.sources[corners[1]], open.sources[corners[2]]]
+    level = meshed[corners[0]]
+    corners = [sources[corners[0]], sources[corners[1]], sources[corners[2]]]
+    if level > 0 and is_covered(corners, level, soundings) { corners = dropped }
   })
 
+  triangles.retain(corners => corners != dropped)
   triangles
 }
 
-// Says whether this triangle of open sites is on ground that a tile has covered already.
-fn is_covered(corners: Triangle, open: OpenSites) -> Bool {
-  (a, b, c) = (open.points[corners[0]], open.points[corners[1]], open.points[corners[2]])
-  Cell.around(a, open.meshed[corners[0]]).holds_circle(a, b, c)
+// Takes the points so that they're freed before the rounds, which need the most memory.
+fn arranged(take points: List<Point>) -> curve.Sites { curve.arrange(points) }
+
+const dropped: Triangle = [0, 0, 0]
+
+// Says whether a triangle is on ground that a tile has covered, given its first corner's `meshed`.
+fn is_covered(corners: Triangle, level: Level, soundings: [Point]) -> Bool {
+  (a, b, c) = (soundings[corners[0]], soundings[corners[1]], soundings[corners[2]])
+  Cell.around(a, level).holds_circle(a, b, c)
 }
