@@ -102,11 +102,11 @@ inline fn write_keys(cell: Cell, points: [Point], first_index: Size, edit keys: 
   var step = [u32(0); rows.width], distances = [u64(0); rows.width]
   for _ in 0..bits.ceil_div(4) {
     step = rows.row(k => steps[(step[k] & 0x300) | (xs[k] >> 28) << 4 | ys[k] >> 28])
-    for k in 0..rows.width { distances[k] = distances[k] <<% 8 | u64(step[k] & 255) }
+    for k in 0..rows.width { distances[k] = distances[k] << 8 | u64(step[k] & 255) }
     (xs, ys) = (rows.row(k => xs[k] <<% 4), rows.row(k => ys[k] <<% 4))
   }
 
-  for k in 0..rows.width { keys[k] = distances[k] <<% 16 | u64(first_index + k) }
+  for k in 0..rows.width { keys[k] = distances[k] << 16 | u64(first_index + k) }
 }
 
 // Moves a random item of each block of 2, 4, 8… to the block's start, so that each level is a fair

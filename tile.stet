@@ -118,10 +118,14 @@ simd fn Tile.place(edit self, cell: Cell, sites: OpenSites, order: [u16]) {
   count = order.size
   (@site_count, @rounds.number) = (count, 0)
   @words[..(@frame_slot() + 4) * words_per_slot].fill(0)
-  spots = sites.points.map(point => spot_at(point.x - cell.corner.x, point.y - cell.corner.y))
   for site, i in order {
-    (@spots[site], @sources[site], @meshed[site]) = (spots[i], sites.sources[i], sites.meshed[i])
+    point = sites.points[i]
+    @spots[site] = u64(point.x - cell.corner.x) | u64(point.y - cell.corner.y) << 32
+    (@sources[site], @meshed[site]) = (sites.sources[i], sites.meshed[i])
   }
+
+  // The coordinates become floats in a loop of their own, which can be vectorized.
+  for edit spot in @spots[..count] { spot = spot_at(i32.wrap(spot), i32.wrap(spot >> 32)) }
 
   (right, top) = (i32(cell.width()), i32(cell.height()))
   frame = [spot_at(-1, -1), spot_at(right, -1), spot_at(right, top), spot_at(-1, top)]

@@ -78,7 +78,7 @@ inline fn Tile.estimate_kinds(self, first: Row, second: Row, third: Row, greates
 
 // Returns the offsets from a coordinate to the nearest ones outside its block of 2^bits.
 inline fn span_around(coordinate: F32, bits: u32) -> (F32, F32) {
-  (size, inverse) = (power_of_two(127 + (bits & 31)), power_of_two(127 - (bits & 31)))
+  (size, inverse) = (power_of_two(127 + bits), power_of_two(127 - bits))
   start = (coordinate * inverse).floor() * size - coordinate
   (start - 1.0, start + size)
 }
