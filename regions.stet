@@ -95,7 +95,7 @@ fn Worker.mesh(edit self, part: Part, edit room: [Triangle]) -> Region {
   }
 
   if part.cell.level > part.run_level { return @mesh_halves(part, edit room) }
-  guess = runs.fitting_level(@soundings, part.batches, @sizes.most.ceil_div(16))
+  guess = runs.fitting_level(@soundings, part.batches, @sizes.most.ceil_div(4))
   run_level = min(guess, part.cell.level - 1)
   shorter = runs.cut(@soundings, part.batches, run_level)
   finer = Part { cell: part.cell, batches: shorter.map(batch => batch[..]), run_level }
