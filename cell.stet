@@ -2,7 +2,6 @@
 // depend on no survey, so a position and a level are enough to name one.
 
 import big { Integer }
-import hint
 import ./geometry { Point }
 
 // A cell of level n has 2^n positions.
@@ -97,7 +96,6 @@ fn Cell.room_around(self, point: Point) -> [Int; 4] {
 }
 
 fn Cell.holds_exactly(self, a: Point, b: Point, c: Point) -> Bool {
-  hint.no_inline()
   (ux, uy) = (i128(b.x) - a.x, i128(b.y) - a.y)
   (vx, vy) = (i128(c.x) - a.x, i128(c.y) - a.y)
   (u, v, scale) = (ux * ux + uy * uy, vx * vx + vy * vy, 2 * (ux * vy - uy * vx))

@@ -85,6 +85,7 @@ fn mesh_grid(soundings: [Point], sizes: TileSizes, edit room: [Triangle]) -> Reg
   worker.mesh(whole, edit room)
 }
 
+// allow(may-not-terminate): each halving lowers the cell's level, which starts at 64.
 fn Worker.mesh(edit self, part: Part, edit room: [Triangle]) -> Region {
   count = room.size / 2
   is_tile = @sizes.suit(part.cell, count)
@@ -102,6 +103,7 @@ fn Worker.mesh(edit self, part: Part, edit room: [Triangle]) -> Region {
   @mesh_halves(finer, edit room)
 }
 
+// allow(may-not-terminate): it only passes `mesh` a half of its own cell.
 fn Worker.mesh_halves(edit self, part: Part, edit room: [Triangle]) -> Region {
   cells = part.cell.halves()
   (before, rest) = runs.split(part.batches, cells[1])

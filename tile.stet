@@ -6,7 +6,6 @@
 
 part tile_rounds, tile_closing
 
-import hint
 import masks { Lane16, bitmask_x16 }
 import cpu/simd
 import cpu/simd512

@@ -20,7 +20,6 @@ simd fn Tile.close(self, cell: Cell, edit room: [[u32; 3]], edit is_open: [Bool]
     live = rows.first(slot_count - at)
     var kinds = @estimate_kinds(first, second, third, greatest)
     if (kinds.unclear & live) != 0 {
-      hint.cold_path()
       kinds = @settle_kinds(at, cell, Kinds { ..kinds, unclear: kinds.unclear & live })
     }
 
@@ -87,7 +86,6 @@ inline fn power_of_two(biased_exponent: u32) -> F32 { F32.from_bits(biased_expon
 
 // Decides the unclear triangles of the row at slot `at` exactly.
 fn Tile.settle_kinds(self, at: Int, cell: Cell, kinds: Kinds) -> Kinds {
-  hint.no_inline()
   var open = kinds.open & ~kinds.unclear, covered = kinds.covered & ~kinds.unclear
   rows.each_chosen(kinds.unclear, k => {
     corners = @corners(at + k)

@@ -126,7 +126,6 @@ fn Tile.start_lane(edit self, at: Size, lane: Lane) {
 simd fn Tile.run_round(edit self, busy: Size) -> Size? {
   require busy <= max_lanes
 
-  hint.no_inline()
   simd.enable_gathers()
   simd512.enable()
   if @rounds.number >= max_rounds { return none }
@@ -314,7 +313,6 @@ inline fn Tile.probe(
 
 // Moves each doubtful border to its proper queue, by the exact test and its rule for ties.
 fn Tile.settle_doubts(edit self, counts: Counts) -> Counts {
-  hint.no_inline()
   var crossed = counts.crossed, kept = counts.kept
   for i in 0..counts.doubtful {
     (link, sites, slots) =
@@ -367,7 +365,6 @@ inline fn Tile.stake(edit self, link: Link, claimant: u32, round: u32) {
   (at, own) = (edge_of(link) | claim_word, round << 14 | site_of(claimant))
   held = @words[at]
   if held >> 14 == round {
-    hint.cold_path()
     @mark_lost(min(held, own), round)
     @words[at] = max(held, own)
   } else {
