@@ -85,6 +85,7 @@ fn mesh_grid(soundings: [Point], sizes: TileSizes, edit room: [Triangle]) -> Reg
   worker.mesh(whole, edit room)
 }
 
+// A cell that has too few soundings for a tile, or only one position, leaves them all open.
 // allow(may-not-terminate): each halving lowers the cell's level, which starts at 64.
 fn Worker.mesh(edit self, part: Part, edit room: [Triangle]) -> Region {
   count = room.size / 2
@@ -96,6 +97,8 @@ fn Worker.mesh(edit self, part: Part, edit room: [Triangle]) -> Region {
   }
 
   if part.cell.level > part.run_level { return @mesh_halves(part, edit room) }
+
+  // The runs may cross from one half to the other, so they have to be cut first.
   guess = runs.fitting_level(@soundings, part.batches, @sizes.most.ceil_div(4))
   run_level = min(guess, part.cell.level - 1)
   shorter = runs.cut(@soundings, part.batches, run_level)
@@ -161,6 +164,7 @@ fn sites_of(soundings: [Point], batches: [Batch], count: Size) -> OpenSites {
   sources.reserve_exact(count)
   all = batches.flat_map(batch => batch.list())
   for i, run in all {
+    // Runs are far apart in memory, so the start of a later one is fetched ahead.
     if all.get(i + 4) is some(later) {
       for start in later.start..min(later.end(), later.start + 64) by 8 {
         soundings.prefetch(start)

@@ -1,4 +1,5 @@
-// Inserts the sites in rounds, on all cores, by deterministic reservations.
+// Inserts the sites in rounds, on all cores, by deterministic reservations. It can mesh any sites,
+// and is given those that no tile closed (regions.stet).
 //
 // The sites go in coarse to fine. A *level* takes every site that's halfway, along the curve,
 // between two that are already in. It's cut into stretches called *lanes*, and in each round every

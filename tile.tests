@@ -112,3 +112,14 @@ test "ties between points that are far apart go the plain mesh's way" {
     List.filled_by(144, i => at(step * (2 + i % 12), step * (2 + i / 12))),
   )
 }
+
+test "of sites that want the same triangle, the highest goes in, and the others try again" {
+  var tile = Box.of(Tile {})
+  tile.place(Cell.around(at(0, 0), 10), fresh([at(9, 9), at(10, 9), at(9, 10)]), [0, 1, 2])
+  for site in 0..3 { tile.start_lane(site, lane(site, site)) }
+  for left in reverse 0..3 {
+    expect tile.run_round(left + 1) == left
+    waiting = tile.rounds.walking.lanes[..left].map(word => Int(site_of(word)))
+    expect waiting.sorted() == List.filled_by(left, site => site)
+  }
+}

@@ -17,7 +17,7 @@ const fewest_lanes = 8
 const usual_lane_size = 32  // Lanes that are any closer often want the same triangles.
 const steps_per_round = 3   // A lane that needs more walks on in the next round.
 
-// A cavity has about six borders. If one has more than this, the tile gives up.
+// A cavity has about six borders. If one alone outgrows queues of this size, the tile gives up.
 const max_borders = 2048
 
 // It also gives up if there are far more rounds than sites, and so before a claim could overflow.
@@ -46,8 +46,7 @@ type Column = [u32; max_borders + rows.width]
 type Borders {
   links: Column = [0; max_borders + rows.width],  // The edge's start, and the triangle outside it.
   sites: Column = [0; max_borders + rows.width],  // The edge's end, and the site that's going in.
-  // Its new triangle's slot, and the previous one's.
-  slots: Column = [0; max_borders + rows.width],
+  slots: Column = [0; max_borders + rows.width],  // The new triangle, and the one before it.
 }
 
 type BorderRow { links: Row, sites: Row, slots: Row }
@@ -210,6 +209,9 @@ inline fn Tile.explore(edit self, arrived: Size) -> Counts? {
 
 // A cavity starts as the triangle that its lane is on. Its three borders get that triangle's slot
 // and the site's own two.
+//
+// Here and below, everything is fetched before anything is queued, since a gather waits for the
+// stores that come before it.
 inline fn Tile.probe_roots(edit self, at: Size, live: Mask, edit counts: Counts) {
   (lanes, roots) = (load(@rounds.arrived.lanes, at), load(@rounds.arrived.links, at))
   (first, second, third) = @sides(roots)
@@ -222,20 +224,20 @@ inline fn Tile.probe_roots(edit self, at: Size, live: Mask, edit counts: Counts)
     slots: row(k => slots_word(slot_of(roots[k]), 2 * site_of(lanes[k]) + 1)),
   }
 
-  @probe(side_1, far_1, (b, a, apex_1, p), live, edit counts)
   side_2 = BorderRow {
     links: second,
     sites: row(k => sites_word(third[k], lanes[k])),
     slots: row(k => slots_word(2 * site_of(lanes[k]), slot_of(roots[k]))),
   }
 
-  @probe(side_2, far_2, (c, b, apex_2, p), live, edit counts)
   side_3 = BorderRow {
     links: third,
     sites: row(k => sites_word(first[k], lanes[k])),
     slots: row(k => slots_word(2 * site_of(lanes[k]) + 1, 2 * site_of(lanes[k]))),
   }
 
+  @probe(side_1, far_1, (b, a, apex_1, p), live, edit counts)
+  @probe(side_2, far_2, (c, b, apex_2, p), live, edit counts)
   @probe(side_3, far_3, (a, c, apex_3, p), live, edit counts)
 }
 
@@ -254,13 +256,13 @@ inline fn Tile.probe_beyond(edit self, at: Size, live: Mask, edit counts: Counts
     slots: row(k => slots_word(own_slot(slots[k]), slot_of(links[k]))),
   }
 
-  @probe(side_2, far_2, (end, middle, apex_2, p), live, edit counts)
   side_1 = BorderRow {
     links: first,
     sites: row(k => sites_word(second[k], sites[k])),
     slots: row(k => slots_word(slot_of(links[k]), previous_slot(slots[k]))),
   }
 
+  @probe(side_2, far_2, (end, middle, apex_2, p), live, edit counts)
   @probe(side_1, far_1, (middle, start, apex_1, p), live, edit counts)
 }
 
@@ -268,6 +270,7 @@ inline fn Tile.probe_beyond(edit self, at: Size, live: Mask, edit counts: Counts
 inline fn Tile.far_links(self, links: Row) -> Row { row(k => @words[edge_before(links[k])]) }
 
 // Tests whether p is in the circle of the triangle outside each border, and queues the border.
+// `spots` has that triangle's corners, counterclockwise from the border's end, and then p.
 inline fn Tile.probe(
   edit self,
   borders: BorderRow,
@@ -372,8 +375,7 @@ inline fn Tile.stake(edit self, link: Link, claimant: u32, round: u32) {
   }
 }
 
-// A site's own slots are empty until it's in, so the claim on one can record the round that it
-// lost.
+// A site's own slots are empty until it's in, so one of their claims can say when it last lost.
 inline fn loss_word(site: u32) -> u32 { 2 * site_of(site) * words_per_slot + claim_word }
 
 inline fn Tile.mark_lost(edit self, site: u32, round: u32) { @words[loss_word(site)] = round << 14 }
