@@ -1,6 +1,6 @@
 #!/bin/sh
-# Meshes the full estuary's fifty million soundings twice, and audits the result. It takes over a
-# minute, and about 5 GB. Run it from the package's folder.
+# Meshes the full estuary's fifty million soundings twice, and audits the result. It takes about
+# 20 seconds, and the audit needs about 5 GB.
 set -e
 
 stet build bench/main.stet -o tmp/full-bench
