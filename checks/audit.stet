@@ -14,10 +14,12 @@ pub type Fault =
   | repeated_edge
   | outline_is_not_the_hull
   | circle_is_not_empty
+  | tie_goes_the_wrong_way
 
 // If every triangle runs counterclockwise, and the edges that aren't shared are just the hull's,
 // then the triangles cover each part of the hull once. In such a mesh, every circumcircle is empty
-// if none holds the far corner of a neighbouring triangle (Delaunay's lemma).
+// if none holds the far corner of a neighbouring triangle (Delaunay's lemma). The rule for ties can
+// be checked an edge at a time too, so only one set of triangles passes.
 pub fn check(soundings: [Point], triangles: [[u32; 3]], duplicates: [Duplicate]) fails Fault {
   check_every_sounding_counts(soundings, triangles, duplicates)
   if parallel.find_where(
@@ -123,13 +125,24 @@ fn check_edges_from(from: Int, edges: Edges, soundings: [Point], edit outline: L
     if i > 0 and leaving[i - 1].to == edge.to { fail :repeated_edge }
     (a, b) = (soundings[from], soundings[edge.to])
     if edges.apex_of(edge.to, from) is some(far) {
-      if from < edge.to and depth_in_circle(a, b, soundings[edge.apex], soundings[far]) > 0 {
-        fail :circle_is_not_empty
-      }
+      if from < edge.to { check_diagonal(a, b, soundings[edge.apex], soundings[far]) }
     } else {
       outline.push((a, b))
     }
   }
+}
+
+// Checks the edge from a to b, which has `left` across from it on one side and `right` on the
+// other. If all four are on one circle, the greatest has to be cut off, so it can't be an end of
+// the edge.
+fn check_diagonal(a: Point, b: Point, left: Point, right: Point) fails Fault {
+  depth = depth_in_circle(a, b, left, right)
+  if depth > 0 { fail :circle_is_not_empty }
+  if depth == 0 and greater(a, b) > greater(left, right) { fail :tie_goes_the_wrong_way }
+}
+
+fn greater(a: Point, b: Point) -> (i32, i32) {
+  if (a.x, a.y) > (b.x, b.y) { (a.x, a.y) } else { (b.x, b.y) }
 }
 
 // Returns 1 for a turn to the left, -1 for one to the right, and 0 for none.

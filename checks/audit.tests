@@ -1,3 +1,5 @@
+import ./model
+
 fn at(x: Int, y: Int) -> Point { Point { x: i32(x), y: i32(y) } }
 
 // A wide diamond, whose short diagonal joins 1 and 3.
@@ -34,4 +36,32 @@ test "each sounding has to be a corner or a true duplicate" {
   expect check(repeated, halves, [Duplicate { index: 4, first: 2 }]) fails :wrong_duplicate
   expect check(repeated, halves, []) fails :lost_sounding
   expect check(repeated, [[0, 1, 3], [1, 2, 4]], []) fails :repeated_position
+}
+
+// Returns every way to cut a convex polygon into triangles, given its first and last corners.
+fn cuttings(first: u32, last: u32) -> List<List<[u32; 3]>> {
+  if last - first < 2 { return [[]] }
+  var all = List<List<[u32; 3]>>()
+  for apex in first + 1..last {
+    for before in cuttings(first, apex) {
+      for after in cuttings(apex, last) { all.push(before + after + [[first, apex, last]]) }
+    }
+  }
+
+  all
+}
+
+test "of the ways to cut up a polygon on a circle, only the model's passes" {
+  ring = [at(4, -3), at(4, 3), at(3, 4), at(0, 5), at(-4, 3), at(-4, -3), at(0, -5), at(3, -4)]
+  (subset, scale) = (each(0b1111_1111, 0b0011_0011, 0b1101_0110, 0b0111_1001), each(1, 400_000_000))
+  chosen = List.filled_by(ring.size, i => i).filter(i => ((subset >> i) & 1) == 1)
+  polygon = chosen.map(i => at(scale * ring[i].x, scale * ring[i].y))
+  expected = model.triangles(polygon)
+  for triangles in cuttings(0, u32(polygon.size - 1)) {
+    if Set.of(triangles.map(t => model.outline(t.map(i => polygon[i])))) == expected {
+      expect check(polygon, triangles, []) succeeds
+    } else {
+      expect check(polygon, triangles, []) fails :tie_goes_the_wrong_way
+    }
+  }
 }
