@@ -1,4 +1,5 @@
 import random
+import ./checks/surveys
 
 fn at(x: Int, y: Int) -> Point { Point { x: i32(x), y: i32(y) } }
 
@@ -57,6 +58,15 @@ test "floats give the exact answer, for triangles of any size and shape" (seed: 
     reach = 1 << rng.below(24)
     c = at(b.x + rng.between(-reach, reach), b.y + rng.between(-reach, reach))
     if geometry.orientation(a, b, c) <= 0 { continue }
+    expect cell.holds_circle(a, b, c) == cell.holds_exactly(a, b, c)
+  }
+}
+
+test "floats give the exact answer for large circles that touch a cell's edge" (seed: u8) {
+  for hoop in surveys.make(:hoops, 384, seed).chunks(3) {
+    [a, b, c] = hoop else panic("there are three")
+    if geometry.orientation(a, b, c) <= 0 { continue }
+    cell = Cell.around(a, 40)
     expect cell.holds_circle(a, b, c) == cell.holds_exactly(a, b, c)
   }
 }

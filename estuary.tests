@@ -89,3 +89,11 @@ test "moving the origin doesn't change the triangles" (east: i16, north: i16) {
   moved_back = triangulate(moved).triangles.map(t => model.outline(t.map(i => soundings[i])))
   expect moved_back.sorted() == outlines(soundings).sorted()
 }
+
+// It takes 256 soundings to get a tile. test/threads.sh has enough of these shapes for seams.
+test "ties go the same way in tiles of the usual size" (seed: u16) {
+  set_time_limit(120s)
+  soundings = surveys.make(each(surveys.Shape.plaid, :kites, :hoops), 250 + seed % 1000, seed)
+  mesh = triangulate(soundings)
+  expect audit.check(soundings, mesh.triangles, mesh.duplicates) succeeds
+}

@@ -1,6 +1,7 @@
 import math { tau }
 import random
 import ./cell { Cell }
+import ./checks/surveys
 import ./geometry { Point }
 
 type Exact = Int where -(1 << 24) <= it <= 1 << 24
@@ -55,6 +56,18 @@ test "a point that's nearly on the circle never gets the wrong side" (seed: u32)
   }
 }
 
+test "a tie is never taken for a clear case, however it's rounded" (seed: u32) {
+  var rng = random.new(seed)
+  for _ in 0..200 {
+    // These are the other three corners of a tilted rectangle.
+    (x, y) = (rng.between(1, 2000), rng.between(-2000, 2000))
+    (long, wide) = (rng.between(1, 2000), rng.between(1, 2000))
+    (a, c) = (at(long * x, long * y), at(-wide * y, wide * x))
+    estimate = circle_depth(offset(a), offset(at(a.x + c.x, a.y + c.y)), offset(c))
+    expect estimate.value.abs() <= estimate.error
+  }
+}
+
 test "a clear case is decided, and a tie isn't" {
   scale = each(1, 4099, (1 << 22) - 1)
   (u, v) = (offset(at(scale, 0)), offset(at(0, scale)))
@@ -73,6 +86,22 @@ test "near points get the exact test's answer, ties included" {
         (u, v, w) = (offset(a), offset(b), offset(c))
         expect circle_depth(u, v, w).error < near_error
         expect (near_circle_depth(u, v, w) > 0.0) == geometry.in_circle(a, b, c, origin)
+      }
+    }
+  }
+}
+
+test "a tie goes by x before y, even if one corner is very far away" (seed: u8) {
+  for kite in surveys.make(:kites, 80, seed).chunks(4) {
+    for p in kite {
+      var corners = kite.filter(q => q != p).map(q => at(q.x - p.x, q.y - p.y))
+      if geometry.orientation(corners[0], corners[1], corners[2]) < 0 { corners.reverse() }
+      for _ in 0..3 {
+        corners.rotate_left(1)
+        (u, v, w) = (offset(corners[0]), offset(corners[1]), offset(corners[2]))
+        if circle_depth(u, v, w).error >= near_error { continue }
+        expect (near_circle_depth(u, v, w) > 0.0)
+          == geometry.in_circle(corners[0], corners[1], corners[2], origin)
       }
     }
   }

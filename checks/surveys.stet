@@ -15,6 +15,9 @@ pub type Shape =
   | tracks    // Three long straight lines, which make very thin triangles.
   | fan       // One line and a few points off it, each of which has a huge number of neighbours.
   | ring      // Nearly on one circle, with nothing inside.
+  | plaid     // A tilted grid with uneven gaps, so its ties are of every size and get rounded.
+  | kites     // Ties among three soundings that are close together and one that's very far.
+  | hoops     // Exact circles that just touch, miss or cross the lines where tiles meet.
 
 pub fn make(shape: Shape, count: Size, seed: Int = 1) -> List<Point> {
   var rng = random.new(seed)
@@ -40,6 +43,9 @@ pub fn make(shape: Shape, count: Size, seed: Int = 1) -> List<Point> {
       angle = tau * rng.float()
       rounded(2e9 * angle.cos(), 2e9 * angle.sin())
     })
+    :plaid => plaid(count, edit rng)
+    :kites => in_groups(count, i => kite(i, edit rng))
+    :hoops => in_groups(count, i => hoop(i, edit rng))
   }
 }
 
@@ -131,4 +137,94 @@ fn add_single_beams(edit soundings: List<Point>, count: Size, reach: F64, edit r
     north = (F64(i / per_line) - 1.5) * (70_000.0 - 0.02 * east) + 200.0 * (east / 9000.0).sin()
     soundings.push(on_map(east, north + 6.0 * rng.float()))
   }
+}
+
+// The side of the largest cell that a tile is used for, which is where floats are least exact.
+const widest_tile = 1 << 23
+
+fn plaid(count: Size, edit rng: random.Rng) -> List<Point> {
+  side = count.isqrt() + 1
+  (across, along) = (uneven_marks(side, edit rng), uneven_marks(side, edit rng))
+  (cosine, sine) = (rng.between(1, 3), rng.below(3))
+  List.filled_by(count, i => {
+    (x, y) = (across[i % side], along[i / side])
+    at(widest_tile / 2 + cosine * x - sine * y, sine * x + cosine * y)
+  })
+}
+
+fn uneven_marks(count: Size, edit rng: random.Rng) -> List<Int> {
+  var mark = 0
+  List.filled_by(count, _ => {
+    mark += 1 + rng.below(1 << rng.below(19))
+    mark
+  })
+}
+
+fn in_groups(count: Size, group: fn(Int) -> List<Point>) -> List<Point> {
+  var soundings = List<Point>(), i = 0
+  while soundings.size < count {
+    soundings.append(group(i))
+    i += 1
+  }
+
+  soundings.truncate(count)
+  soundings
+}
+
+// Groups come in *blocks*, which each have a widest tile to themselves.
+fn corner_of(block: Int) -> (Int, Int) { (block % 64 * widest_tile, block / 64 * widest_tile) }
+
+// Four soundings on one circle, which is too small to reach the next kite. The far one is only a
+// step to the side of the second, so an order of positions that mixes x with y gets them wrong.
+fn kite(i: Int, edit rng: random.Rng) -> List<Point> {
+  (wing, hand, turns) = (rng.between(2, 500), 2 * rng.below(2) - 1, rng.below(4))
+  (block, column, row) = (i / 256, i % 16, i / 16 % 16)
+  (left, bottom) = corner_of(block)
+  (x, y) = (left + ((2 * column + 1) << 18), bottom + ((2 * row + 1) << 18))
+  [(0, 0), (hand, 0), (-hand * wing, 1), (0, wing * wing + wing + 1)].map(corner => {
+    (east, north) = turned(corner, turns)
+    at(x + east, y + north)
+  })
+}
+
+// Six soundings on a circle in a square. A block has 8 by 8 squares of one size, from 32 to 2^20.
+fn hoop(i: Int, edit rng: random.Rng) -> List<Point> {
+  (block, column, row) = (i / 64, i % 8, i / 8 % 8)
+  side = 1 << (20 - block % 16)
+  var factors = List<(Int, Int)>(), product = 1
+  for (a, b) in [(2, 1), (3, 2), (4, 1), (5, 2)] {
+    if product * (a * a + b * b) > side / 4 { break }
+    factors.push((a, b))
+    product *= a * a + b * b
+  }
+
+  // The circle comes within one step of the first column or row outside its square, or both.
+  scale = rng.between(1, side / 3 / product)
+  radius = scale * product
+  [x, y] = List.filled_by(2, _ => {
+    [radius - 1, side / 2, side - radius][rng.below(3)] + rng.between(-1, 1)
+  }) else panic("there are two")
+
+  (left, bottom) = corner_of(block)
+  List.filled_by(6, _ => {
+    (east, north) = on_circle(factors, edit rng)
+    at(left + column * side + x + scale * east, bottom + row * side + y + scale * north)
+  })
+}
+
+// Returns a step whose length is exactly the product of the factors' a² + b². As a complex number,
+// it has (a + bi)² or (a - bi)² from each.
+fn on_circle(factors: [(Int, Int)], edit rng: random.Rng) -> (Int, Int) {
+  var x = 1, y = 0
+  for (a, b) in factors {
+    (real, imaginary) = (a * a - b * b, if rng.chance(0.5) { 2 * a * b } else { -2 * a * b })
+    (x, y) = (x * real - y * imaginary, x * imaginary + y * real)
+  }
+
+  turned((x, y), rng.below(4))
+}
+
+fn turned(step: (Int, Int), quarter_turns: Int) -> (Int, Int) {
+  (x, y) = step
+  [(x, y), (-y, x), (-x, -y), (y, -x)][quarter_turns]
 }

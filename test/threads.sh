@@ -1,7 +1,7 @@
 #!/bin/sh
 # Meshes each shape of survey on real threads. Each mesh has to pass the audit, have the triangles
-# that the first version of the mesher gave, and be the same on any number of threads. The time
-# limit catches work that has become quadratic.
+# that earlier versions of the mesher gave, and be the same on any number of threads. The time limit
+# catches work that has become quadratic.
 set -e
 
 stet build bench/main.stet -o tmp/threads-bench
@@ -29,3 +29,6 @@ check clusters 400000 20d54686f23082c9
 check tracks 400000 a9f43ba9852936f4
 check fan 400000 29534beb0513eeb4
 check ring 400000 1572af7063149ee2
+check plaid 400000 e40b3a5719dc6a44
+check kites 400000 feb2017907b1862b
+check hoops 400000 e0aeae7e9ab9c6a6
