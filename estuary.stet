@@ -39,6 +39,8 @@ MeshError is Shown {
 // Returns triangles that cover the soundings' convex hull, with a corner at each distinct position
 // and no sounding strictly inside any circumcircle.
 pub fn triangulate(soundings: [Point]) -> Mesh fails MeshError {
+  claim (fails :too_many_soundings) == (soundings.size > 536_870_912)
+
   if soundings.size > max_soundings { fail :too_many_soundings }
   (triangles, duplicates) = regions.triangulate(soundings, regions.usual_sizes) else fail :no_area
   Mesh { triangles, duplicates }

@@ -97,3 +97,9 @@ test "ties go the same way in tiles of the usual size" (seed: u16) {
   mesh = triangulate(soundings)
   expect audit.check(soundings, mesh.triangles, mesh.duplicates) succeeds
 }
+
+test "one sounding more than the limit is refused" {
+  // Nothing reads or writes these zeros, so they take no real memory.
+  expect triangulate(List.filled(536_870_913, at(0, 0))) fails :too_many_soundings
+  expect "{MeshError.too_many_soundings}" == "a mesh can have at most 536870912 soundings"
+}

@@ -30,6 +30,16 @@ pub fn slot_of(edge: Edge) -> Slot { edge >> 2 }
 pub fn side_of(edge: Edge) -> Int { Int(edge & 3) }
 fn edge_at(slot: Slot, side: u32) -> Edge { 4 * slot + side }
 
+// Up to the limit, each side of each site's two slots has its own edge, and no site is `infinity`.
+pub proof fn the_most_sites_can_be_numbered(site: Site, second: u32, side: u32) {
+  require site < max_sites, second <= 1, side < 3
+
+  spec slot = 2 * site + second
+  claim site != infinity and 4 * slot + side <= Edge.max_value()
+  claim slot_of(edge_at(first_slot(site) + second, side)) == slot
+  claim side_of(edge_at(first_slot(site) + second, side)) == side
+}
+
 // Returns a slot that holds a triangle once the site is in, usually one that's near it.
 pub fn first_slot(site: Site) -> Slot { 2 * site }
 
