@@ -1,6 +1,8 @@
 // Rectangles of the grid that come from halving it again and again, by x and by y in turn. They
 // depend on no survey, so a position and a level are enough to name one.
 
+part proofs/cell
+
 import big { Integer }
 import ./geometry { Point }
 
@@ -10,17 +12,24 @@ pub type Level = Int where 0 <= it <= 64
 // Floats can hold the distances within a cell of this level exactly. Its sides are 2^23 long.
 pub const max_float_level = 46
 
-pub data Cell { corner: Point, level: Level }  // The corner has the least x and y.
+// The corner has the least x and y.
+pub type Cell { pub readonly corner: Point, pub readonly level: Level }
+  claim @corner.x == round_down(@corner.x, @level / 2)
+  claim @corner.y == round_down(@corner.y, (@level + 1) / 2)
 
 pub const whole_grid = Cell { corner: Point { x: i32.min_value(), y: i32.min_value() }, level: 64 }
 
 pub fn Cell.around(point: Point, level: Level) -> Cell {
+  claim result.level == level and result.has(point)
+
   x = round_down(point.x, level / 2)
   y = round_down(point.y, (level + 1) / 2)
   Cell { corner: Point { x, y }, level }
 }
 
-fn round_down(coordinate: i32, bits: Int) -> i32 {
+type Bits = Int where 0 <= it <= 32
+
+fn round_down(coordinate: i32, bits: Bits) -> i32 {
   i32((((Int(coordinate) - i32.min_value()) >> bits) << bits) + i32.min_value())
 }
 
@@ -35,6 +44,12 @@ pub fn Cell.has(self, point: Point) -> Bool {
 // Returns the halves in the order of `rank`.
 pub fn Cell.halves(self) -> [Cell; 2] {
   require @level > 0
+
+  // Each of the cell's positions is in just one half, and no other position is in either.
+  claim every half in result { half.level == @level - 1 }
+  claim every point: Point {
+    Int(result[0].has(point)) + Int(result[1].has(point)) == Int(@has(point))
+  }
 
   first = Cell { corner: @corner, level: @level - 1 }
   corner = if @level % 2 == 0 {
