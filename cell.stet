@@ -3,7 +3,8 @@
 
 part proofs/cell
 
-import big { Integer }
+must not panic
+
 import ./geometry { Point }
 
 // A cell of level n has 2^n positions.
@@ -81,50 +82,100 @@ pub fn level_joining(a: Int, b: Int) -> Level { u64.wrap(a ^ b).bit_width() }
 
 // Says whether the circle through a, b and c, which run counterclockwise, stays short of the
 // nearest rows and columns outside the cell. If so, no sounding outside the cell can affect their
-// triangle. The answer is exact.
+// triangle.
 pub fn Cell.holds_circle(self, a: Point, b: Point, c: Point) -> Bool {
   require @level <= max_float_level
 
-  if not (@has(a) & @has(b) & @has(c)) { return false }
+  claim result == (@has(a) and @has(b) and @has(c) and @is_around(exact_disc(a, b, c)))
 
-  // From a, the centre is at (east, north) / scale. `margin` is how far the circle is from the
-  // nearest of those rows and columns, times `scale`.
-  (ux, uy) = (F64(b.x - a.x), F64(b.y - a.y))
-  (vx, vy) = (F64(c.x - a.x), F64(c.y - a.y))
-  (u, v, scale) = (ux * ux + uy * uy, vx * vx + vy * vy, 2.0 * (ux * vy - uy * vx))
-  (east, north) = (vy * u - uy * v, ux * v - vx * u)
-  [left, right, below, above] = @room_around(a)
-  margin = min(
-    min(scale * F64(left) + east, scale * F64(right) - east),
-    min(scale * F64(below) + north, scale * F64(above) - north),
-  ) - (east * east + north * north).sqrt()
-
-  // Up to `east` and `north` nothing is rounded. After that, the errors in a margin that's near 0
-  // add up to less than 2^-49 of this sum.
-  magnitude = (vx.abs() + vy.abs()) * u + (ux.abs() + uy.abs()) * v
-  if margin.abs() > magnitude / F64(1 << 46) { margin > 0.0 } else { @holds_exactly(a, b, c) }
+  if not (@has(a) and @has(b) and @has(c)) { return false }
+  (x, y) = (Int(a.x) - @corner.x, Int(a.y) - @corner.y)
+  stays_short(
+    Step { x: Int(b.x) - a.x, y: Int(b.y) - a.y },
+    Step { x: Int(c.x) - a.x, y: Int(c.y) - a.y },
+    Step { x: -1 - x, y: -1 - y },
+    Step { x: @width() - x, y: @height() - y },
+  )
 }
 
-fn Cell.room_around(self, point: Point) -> [Int; 4] {
-  (x, y) = (Int(point.x) - @corner.x, Int(point.y) - @corner.y)
-  [x + 1, @width() - x, y + 1, @height() - y]
-}
+// The step from one position to another, within a cell of `max_float_level` or just outside it.
+pub data Step { x: Distance, y: Distance }
 
-fn Cell.holds_exactly(self, a: Point, b: Point, c: Point) -> Bool {
-  (ux, uy) = (i128(b.x) - a.x, i128(b.y) - a.y)
-  (vx, vy) = (i128(c.x) - a.x, i128(c.y) - a.y)
-  (u, v, scale) = (ux * ux + uy * uy, vx * vx + vy * vy, 2 * (ux * vy - uy * vx))
-  (east, north) = (vy * u - uy * v, ux * v - vx * u)
-  [left, right, below, above] = @room_around(a)
+type Distance = Int where -(1 << 23) - 1 <= it <= (1 << 23) + 1
+
+// Takes the steps from a triangle's first corner to its others, and to a rectangle's least and
+// greatest corners. Says whether the triangle's circle is strictly inside the rectangle.
+fn stays_short(u: Step, v: Step, least: Step, greatest: Step) -> Bool {
+  claim result
+    == disc_through(u.x, u.y, v.x, v.y).is_within(least.x, least.y, greatest.x, greatest.y)
+
+  (uu, vv) = (u.x * u.x + u.y * u.y, v.x * v.x + v.y * v.y)
+  scale = i128(2 * (u.x * v.y - u.y * v.x))
+  (east, north) = (i128(v.y) * uu - i128(u.y) * vv, i128(u.x) * vv - i128(v.x) * uu)
   room = min(
-    min(scale * left + east, scale * right - east),
-    min(scale * below + north, scale * above - north),
+    min(east - scale * least.x, scale * greatest.x - east),
+    min(north - scale * least.y, scale * greatest.y - north),
   )
 
-  room > 0 and squared(room).compare(squared(east).add(squared(north))) > 0
+  is_beyond(room, east, north)
 }
 
-fn squared(n: i128) -> Integer {
-  wide = Integer.from_int(Int(n >> 32)).mul_int(1 << 32).add_int(Int(n & 0xffff_ffff))
-  wide.mul(wide)
+type Wide = i128 where -(1 << 74) <= it <= 1 << 74
+
+// Says whether `room` is more than the length of (east, north). The squares can take 148 bits, so
+// they're added up as `high * 2^32 + low`.
+fn is_beyond(room: Wide, east: Wide, north: Wide) -> Bool {
+  claim result == (room > root(east * east + north * north))
+
+  proof beyond_the_root(room, east * east + north * north)
+  (room_high, room_low) = squared(room)
+  (east_high, east_low) = squared(east)
+  (north_high, north_low) = squared(north)
+  high = room_high - east_high - north_high
+  room > 0 and high > (east_low + north_low - room_low) >> 32
+}
+
+inline fn squared(n: Wide) -> (i128, i128) {
+  claim result.0 * (1 << 32) + result.1 == n * n
+
+  low = n & 0xffff_ffff
+  ((n >> 32) * (n + low), low * low)
+}
+
+// A circle in unbounded integers, with every length multiplied by `scale`. Its centre is at `east`
+// and `north`. The radius is rounded down, which doesn't change which whole numbers exceed it.
+pub spec data Disc { east: Int, north: Int, radius: Int, scale: Int }
+
+// The circle through the origin, u and v.
+pub spec fn disc_through(ux: Int, uy: Int, vx: Int, vy: Int) -> Disc {
+  (uu, vv) = (ux * ux + uy * uy, vx * vx + vy * vy)
+  (east, north) = (vy * uu - uy * vv, ux * vv - vx * uu)
+  Disc { east, north, radius: root(east * east + north * north), scale: 2 * (ux * vy - uy * vx) }
+}
+
+spec fn exact_disc(a: Point, b: Point, c: Point) -> Disc {
+  disc = disc_through(b.x - a.x, b.y - a.y, c.x - a.x, c.y - a.y)
+  Disc { ..disc, east: disc.east + disc.scale * a.x, north: disc.north + disc.scale * a.y }
+}
+
+pub spec fn Disc.is_within(self, left: Int, bottom: Int, right: Int, top: Int) -> Bool {
+  @scale * left < @east - @radius
+    and @east + @radius < @scale * right
+    and @scale * bottom < @north - @radius
+    and @north + @radius < @scale * top
+}
+
+spec fn Cell.is_around(self, disc: Disc) -> Bool {
+  disc.is_within(@corner.x - 1, @corner.y - 1, @corner.x + @width(), @corner.y + @height())
+}
+
+// The square root, rounded down.
+pub spec fn root(n: Int) -> Int {
+  opaque
+
+  claim result >= 0 and if n >= 0 { result * result <= n < (result + 1) * (result + 1) }
+
+  if n <= 0 { return 0 }
+  less = root(n - 1)
+  if (less + 1) * (less + 1) <= n { less + 1 } else { less }
 }

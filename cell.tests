@@ -1,3 +1,4 @@
+import big { Integer }
 import random
 import ./checks/surveys
 
@@ -49,7 +50,7 @@ test "a circle that just touches a row or a column outside the cell isn't held" 
   }
 }
 
-test "floats give the exact answer, for triangles of any size and shape" (seed: u32) {
+test "big integers give the same answer, for triangles of any size and shape" (seed: u32) {
   var rng = random.new(seed)
   cell = Cell.around(at(0, 0), rng.between(2, max_float_level))
   for _ in 0..20 {
@@ -62,7 +63,7 @@ test "floats give the exact answer, for triangles of any size and shape" (seed: 
   }
 }
 
-test "floats give the exact answer for large circles that touch a cell's edge" (seed: u8) {
+test "big integers give the same answer for large circles that touch a cell's edge" (seed: u8) {
   for hoop in surveys.make(:hoops, 384, seed).chunks(3) {
     [a, b, c] = hoop else panic("there are three")
     if geometry.orientation(a, b, c) <= 0 { continue }
@@ -70,3 +71,22 @@ test "floats give the exact answer for large circles that touch a cell's edge" (
     expect cell.holds_circle(a, b, c) == cell.holds_exactly(a, b, c)
   }
 }
+
+// The plain version, in big integers.
+fn Cell.holds_exactly(self, a: Point, b: Point, c: Point) -> Bool {
+  if not (@has(a) and @has(b) and @has(c)) { return false }
+  (ux, uy) = (i128(b.x) - a.x, i128(b.y) - a.y)
+  (vx, vy) = (i128(c.x) - a.x, i128(c.y) - a.y)
+  (u, v, scale) = (ux * ux + uy * uy, vx * vx + vy * vy, 2 * (ux * vy - uy * vx))
+  (east, north) = (vy * u - uy * v, ux * v - vx * u)
+  (x, y) = (Int(a.x) - @corner.x, Int(a.y) - @corner.y)
+  (left, right, below, above) = (x + 1, @width() - x, y + 1, @height() - y)
+  room = min(
+    min(scale * left + east, scale * right - east),
+    min(scale * below + north, scale * above - north),
+  )
+
+  room > 0 and big_square(room).compare(big_square(east).add(big_square(north))) > 0
+}
+
+fn big_square(n: i128) -> Integer { Integer.from_i128(n).mul(Integer.from_i128(n)) }

@@ -111,15 +111,15 @@ inline fn circle_term(u: Offset, v: Offset, w: Offset) -> (i128, i128) {
 
 // The textbook formulas, in unbounded integers.
 
-spec fn exact_orientation(a: Point, b: Point, c: Point) -> Int {
+pub spec fn exact_orientation(a: Point, b: Point, c: Point) -> Int {
   a.x * (b.y - c.y) + b.x * (c.y - a.y) + c.x * (a.y - b.y)
 }
 
-spec fn exact_circle(a: Point, b: Point, c: Point, p: Point) -> Int {
+pub spec fn exact_circle(a: Point, b: Point, c: Point, p: Point) -> Int {
   lifted_determinant(a.x - p.x, a.y - p.y, b.x - p.x, b.y - p.y, c.x - p.x, c.y - p.y)
 }
 
-spec fn lifted_determinant(ux: Int, uy: Int, vx: Int, vy: Int, wx: Int, wy: Int) -> Int {
+pub spec fn lifted_determinant(ux: Int, uy: Int, vx: Int, vy: Int, wx: Int, wy: Int) -> Int {
   (ux * ux + uy * uy) * (vx * wy - vy * wx)
     - (vx * vx + vy * vy) * (ux * wy - uy * wx)
     + (wx * wx + wy * wy) * (ux * vy - uy * vx)

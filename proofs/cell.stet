@@ -71,3 +71,86 @@ proof fn halves_follow_each_other(corner: Point, level: Level, second: Point) {
 
   claim rank(second) == rank(corner) + (1 << (level - 1)) by bits
 }
+
+// A triangle that's closed in a cell is never spoiled, or tied, by a sounding outside that cell.
+pub proof fn nothing_outside_reaches_a_held_circle(
+  cell: Cell,
+  a: Point,
+  b: Point,
+  c: Point,
+  p: Point,
+) {
+  require cell.level <= max_float_level, cell.holds_circle(a, b, c), not cell.has(p)
+
+  claim geometry.orientation(a, b, c) > 0
+  claim geometry.circle_side(a, b, c, p) < 0
+
+  spec (ux, uy, vx, vy) = (b.x - a.x, b.y - a.y, c.x - a.x, c.y - a.y)
+  spec (disc, from_a) = (exact_disc(a, b, c), disc_through(ux, uy, vx, vy))
+  spec square = from_a.east * from_a.east + from_a.north * from_a.north
+  spec (x, y) = (disc.scale * p.x - disc.east, disc.scale * p.y - disc.north)
+  prove disc.scale == 2 * geometry.exact_orientation(a, b, c)
+  outside_is_beyond(cell, disc, p)
+  beyond_the_root(x.abs(), square)
+  beyond_the_root(y.abs(), square)
+  prove x * x + y * y > square
+  distance_gives_the_determinant(ux, uy, vx, vy, p.x - a.x, p.y - a.y)
+  prove disc.scale * geometry.exact_circle(a, b, c, p) < 0
+  prove geometry.exact_circle(a, b, c, p) < 0
+}
+
+proof fn outside_is_beyond(cell: Cell, disc: Disc, p: Point) {
+  require disc.radius >= 0, cell.is_around(disc), not cell.has(p)
+
+  claim disc.scale > 0
+  claim max((disc.scale * p.x - disc.east).abs(), (disc.scale * p.y - disc.north).abs())
+    > disc.radius
+}
+
+proof fn distance_gives_the_determinant(ux: Int, uy: Int, vx: Int, vy: Int, px: Int, py: Int) {
+  spec disc = disc_through(ux, uy, vx, vy)
+  spec (east, north, scale) = (disc.east, disc.north, disc.scale)
+  spec (x, y) = (scale * px - east, scale * py - north)
+  claim east * east + north * north - (x * x + y * y)
+    == 2 * scale * geometry.lifted_determinant(-px, -py, ux - px, uy - py, vx - px, vy - py)
+}
+
+proof fn beyond_the_root(length: Int, square: Int) {
+  require square >= 0
+
+  claim (length > root(square)) == (length > 0 and length * length > square)
+}
+
+// A seam's triangle can turn up again in a larger cell, and start at another corner. If it was
+// closed before, it has to be recognized.
+pub proof fn a_held_circle_stays_held(inner: Cell, outer: Cell, a: Point, b: Point, c: Point) {
+  require inner.level <= outer.level <= max_float_level, outer.has(a)
+
+  claim inner.holds_circle(a, b, c) == inner.holds_circle(b, c, a)
+  claim if inner.holds_circle(a, b, c) { outer.holds_circle(a, b, c) }
+
+  prove exact_disc(a, b, c) == exact_disc(b, c, a)
+
+  if inner.holds_circle(a, b, c) {
+    cells_are_nested(inner, outer, a)
+    a_larger_cell_is_around_too(inner, outer, exact_disc(a, b, c))
+  }
+}
+
+proof fn a_larger_cell_is_around_too(inner: Cell, outer: Cell, disc: Disc) {
+  require disc.radius >= 0, inner.is_around(disc), inner.lies_in(outer)
+
+  claim outer.is_around(disc)
+
+  prove disc.scale > 0
+}
+
+// A tile measures from its cell's corner, and gets the same answers as in the grid's coordinates.
+pub proof fn the_origin_doesnt_matter(one: Cell, other: Cell, here: [Point; 3], there: [Point; 3]) {
+  require one.level == other.level <= max_float_level
+  require every k in 0..3 { here[k].x - one.corner.x == there[k].x - other.corner.x }
+  require every k in 0..3 { here[k].y - one.corner.y == there[k].y - other.corner.y }
+
+  claim one.holds_circle(here[0], here[1], here[2])
+    == other.holds_circle(there[0], there[1], there[2])
+}
