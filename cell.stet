@@ -101,7 +101,9 @@ pub fn Cell.holds_circle(self, a: Point, b: Point, c: Point) -> Bool {
 // The step from one position to another, within a cell of `max_float_level` or just outside it.
 pub data Step { x: Distance, y: Distance }
 
-type Distance = Int where -(1 << 23) - 1 <= it <= (1 << 23) + 1
+pub type Distance = Int where -max_distance <= it <= max_distance
+
+pub const max_distance = (1 << (max_float_level / 2)) + 1
 
 // Takes the steps from a triangle's first corner to its others, and to a rectangle's least and
 // greatest corners. Says whether the triangle's circle is strictly inside the rectangle.
