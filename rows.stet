@@ -1,7 +1,7 @@
 // Sixteen values side by side, which a `simd fn` keeps in vector registers, and the tests on points
 // that are done a row at a time.
 
-part proofs/circle_depth
+part proofs/circle_depth, proofs/near_circle
 
 import masks { Lane16 }
 import cpu/filters
@@ -95,25 +95,38 @@ pub inline fn circle_depth(u: Offset, v: Offset, w: Offset) -> Estimate {
   }
 }
 
-// `near_circle_depth` can be used if an estimate's error is below this.
-pub const near_error: F32 = F32(1 << 31)
+// Says whether the determinant is surely below 2^31 in size, so that `near_in_circle` can be used.
+pub inline fn Estimate.is_small(self) -> Bool { @value.abs() + @error < 2.14e9 }
 
-// For corners that run counterclockwise, this is positive just when `geometry.in_circle` is true.
-// They have to be so near that every step is a whole number below 2^53, which an F64 holds exactly.
-pub inline fn near_circle_depth(u: Offset, v: Offset, w: Offset) -> F64 {
-  (ux, uy, vx, vy, wx, wy) = (F64(u.x), F64(u.y), F64(v.x), F64(v.y), F64(w.x), F64(w.y))
-  (facing_u, facing_v, facing_w) = (vx * wy - vy * wx, wx * uy - wy * ux, ux * vy - uy * vx)
-  depth =
-    (ux * ux + uy * uy) * facing_u + (vx * vx + vy * vy) * facing_v + (wx * wx + wy * wy) * facing_w
-
-  // A tie goes by which of the four is last, by x and then y. The point's own place is 0.
-  (u_place, v_place, w_place) = (ux * x_weight + uy, vx * x_weight + vy, wx * x_weight + wy)
-  (place, facing) = if u_place > v_place { (u_place, facing_u) } else { (v_place, facing_v) }
-  (last, tie) = if place > w_place { (place, facing) } else { (w_place, facing_w) }
-  if depth != 0.0 { depth } else if last > 0.0 { tie } else { last }
+// Gives `geometry.in_circle`'s answer, ties included, if the estimate for these offsets is small.
+// It only works out the lowest 32 bits of each number, since those are then the whole answer.
+pub inline fn near_in_circle(u: Offset, v: Offset, w: Offset) -> Bool {
+  wrapping_in_circle(u.as_point(), v.as_point(), w.as_point())
 }
 
-const x_weight = F64(1 << 26)  // This is more than any difference in y.
+inline fn Offset.as_point(self) -> Point { Point { x: whole(@x), y: whole(@y) } }
+inline fn whole(x: F32) -> i32 { i32(x.to_int_clamped(-(1 << 24), 1 << 24)) }
+
+inline fn wrapping_in_circle(a: Point, b: Point, c: Point) -> Bool {
+  (facing_a, facing_b, facing_c) =
+    (wrapping_cross(b, c), wrapping_cross(c, a), wrapping_cross(a, b))
+  depth = wrapping_square(a) *% facing_a
+    +% wrapping_square(b) *% facing_b
+    +% wrapping_square(c) *% facing_c
+
+  // A tie goes by which of the four is last, as in `geometry.wins_tie`.
+  (later, facing) = if follows(a, b) { (a, facing_a) } else { (b, facing_b) }
+  (last, tie) = if follows(later, c) { (later, facing) } else { (c, facing_c) }
+  (depth > 0) | ((depth == 0) & follows(last, origin) & (tie > 0))
+}
+
+const origin = Point { x: 0, y: 0 }
+
+inline fn wrapping_square(a: Point) -> i32 { a.x *% a.x +% a.y *% a.y }
+inline fn wrapping_cross(a: Point, b: Point) -> i32 { a.x *% b.y -% a.y *% b.x }
+
+// This is `b.precedes(a)`, with no branches.
+inline fn follows(a: Point, b: Point) -> Bool { (a.x > b.x) | ((a.x == b.x) & (a.y > b.y)) }
 
 const eight_roundings: F32 = 8.0 / F32(1 << 24)
 

@@ -6,8 +6,6 @@ import ./geometry { Point }
 
 type Exact = Int where -(1 << 24) <= it <= 1 << 24
 
-const origin = Point { x: 0, y: 0 }
-
 fn at(x: Int, y: Int) -> Point { Point { x: i32(x), y: i32(y) } }
 fn offset(point: Point) -> Offset { Offset { x: F32(point.x), y: F32(point.y) } }
 
@@ -84,8 +82,10 @@ test "near points get the exact test's answer, ties included" {
     for b in corners {
       for c in corners.filter(c => geometry.orientation(a, b, c) > 0) {
         (u, v, w) = (offset(a), offset(b), offset(c))
-        expect circle_depth(u, v, w).error < near_error
-        expect (near_circle_depth(u, v, w) > 0.0) == geometry.in_circle(a, b, c, origin)
+        depth = circle_depth(u, v, w)
+        expect depth.is_small() or depth.value.abs() > depth.error
+        is_inside = if depth.is_small() { near_in_circle(u, v, w) } else { depth.value > 0.0 }
+        expect is_inside == geometry.in_circle(a, b, c, origin)
       }
     }
   }
@@ -99,8 +99,8 @@ test "a tie goes by x before y, even if one corner is very far away" (seed: u8) 
       for _ in 0..3 {
         corners.rotate_left(1)
         (u, v, w) = (offset(corners[0]), offset(corners[1]), offset(corners[2]))
-        if circle_depth(u, v, w).error >= near_error { continue }
-        expect (near_circle_depth(u, v, w) > 0.0)
+        if not circle_depth(u, v, w).is_small() { continue }
+        expect near_in_circle(u, v, w)
           == geometry.in_circle(corners[0], corners[1], corners[2], origin)
       }
     }

@@ -292,15 +292,13 @@ inline fn Tile.probe(
   unclear = live & ~(inside | outside)
   if unclear != 0 {
     // On a grid, about one test in ten is a tie, and its points are close together.
-    near = unclear & bitmask_x16(k => error[k] < rows.near_error)
-    var exact = [F32(0); rows.width]
-    for k in 0..rows.width {
-      exact[k] = F32(
-        rows.near_circle_depth(offset(end[k], p[k]), offset(start[k], p[k]), offset(apex[k], p[k]))
-      )
-    }
+    near = unclear & bitmask_x16(k => rows.Estimate { value: depth[k], error: error[k] }.is_small())
+    exact = row(k => {
+      u32(rows.near_in_circle(offset(end[k], p[k]), offset(start[k], p[k]), offset(apex[k], p[k])))
+    })
 
-    is_inside = bitmask_x16(k => exact[k] > 0.0)
+    is_inside = bitmask_x16(k => exact[k] != 0)
+
     inside |= near & is_inside
     outside |= near & ~is_inside
     @rounds.doubtful.pack(counts.doubtful, borders, unclear & ~near)

@@ -38,6 +38,13 @@ pub proof fn real_sign(n: Int) {
   }
 }
 
+pub proof fn real_limits(n: Int) {
+  require has_bits(n, 104)
+
+  claim if real(n).abs() <= 2.145e9 { -(1 << 31) < n < 1 << 31 }
+  claim if real(n).abs() <= 1e18 { has_bits(n, 60) }
+}
+
 // Says whether `sum` is x + y, but for the rounding in `real`.
 pub spec fn adds_up(x: F64, y: F64, sum: F64) -> Bool {
   is_near(sum, x + y, (x.abs() + y.abs()) * 1e-13 + 1e-19)
