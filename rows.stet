@@ -1,7 +1,7 @@
 // Sixteen values side by side, which a `simd fn` keeps in vector registers, and the tests on points
 // that are done a row at a time.
 
-part proofs/circle_depth, proofs/near_circle
+part proofs/circle_depth, proofs/near_circle, proofs/turn
 
 import masks { Lane16 }
 import cpu/filters
