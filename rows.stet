@@ -1,11 +1,12 @@
 // Sixteen values side by side, which a `simd fn` keeps in vector registers, and the tests on points
 // that are done a row at a time.
 
-part proofs/circle_depth, proofs/near_circle, proofs/turn
+part proofs/circle_depth, proofs/near_circle, proofs/turn, proofs/clearance
+part proofs/clearance_centre, proofs/clearance_scale, proofs/clearance_gap, proofs/clearance_radius
 
 import masks { Lane16 }
 import cpu/filters
-import ./cell { Distance, Step }
+import ./cell { Cell, Distance, Step }
 import ./geometry { Point }
 import ./proofs/bounds
 import ./proofs/rounding { is_near, real }
@@ -137,19 +138,21 @@ inline fn cross(u: Offset, v: Offset) -> F32 { u.x.mul_add(v.y, -(u.y * v.x)) }
 // The centre is `east` and `north` of the first corner.
 pub type Circle { east: F32, north: F32, radius: F32, scale: F32, error: F32 }
 
+// Without this factor, which rounds nothing, the radius's square could overflow.
+const shrink: F32 = 1.0 / F32(1 << 24)
+const twice_shrink = 2.0 * shrink
+
 // Takes the offsets from the first corner to the others, which run counterclockwise.
 pub inline fn Circle.through(u: Offset, v: Offset) -> Circle {
-  // Without this factor, which rounds nothing, the radius's square could overflow.
-  shrink = F32(1) / F32(1 << 24)
   (uu, vv, product) = (square(u) * shrink, square(v) * shrink, u.y * v.x)
   (east, north) = (v.y * uu - u.y * vv, u.x * vv - v.x * uu)
   Circle {
     east,
     north,
     radius: (east * east + north * north).sqrt(),
-    scale: (u.x.mul_add(v.y, -product) - u.y.mul_add(v.x, -product)) * (2.0 * shrink),
+    scale: (u.x.mul_add(v.y, -product) - u.y.mul_add(v.x, -product)) * twice_shrink,
 
-    // The errors in a clearance that's near 0 add up to less than 20 roundings of this sum.
+    // The errors in a clearance that's near 0 add up to less than 32 roundings of this sum.
     error: ((v.x.abs() + v.y.abs()) * uu + (u.x.abs() + u.y.abs()) * vv) * (4.0 * eight_roundings),
   }
 }

@@ -19,14 +19,14 @@ pub proof fn add(x: F64, a: Int, s: F64, e: F64, y: F64, b: Int, t: F64, f: F64)
   require is_about(x, a, s, e), is_about(y, b, t, f)
   require has_bits(a + b, 102), s + t <= 9e30, e + f <= 9e30
 
-  claim is_about(x + y, a + b, (s + t) * 1.001, (e + f) * 1.002)
+  claim is_about(x + y, a + b, (s + t) * 1.001, (e + f) * 1.0015)
 
   rounding.real_sum(a, b)
   sizes_add(x, y, s, t)
   sizes_add(real(a), real(b), s, t)
   errors_add(x, real(a), s, e, y, real(b), t, f)
   sum_is_close(real(a + b), real(a), s, e, real(b), t, f)
-  chain(x + y, real(a) + real(b), real(a + b), (e + f) * 1.0001, (e + f) * 0.0002, (e + f) * 1.002)
+  chain(x + y, real(a) + real(b), real(a + b), (e + f) * 1.0001, (e + f) * 0.0002, (e + f) * 1.0015)
 }
 
 proof fn sizes_add(x: F64, y: F64, s: F64, t: F64) {
@@ -55,14 +55,25 @@ proof fn sum_is_close(sum: F64, a: F64, s: F64, e: F64, b: F64, t: F64, f: F64) 
   claim sum.abs() <= (s + t) * 1.001
 }
 
-// Moves from x to y, which is usually x after some more rounding.
-pub proof fn nudge(x: F64, n: Int, s: F64, e: F64, y: F64, distance: F64) {
-  require is_about(x, n, s, e), is_near(y, x, distance), y.abs() <= 1e32
-  require 1e-10 <= distance <= s * 0.0001, s <= 9e30, e <= 9e30
+pub proof fn subtract(x: F64, a: Int, s: F64, e: F64, y: F64, b: Int, t: F64, f: F64) {
+  require is_about(x, a, s, e), is_about(y, b, t, f)
+  require has_bits(a - b, 102), s + t <= 9e30, e + f <= 8e30
 
-  claim is_about(y, n, s * 1.001, (e + distance) * 1.002)
+  claim is_about(x - y, a - b, (s + t) * 1.001, (e + f) * 1.002)
 
-  chain(y, x, real(n), distance, e, (e + distance) * 1.002)
+  negate(y, b, t, f)
+  add(x, a, s, e, -y, -b, t, f * 1.0001)
+  prove (e + f * 1.0001) * 1.0015 <= (e + f) * 1.002
+}
+
+proof fn negate(x: F64, n: Int, size: F64, error: F64) {
+  require is_about(x, n, size, error), error <= 9e30
+
+  claim is_about(-x, -n, size, error * 1.0001)
+
+  rounding.real_absolute(n)
+  rounding.real_absolute(-n)
+  prove real(-n) == -real(n)
 }
 
 pub proof fn chain(a: F64, b: F64, c: F64, first: F64, second: F64, total: F64) {

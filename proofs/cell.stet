@@ -85,6 +85,30 @@ pub proof fn nothing_outside_reaches_a_held_circle(
   claim geometry.orientation(a, b, c) > 0
   claim geometry.circle_side(a, b, c, p) < 0
 
+  outside_the_circle(cell, a, b, c, p)
+}
+
+// The same answer, in the terms that a tile has: steps from the first corner.
+pub proof fn held_means_within(cell: Cell, a: Point, b: Point, c: Point) {
+  require cell.level <= max_float_level
+
+  spec (left, bottom) = (cell.corner.x - 1 - a.x, cell.corner.y - 1 - a.y)
+  spec disc = disc_through(b.x - a.x, b.y - a.y, c.x - a.x, c.y - a.y)
+  claim cell.holds_circle(a, b, c)
+    == disc.is_within(left, bottom, left + 1 + cell.width(), bottom + 1 + cell.height())
+
+  if cell.is_around(exact_disc(a, b, c)) {
+    if not cell.has(a) { outside_the_circle(cell, a, b, c, a) }
+    if not cell.has(b) { outside_the_circle(cell, a, b, c, b) }
+    if not cell.has(c) { outside_the_circle(cell, a, b, c, c) }
+  }
+}
+
+proof fn outside_the_circle(cell: Cell, a: Point, b: Point, c: Point, p: Point) {
+  require cell.is_around(exact_disc(a, b, c)), not cell.has(p)
+
+  claim geometry.exact_orientation(a, b, c) > 0 and geometry.exact_circle(a, b, c, p) < 0
+
   spec (ux, uy, vx, vy) = (b.x - a.x, b.y - a.y, c.x - a.x, c.y - a.y)
   spec (disc, from_a) = (exact_disc(a, b, c), disc_through(ux, uy, vx, vy))
   spec square = from_a.east * from_a.east + from_a.north * from_a.north
@@ -96,7 +120,6 @@ pub proof fn nothing_outside_reaches_a_held_circle(
   prove x * x + y * y > square
   distance_gives_the_determinant(ux, uy, vx, vy, p.x - a.x, p.y - a.y)
   prove disc.scale * geometry.exact_circle(a, b, c, p) < 0
-  prove geometry.exact_circle(a, b, c, p) < 0
 }
 
 proof fn outside_is_beyond(cell: Cell, disc: Disc, p: Point) {
@@ -115,7 +138,7 @@ proof fn distance_gives_the_determinant(ux: Int, uy: Int, vx: Int, vy: Int, px: 
     == 2 * scale * geometry.lifted_determinant(-px, -py, ux - px, uy - py, vx - px, vy - py)
 }
 
-proof fn beyond_the_root(length: Int, square: Int) {
+pub proof fn beyond_the_root(length: Int, square: Int) {
   require square >= 0
 
   claim (length > root(square)) == (length > 0 and length * length > square)

@@ -232,7 +232,7 @@ proof fn sum_is_accurate(
 
   spec (first, second, third) = (F64(uu) * F64(x), F64(vv) * F64(y), F64(ww) * F64(z))
   spec (e, f, g) = (p * 2.47e-7 * 1.002, q * 2.47e-7 * 1.002, r * 2.47e-7 * 1.002)
-  spec (s, h) = ((p * 1.001 + q * 1.001) * 1.001, (e + f) * 1.002)
+  spec (s, h) = ((p * 1.001 + q * 1.001) * 1.001, (e + f) * 1.0015)
   bounds.add(first, a, p * 1.001, e, second, b, q * 1.001, f)
   bounds.add(first + second, a + b, s, h, third, c, r * 1.001, g)
   sum_in_floats(uu, vv, ww, x, y, z)
@@ -251,7 +251,7 @@ proof fn sum_is_accurate(
     first + second + third,
     real(a + b + c),
     (p + q + r) * 1.82e-7,
-    (h + g) * 1.002,
+    (h + g) * 1.0015,
     F64(depth.error) * 0.97,
   )
 }
