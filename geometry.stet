@@ -145,3 +145,26 @@ pub proof fn any_corner_can_be_first(a: Point, b: Point, c: Point, p: Point) {
 
   claim in_circle(a, b, c, p) == in_circle(b, c, a, p)
 }
+
+// So a walk that ends on the triangle that holds a new point has found one that it replaces.
+pub proof fn a_triangle_is_inside_its_circle(a: Point, b: Point, c: Point, p: Point) {
+  require orientation(a, b, c) > 0, p != a, p != b, p != c
+  require orientation(p, a, b) >= 0, orientation(p, b, c) >= 0, orientation(p, c, a) >= 0
+
+  claim in_circle(a, b, c, p)
+
+  spec (x, y, z) =
+    (exact_orientation(p, b, c), exact_orientation(p, c, a), exact_orientation(p, a, b))
+  prove x + y + z == exact_orientation(a, b, c)
+  prove exact_circle(a, b, c, p)
+    == squared_distance(a, p) * x + squared_distance(b, p) * y + squared_distance(c, p) * z
+  prove squared_distance(a, p) * x >= x
+  prove squared_distance(b, p) * y >= y
+  prove squared_distance(c, p) * z >= z
+}
+
+spec fn squared_distance(a: Point, b: Point) -> Int {
+  claim if a != b { result >= 1 }
+
+  (a.x - b.x) * (a.x - b.x) + (a.y - b.y) * (a.y - b.y)
+}

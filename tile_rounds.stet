@@ -154,8 +154,7 @@ inline fn Tile.sides(self, links: Row) -> (Row, Row, Row) {
   )
 }
 
-// A walk crosses any edge that has the site beyond it, and stops early in any circle that clearly
-// holds the site. Returns how many lanes are still walking, and how many have arrived.
+// Returns how many lanes are still walking, and how many have arrived.
 inline fn Tile.locate(edit self, busy: Size) -> (Size, Size) {
   var walking = busy, arrived: Size = 0
   for _ in 0..steps_per_round {
@@ -166,11 +165,7 @@ inline fn Tile.locate(edit self, busy: Size) -> (Size, Size) {
       (p, a, b, c) = (@spots_of(lanes), @spots_of(first), @spots_of(second), @spots_of(third))
       next = row(k => {
         (u, v, w) = (offset(a[k], p[k]), offset(b[k], p[k]), offset(c[k], p[k]))
-        depth = rows.circle_depth(u, v, w)
-        past_third = if rows.turns_right(w, u) { third[k] } else { links[k] }
-        past_second = if rows.turns_right(v, w) { second[k] } else { past_third }
-        past_any = if rows.turns_right(u, v) { first[k] } else { past_second }
-        if depth.value > depth.error { links[k] } else { past_any }
+        next_link(u, v, w, links[k], (first[k], second[k], third[k]))
       })
 
       live = rows.first(walking - at)
@@ -185,6 +180,22 @@ inline fn Tile.locate(edit self, busy: Size) -> (Size, Size) {
   }
 
   (walking, arrived)
+}
+
+// A walk crosses any edge that has the site beyond it, and stops early in any circle that clearly
+// holds the site. This takes the offsets from the site to the corners of the triangle `here`.
+inline fn next_link(
+  u: Offset,
+  v: Offset,
+  w: Offset,
+  here: Link,
+  sides: (Link, Link, Link),
+) -> Link {
+  depth = rows.circle_depth(u, v, w)
+  past_third = if rows.turns_right(w, u) { sides.2 } else { here }
+  past_second = if rows.turns_right(v, w) { sides.1 } else { past_third }
+  past_any = if rows.turns_right(u, v) { sides.0 } else { past_second }
+  if depth.value > depth.error { here } else { past_any }
 }
 
 inline fn Walks.pack(edit self, at: Size, lanes: Row, links: Row, chosen: Mask) {
@@ -279,30 +290,11 @@ inline fn Tile.probe(
   live: Mask,
   edit counts: Counts,
 ) {
-  (end, start, apex, p) = spots
-  var depth = [F32(0); rows.width], error = [F32(0); rows.width]
-  for k in 0..rows.width {
-    estimate =
-      rows.circle_depth(offset(end[k], p[k]), offset(start[k], p[k]), offset(apex[k], p[k]))
-    (depth[k], error[k]) = (estimate.value, estimate.error)
-  }
-
-  var inside = bitmask_x16(k => depth[k] > error[k]) & live
-  var outside = bitmask_x16(k => depth[k] < -error[k]) & live
-  unclear = live & ~(inside | outside)
-  if unclear != 0 {
-    // On a grid, about one test in ten is a tie, and its points are close together.
-    near = unclear & bitmask_x16(k => rows.Estimate { value: depth[k], error: error[k] }.is_small())
-    exact = row(k => {
-      u32(rows.near_in_circle(offset(end[k], p[k]), offset(start[k], p[k]), offset(apex[k], p[k])))
-    })
-
-    is_inside = bitmask_x16(k => exact[k] != 0)
-
-    inside |= near & is_inside
-    outside |= near & ~is_inside
-    @rounds.doubtful.pack(counts.doubtful, borders, unclear & ~near)
-    counts.doubtful += (unclear & ~near).count_ones()
+  (inside, outside) = test_circles(spots.0, spots.1, spots.2, spots.3, live)
+  doubtful = live & ~(inside | outside)
+  if doubtful != 0 {
+    @rounds.doubtful.pack(counts.doubtful, borders, doubtful)
+    counts.doubtful += doubtful.count_ones()
   }
 
   @rounds.crossed.pack(counts.crossed, borders, inside)
@@ -310,6 +302,62 @@ inline fn Tile.probe(
   counts.crossed += inside.count_ones()
   @rounds.kept.pack(counts.kept, borders, outside)
   counts.kept += outside.count_ones()
+}
+
+// Returns where p is surely inside the circle through a, b and c, and where it's surely outside.
+inline fn test_circles(a: Spots, b: Spots, c: Spots, p: Spots, live: Mask) -> (Mask, Mask) {
+  claim every k in 0..rows.width {
+    if has_bit(result.0, k) { has_bit(live, k) and is_sure(a[k], b[k], c[k], p[k], true) }
+  }
+
+  claim every k in 0..rows.width {
+    if has_bit(result.1, k) { has_bit(live, k) and is_sure(a[k], b[k], c[k], p[k], false) }
+  }
+
+  var depth = [F32(0); rows.width], error = [F32(0); rows.width]
+  for k in 0..rows.width {
+    invariant every j in 0..k {
+      identical(
+        rows.Estimate { value: depth[j], error: error[j] },
+        depth_at(a[j], b[j], c[j], p[j]),
+      )
+    }
+
+    estimate = depth_at(a[k], b[k], c[k], p[k])
+    (depth[k], error[k]) = (estimate.value, estimate.error)
+  }
+
+  inside = bitmask_x16(k => depth[k] > error[k]) & live
+  outside = bitmask_x16(k => depth[k] < -error[k]) & live
+  unclear = live & ~(inside | outside)
+  if unclear == 0 { return (inside, outside) }
+
+  // On a grid, about one test in ten is a tie, and its points are close together.
+  near = unclear & bitmask_x16(k => rows.Estimate { value: depth[k], error: error[k] }.is_small())
+  is_inside = test_near_circles(a, b, c, p)
+  (inside | (near & is_inside), outside | (near & ~is_inside))
+}
+
+inline fn test_near_circles(a: Spots, b: Spots, c: Spots, p: Spots) -> Mask {
+  claim every k in 0..rows.width { has_bit(result, k) == is_near_inside(a[k], b[k], c[k], p[k]) }
+
+  // Making the mask in this loop too makes a grid take a tenth longer.
+  var answers = [u32(0); rows.width]
+  for k in 0..rows.width {
+    invariant every j in 0..k { (answers[j] != 0) == is_near_inside(a[j], b[j], c[j], p[j]) }
+
+    answers[k] = u32(is_near_inside(a[k], b[k], c[k], p[k]))
+  }
+
+  bitmask_x16(k => answers[k] != 0)
+}
+
+inline fn depth_at(a: Spot, b: Spot, c: Spot, p: Spot) -> rows.Estimate {
+  rows.circle_depth(offset(a, p), offset(b, p), offset(c, p))
+}
+
+inline fn is_near_inside(a: Spot, b: Spot, c: Spot, p: Spot) -> Bool {
+  rows.near_in_circle(offset(a, p), offset(b, p), offset(c, p))
 }
 
 // Moves each doubtful border to its proper queue, by the exact test and its rule for ties.
