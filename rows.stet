@@ -1,7 +1,7 @@
 // Sixteen values side by side, which a `simd fn` keeps in vector registers, and the tests on points
 // that are done a row at a time.
 
-part proofs/circle_depth, proofs/near_circle, proofs/turn, proofs/clearance
+part proofs/offsets, proofs/circle_depth, proofs/near_circle, proofs/turn, proofs/clearance
 part proofs/clearance_centre, proofs/clearance_scale, proofs/clearance_gap, proofs/clearance_radius
 
 import masks { Lane16 }
@@ -49,27 +49,6 @@ pub inline fn each_chosen(chosen: Mask, visit: fn(Lane16)) {
 
 // The step from one point to another, in whole numbers of at most 2^24, which an F32 holds exactly.
 pub data Offset { x: F32, y: F32 }
-
-// Says whether this is exactly the step from one position of a tile to another. The proofs of the
-// tests below start from that.
-pub spec fn Offset.leads(self, from: Point, to: Point) -> Bool {
-  (x, y) = (to.x - from.x, to.y - from.y)
-  x.abs() <= cell.max_distance and y.abs() <= cell.max_distance and @is_exactly(Step { x, y })
-}
-
-spec fn Offset.is_exactly(self, step: Step) -> Bool { equals(@x, step.x) and equals(@y, step.y) }
-
-// The prover substitutes by `identical`, and does arithmetic with `==`.
-spec fn equals(x: F32, n: Distance) -> Bool { identical(F64(x), F64(n)) and F64(x) == F64(n) }
-
-spec fn step(from: Point, to: Point) -> Step {
-  require (to.x - from.x).abs() <= cell.max_distance, (to.y - from.y).abs() <= cell.max_distance
-
-  Step { x: to.x - from.x, y: to.y - from.y }
-}
-
-spec fn exact_square(s: Step) -> Int { s.x * s.x + s.y * s.y }
-spec fn exact_cross(s: Step, t: Step) -> Int { s.x * t.y - s.y * t.x }
 
 // Says whether v points to the right of u. The answer is exact: `product` is rounded, but its error
 // is a whole number that's small enough to be found exactly, and rounding the other side can't take

@@ -123,3 +123,41 @@ test "of sites that want the same triangle, the highest goes in, and the others 
     expect waiting.sorted() == List.filled_by(left, site => site)
   }
 }
+
+// The proofs in proofs/tile_decisions.stet suppose what the next three tests check.
+
+const widest = 1 << (max_float_level / 2)
+
+type Coordinate = Int where -1 <= it <= widest
+
+fn is_exactly(x: F32, n: Int) -> Bool { F64(x).bits() == F64(n).bits() }
+
+fn expect_an_exact_offset(from: Point, to: Point) {
+  step = offset(spot_at(to.x, to.y), spot_at(from.x, from.y))
+  expect is_exactly(step.x, to.x - from.x) and is_exactly(step.y, to.y - from.y)
+}
+
+test "the offset between any two spots is exact" (xs: [Coordinate; 2], ys: [Coordinate; 2]) {
+  expect_an_exact_offset(at(xs[0], ys[0]), at(xs[1], ys[1]))
+}
+
+test "every coordinate of the widest tile is held exactly, and so is its offset from the frame" {
+  set_time_limit(120s)
+  for n in -1..=widest { expect_an_exact_offset(at(n, n), at(-1, widest)) }
+}
+
+test "the offsets to an earlier cell's sides are exact, at every level" (
+  x: Coordinate,
+  y: Coordinate,
+) {
+  for level in 0..=max_float_level {
+    cell = Cell.around(at(x, y), level)
+    (left, bottom) = (Int(cell.corner.x), Int(cell.corner.y))
+    for point in [at(x, y), cell.corner, at(left + cell.width() - 1, bottom + cell.height() - 1)] {
+      (low, high) = offsets_around(spot_at(point.x, point.y), u32(level))
+      expect is_exactly(low.x, left - 1 - point.x) and is_exactly(low.y, bottom - 1 - point.y)
+      expect is_exactly(high.x, left + cell.width() - point.x)
+      expect is_exactly(high.y, bottom + cell.height() - point.y)
+    }
+  }
+}

@@ -56,16 +56,22 @@ inline fn Tile.sources_at(self, slot: Int) -> [u32; 3] {
 type Kinds { open: Mask, covered: Mask, unclear: Mask }
 
 inline fn Tile.estimate_kinds(self, first: Row, second: Row, third: Row, greatest: Spot) -> Kinds {
-  (a, b, c) = (@spots_of(first), @spots_of(second), @spots_of(third))
   meshed = row(k => @meshed[site_of(first[k])])
+  kinds_of(@spots_of(first), @spots_of(second), @spots_of(third), meshed, greatest)
+}
+
+inline fn kinds_of(a: Spots, b: Spots, c: Spots, meshed: Row, greatest: Spot) -> Kinds {
+  claim every k in 0..rows.width {
+    result.follow(k, clearances(a[k], b[k], c[k], meshed[k], greatest))
+  }
+
   var outer = [F32(0); rows.width], inner = [F32(0); rows.width], error = [F32(0); rows.width]
   for k in 0..rows.width {
-    circle = rows.Circle.through(offset(b[k], a[k]), offset(c[k], a[k]))
-    in_cell = circle.clearance(offset(spot_at(-1, -1), a[k]), offset(greatest, a[k]))
-    (left, right) = span_around(x_of(a[k]), meshed[k] >> 1)
-    (below, above) = span_around(y_of(a[k]), (meshed[k] >> 1) + (meshed[k] & 1))
-    in_earlier = circle.clearance(Offset { x: left, y: below }, Offset { x: right, y: above })
-    (outer[k], inner[k], error[k]) = (in_cell.value, in_earlier.value, in_cell.error)
+    invariant every j in 0..k {
+      identical((outer[j], inner[j], error[j]), clearances(a[j], b[j], c[j], meshed[j], greatest))
+    }
+
+    (outer[k], inner[k], error[k]) = clearances(a[k], b[k], c[k], meshed[k], greatest)
   }
 
   Kinds {
@@ -73,6 +79,22 @@ inline fn Tile.estimate_kinds(self, first: Row, second: Row, third: Row, greates
     covered: bitmask_x16(k => inner[k] > 0.0),
     unclear: bitmask_x16(k => (outer[k].abs() <= error[k]) | (inner[k].abs() <= error[k])),
   }
+}
+
+// Estimates how far a triangle's circle stays inside the tile's cell, and inside the cell that its
+// first corner was last meshed in. The third number is the error of both.
+inline fn clearances(a: Spot, b: Spot, c: Spot, meshed: u32, greatest: Spot) -> (F32, F32, F32) {
+  circle = rows.Circle.through(offset(b, a), offset(c, a))
+  in_cell = circle.clearance(offset(spot_at(-1, -1), a), offset(greatest, a))
+  (low, high) = offsets_around(a, meshed)
+  (in_cell.value, circle.clearance(low, high).value, in_cell.error)
+}
+
+// Returns the offsets from a spot to just outside the corners of its cell of some level.
+inline fn offsets_around(spot: Spot, level: u32) -> (Offset, Offset) {
+  (left, right) = span_around(x_of(spot), level >> 1)
+  (below, above) = span_around(y_of(spot), (level >> 1) + (level & 1))
+  (Offset { x: left, y: below }, Offset { x: right, y: above })
 }
 
 // Returns the offsets from a coordinate to the nearest ones outside its block of 2^bits.

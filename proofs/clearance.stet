@@ -8,36 +8,31 @@ part of rows
 
 pub proof fn a_clear_clearance_is_right(
   area: Cell,
-  corners: [Point; 3],
-  outside: [Point; 2],
+  a: Point,
+  b: Point,
+  c: Point,
   u: Offset,
   v: Offset,
   least: Offset,
   greatest: Offset,
 ) {
-  spec (a, b, c) = (corners[0], corners[1], corners[2])
-
   require area.level <= cell.max_float_level, geometry.orientation(a, b, c) > 0
-  require outside[0].x == area.corner.x - 1, outside[1].x == area.corner.x + area.width()
-  require outside[0].y == area.corner.y - 1, outside[1].y == area.corner.y + area.height()
-  require u.leads(a, b), v.leads(a, c), least.leads(a, outside[0]), greatest.leads(a, outside[1])
+  require u.leads(a, b), v.leads(a, c), lead_outside(least, greatest, a, area)
 
   spec clearance = Circle.through(u, v).clearance(least, greatest)
-  claim if clearance.value > clearance.error { area.holds_circle(a, b, c) }
-  claim if clearance.value < -clearance.error { not area.holds_circle(a, b, c) }
+  spec is_clear = not clearance.value.abs() <= clearance.error
+  claim if is_clear { (clearance.value > 0.0) == area.holds_circle(a, b, c) }
+  claim if is_clear { (clearance.value < 0.0) == not area.holds_circle(a, b, c) }
 
+  spec (left, bottom) = (area.corner.x - 1 - a.x, area.corner.y - 1 - a.y)
+  spec (low, high) = (
+    Step { x: left, y: bottom },
+    Step { x: left + 1 + area.width(), y: bottom + 1 + area.height() },
+  )
   prove exact_cross(step(a, b), step(a, c)) == geometry.orientation(a, b, c)
   cell.held_means_within(area, a, b, c)
   circle_is_accurate(u, v, step(a, b), step(a, c))
-  clearance_is_accurate(
-    Circle.through(u, v),
-    step(a, b),
-    step(a, c),
-    least,
-    greatest,
-    step(a, outside[0]),
-    step(a, outside[1]),
-  )
+  clearance_is_accurate(Circle.through(u, v), step(a, b), step(a, c), least, greatest, low, high)
 }
 
 // Undoes the factor that keeps a circle's numbers from overflowing.
@@ -167,6 +162,7 @@ proof fn clearance_is_accurate(
 
   spec disc = cell.disc_through(s.x, s.y, t.x, t.y)
   spec clearance = circle.clearance(least, greatest)
+  claim clearance.error > 0.0 and F64(clearance.value).abs() <= 1e18
   claim if clearance.value > clearance.error { disc.is_within(low.x, low.y, high.x, high.y) }
   claim if clearance.value < -clearance.error { not disc.is_within(low.x, low.y, high.x, high.y) }
 
@@ -291,6 +287,7 @@ proof fn the_nearest_side_decides(a: F32, b: F32, c: F32, d: F32, radius: F32, e
   require 0.0 <= F64(radius) <= 1e16
 
   spec value = lesser(lesser(a, b), lesser(c, d)) - radius
+  claim F64(value).abs() <= 1e18
   claim if value > error {
     a - radius > error and b - radius > error and c - radius > error and d - radius > error
   }

@@ -61,3 +61,41 @@ pub proof fn walks_end_in_the_cavity(
     geometry.a_triangle_is_inside_its_circle(a, b, c, p)
   }
 }
+
+spec fn Kinds.follow(self, k: Int, estimates: (F32, F32, F32)) -> Bool {
+  (outer, inner, error) = estimates
+  has_bit(@open, k) == (outer < 0.0)
+    and has_bit(@covered, k) == (inner > 0.0)
+    and has_bit(@unclear, k) == (outer.abs() <= error or inner.abs() <= error)
+}
+
+// Unless floats leave it unclear, a triangle is open just if the tile's cell doesn't hold its
+// circle, and covered just if the earlier cell does. `kinds_of` claims what this requires of
+// `kinds`.
+pub proof fn kinds_are_exact(
+  kinds: Kinds,
+  k: Lane16,
+  spots: [Spot; 3],
+  greatest: Spot,
+  corners: [Point; 3],
+  own: Cell,
+  earlier: Cell,
+) {
+  require own.level <= max_float_level, earlier.level <= max_float_level
+
+  spec (a, b, c) = (corners[0], corners[1], corners[2])
+  spec (u, v) = (offset(spots[1], spots[0]), offset(spots[2], spots[0]))
+  spec (least, most) = (offset(spot_at(-1, -1), spots[0]), offset(greatest, spots[0]))
+  spec around = offsets_around(spots[0], u32(earlier.level))
+
+  require geometry.orientation(a, b, c) > 0, u.leads(a, b), v.leads(a, c)
+  require rows.lead_outside(least, most, a, own), rows.lead_outside(around.0, around.1, a, earlier)
+  require kinds.follow(k, clearances(spots[0], spots[1], spots[2], u32(earlier.level), greatest))
+  require not has_bit(kinds.unclear, k)
+
+  claim has_bit(kinds.open, k) == not own.holds_circle(a, b, c)
+  claim has_bit(kinds.covered, k) == earlier.holds_circle(a, b, c)
+
+  rows.a_clear_clearance_is_right(own, a, b, c, u, v, least, most)
+  rows.a_clear_clearance_is_right(earlier, a, b, c, u, v, around.0, around.1)
+}
