@@ -42,8 +42,17 @@ pub fn triangulate(soundings: [Point], sizes: TileSizes) -> (List<Triangle>, Lis
 
   // If tiles closed little, or most soundings were repeats, the room isn't worth keeping.
   if triangle_count < soundings.size { triangles.shrink_to_fit() }
+  closed_count = soundings.size - duplicates.size - open.size()
   var all_duplicates = duplicates
-  var others = try mesh_remainder(soundings, open, edit all_duplicates)
+  Remainder { triangles: kept, dropped_count } =
+    try mesh_remainder(soundings, open, edit all_duplicates)
+
+  // Each site inside the hull adds two triangles to any mesh. So the tiles have to have closed two
+  // for each site that they closed, and one for each that was dropped here. If they haven't, a
+  // triangle or a sounding was lost or doubled, and stopping is better than charting that.
+  if triangle_count != 2 * closed_count + dropped_count { panic("the seams don't add up") }
+
+  var others = kept
   if others.size > triangles.size { swap(edit triangles, edit others) }
   triangles.append(others)
   parallel.sort_by_int(edit all_duplicates, duplicate => Int(duplicate.index))
@@ -182,13 +191,15 @@ fn renamed(repeats: [Duplicate], names: [u32]) -> List<Duplicate> {
   repeats.map(repeat => Duplicate { index: names[repeat.index], first: names[repeat.first] })
 }
 
+type Remainder { triangles: List<Triangle>, dropped_count: Int }
+
 // Returns the triangles that no tile closed, or none if there's no area. The hull's corners are
 // always open, so that's the same as for all of the soundings.
 fn mesh_remainder(
   soundings: [Point],
   take open: OpenSites,
   edit duplicates: List<Duplicate>,
-) -> List<Triangle>? {
+) -> Remainder? {
   OpenSites { points, sources, meshed } = take open
   sites = arranged(points)
   duplicates.append(renamed(sites.duplicates, sources))
@@ -200,8 +211,9 @@ fn mesh_remainder(
     if level > 0 and is_covered(corners, level, soundings) { corners = dropped }
   })
 
+  count = triangles.size
   triangles.retain(corners => corners != dropped)
-  triangles
+  Remainder { dropped_count: count - triangles.size, triangles }
 }
 
 // Takes the points so that they're freed before the rounds, which need the most memory.
