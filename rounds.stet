@@ -15,6 +15,8 @@
 // No step writes what another owner reads in that step, and nothing depends on the number of
 // threads, so every run does exactly the same work. The lowest rank always wins, so rounds end.
 
+part proofs/reservations
+
 import parallel
 import ./curve
 import ./geometry { Point }
@@ -89,7 +91,7 @@ fn rank(lanes: [Lane], lane: u32) -> Int { Int(lanes[lane].done) * lanes.size + 
 type Message { lane: u32, patch: Patch }
 
 type Owner {
-  first: Int,          // Its first slot.
+  first: Size,         // Its first slot.
   claimed: List<u64>,  // A bit for each of its slots. They're all clear between rounds.
   losers: List<u32> = [],
 }
@@ -104,6 +106,11 @@ type Rounds {
 }
 
 fn Rounds.new(schedule: Schedule, slot_count: Size) -> Rounds {
+  // Each slot is in the range of the owner that its patches are posted to.
+  claim every slot: Slot {
+    if slot < slot_count { result.owners[slot / result.slots_per_owner].owns(slot) }
+  }
+
   slots_per_owner = slot_count.ceil_div(schedule.owners)
   lane_count = schedule.owners * schedule.lanes_per_owner
   Rounds {
@@ -168,6 +175,10 @@ fn Rounds.plan(edit self, mesh: Triangulation) {
 }
 
 inline fn post(message: Message, slots_per_owner: u32, edit boxes: [List<Message>]) {
+  // The owner of each slot that a patch writes gets to judge it.
+  claim boxes[message.patch.slot / slots_per_owner].has(message)
+  claim boxes[message.patch.neighbour() / slots_per_owner].has(message)
+
   owner = message.patch.slot / slots_per_owner
   neighbours_owner = message.patch.neighbour() / slots_per_owner
   boxes[owner].push(message)
@@ -178,25 +189,64 @@ inline fn post(message: Message, slots_per_owner: u32, edit boxes: [List<Message
 type Bid { rank: Int, messages: [Message] }
 
 fn Rounds.judge(edit self) {
+  // If two lanes posted patches that write the same slot to its owner, at least one has lost.
+  claim every k, owner in @owners {
+    every one: Message {
+      every other: Message {
+        if owner.sees_clash(@mail, k, @schedule.owners, one, other) {
+          is_marked(@has_lost, one.lane) or is_marked(@has_lost, other.lane)
+        }
+      }
+    }
+  }
+
   owner_count = @schedule.owners
   (mail, lanes) = (@mail[..], @lanes[..])
   @owners.parallel_each((k, edit owner) => {
-    var bids = List<Bid>()
-    for sender in 0..owner_count { add_bids(mail[sender * owner_count + k], lanes, edit bids) }
-    bids.sort_by(bid => bid.rank)
-    for bid in bids { owner.grant(bid.messages) }
-    for bid in bids { owner.set_all_claimed(bid.messages, false) }
+    invariant every j in 0..k { @owners[j].has_judged(mail, j, owner_count) }
+
+    owner.judge_mail(mail, k, owner_count, lanes)
   })
 
+  spec judged = @owners
   @has_lost.fill(false)
-  for edit owner in @owners {
+  for k, edit owner in @owners {
+    invariant every j in 0..k {
+      @owners[j].has_the_range_of(judged[j])
+        and every lane in judged[j].losers { is_marked(@has_lost, lane) }
+    }
+
     for lane in owner.losers { @has_lost[lane] = true }
     owner.losers.clear()
   }
 }
 
+// Judges the boxes that have been posted to it, as owner number k.
+fn Owner.judge_mail(edit self, mail: [List<Message>], k: Size, owner_count: Size, lanes: [Lane]) {
+  claim @has_judged(mail, k, owner_count)
+
+  var bids = List<Bid>()
+  for sender in 0..owner_count {
+    invariant every bid in bids { is_one_lanes(bid.messages) }
+    invariant every message: Message {
+      if was_posted(mail, k, owner_count, sender, message) { is_in_a_bid(bids, message) }
+    }
+
+    add_bids(mail[sender * owner_count + k], lanes, edit bids)
+  }
+
+  bids.sort_by(bid => bid.rank)
+  @judge(bids)
+}
+
 fn add_bids(box: [Message], lanes: [Lane], edit bids: List<Bid>) {
   from box
+
+  // No message is left out, or put in another lane's bid.
+  claim every message in box { is_in_a_bid(bids, message) }
+
+  claim (old bids).is_prefix_of(bids)
+  claim every bid in bids[(old bids).size..] { is_one_lanes(bid.messages) }
 
   var rest = box
   while rest.first() is some(first) {
@@ -206,8 +256,73 @@ fn add_bids(box: [Message], lanes: [Lane], edit bids: List<Bid>) {
   }
 }
 
+// Takes the bids in order of rank.
+fn Owner.judge(edit self, bids: [Bid]) {
+  // Of two bids for one of its slots, the later loses, so two winners never write the same one.
+  claim every later in 0..bids.size {
+    every earlier in 0..later {
+      every slot: Slot {
+        if @owns(slot)
+            and wants(bids[earlier].messages, slot)
+            and wants(bids[later].messages, slot) {
+          @losers.has(bids[later].messages[0].lane)
+        }
+      }
+    }
+  }
+
+  claim @has_the_range_of(old self)
+
+  // Nothing is left over to make a lane lose in the next round.
+  claim every slot: Slot {
+    if @is_claimed(slot) { (old self).is_claimed(slot) }
+  }
+
+  for at, bid in bids {
+    invariant @has_the_range_of(old self)
+    invariant every slot: Slot {
+      @is_claimed(slot)
+        == ((old self).is_claimed(slot)
+          or (@owns(slot) and any i in 0..at { wants(bids[i].messages, slot) }))
+    }
+
+    invariant every later in 0..at {
+      every earlier in 0..later {
+        every slot: Slot {
+          if @owns(slot)
+              and wants(bids[earlier].messages, slot)
+              and wants(bids[later].messages, slot) {
+            @losers.has(bids[later].messages[0].lane)
+          }
+        }
+      }
+    }
+
+    @grant(bid.messages)
+  }
+
+  spec judged = self
+  for at, bid in bids {
+    invariant @has_the_range_of(old self) and @losers == judged.losers
+    invariant every slot: Slot {
+      @is_claimed(slot)
+        == (judged.is_claimed(slot) and not any i in 0..at { wants(bids[i].messages, slot) })
+    }
+
+    @set_all_claimed(bid.messages, false)
+  }
+}
+
 // A lane can claim one neighbour twice, so all of its claims are tested before any is recorded.
 fn Owner.grant(edit self, bid: [Message]) {
+  // It loses just if one of its slots is claimed already.
+  spec loses = any slot: Slot { wants(bid, slot) and (old self).is_claimed(slot) }
+  claim @losers == if loses { old @losers + [bid[0].lane] } else { old @losers }
+  claim @has_the_range_of(old self)
+  claim every slot: Slot {
+    @is_claimed(slot) == ((old self).is_claimed(slot) or (@owns(slot) and wants(bid, slot)))
+  }
+
   if bid.any(message => @is_claimed(message.patch.slot) | @is_claimed(message.patch.neighbour())) {
     @losers.push(bid[0].lane)
   }
@@ -216,7 +331,23 @@ fn Owner.grant(edit self, bid: [Message]) {
 }
 
 inline fn Owner.set_all_claimed(edit self, bid: [Message], is_claimed: Bool) {
-  for message in bid {
+  claim @has_the_range_of(old self) and @losers == old @losers
+  claim every slot: Slot {
+    @is_claimed(slot)
+      == if @owns(slot) and wants(bid, slot) { is_claimed } else { (old self).is_claimed(slot) }
+  }
+
+  for at, message in bid {
+    invariant @has_the_range_of(old self) and @losers == old @losers
+    invariant every slot: Slot {
+      @is_claimed(slot)
+        == if @owns(slot) and wants(bid[..at], slot) {
+          is_claimed
+        } else {
+          (old self).is_claimed(slot)
+        }
+    }
+
     @set_claimed(message.patch.slot, is_claimed)
     @set_claimed(message.patch.neighbour(), is_claimed)
   }
@@ -229,6 +360,12 @@ inline fn Owner.is_claimed(self, slot: Slot) -> Bool {
 }
 
 inline fn Owner.set_claimed(edit self, slot: Slot, is_claimed: Bool) {
+  claim @has_the_range_of(old self) and @losers == old @losers
+  claim every other: Slot {
+    @is_claimed(other)
+      == if other == slot and @owns(slot) { is_claimed } else { (old self).is_claimed(other) }
+  }
+
   at = slot - @first
   edit word = @claimed.get(at >> 6) else return
   bit = u64(1) << (at & 63)

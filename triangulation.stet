@@ -221,6 +221,15 @@ pub inline fn Cavity.fill(self, emit: fn(Patch)) {
 
 // Makes those of the patch's writes that fall in one range of slots, which begins at `first`.
 pub inline fn Patch.apply(self, first: Int, edit corners: [[Site; 3]], edit twins: [[Edge; 3]]) {
+  // It writes only the two triangles that it has claimed.
+  claim every at in 0..corners.size {
+    if first + at != @slot { corners[at] == (old corners)[at] }
+  }
+
+  claim every at in 0..twins.size {
+    if first + at != @slot and first + at != @neighbour() { twins[at] == (old twins)[at] }
+  }
+
   own = @slot - first
   if 0 <= own < corners.size {
     corners[own] = @corners
