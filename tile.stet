@@ -4,7 +4,7 @@
 // a triangle from the start. The frame's back is covered by two more triangles, which run clockwise
 // and so are never replaced. That gives every edge a triangle on both sides.
 
-part tile_rounds, tile_closing, proofs/tile_decisions
+part tile_rounds, tile_closing, proofs/tile_decisions, proofs/tile_words
 
 import masks { Lane16, bitmask_x16 }
 import cpu/simd

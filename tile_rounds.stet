@@ -26,7 +26,11 @@ const max_rounds = 1 << 16
 // A lane has its next site, and its last one.
 type Lane = u32
 
-fn lane(site: Int, last: Int) -> Lane { Lane(last << 18 | site) }
+fn lane(site: Int, last: Int) -> Lane {
+  require 0 <= site < site_room, 0 <= last < site_room
+
+  Lane(last << 18 | site)
+}
 
 inline fn is_last(lane: Lane) -> Bool { site_of(lane) == lane >> 18 }
 inline fn advanced(lane: Lane) -> Lane { (lane >> 18) << 18 | (site_of(lane) + 1) }
@@ -382,7 +386,9 @@ fn Tile.settle_doubts(edit self, counts: Counts) -> Counts {
 }
 
 // A claim is the round's number above the site's, so those of earlier rounds need no clearing.
-//
+inline fn claim_of(round: u32, site: u32) -> u32 { round << 14 | site_of(site) }
+inline fn round_of(word: u32) -> u32 { word >> 14 }
+
 // A claim on a neighbour only has to keep it from being replaced, since two insertions that share a
 // neighbour write different sides of it. So it's tested against the cavities, and isn't recorded.
 inline fn Tile.judge(edit self, arrived: Size, counts: Counts) {
@@ -399,8 +405,9 @@ inline fn Tile.judge(edit self, arrived: Size, counts: Counts) {
   for at in 0..counts.kept by rows.width {
     (links, sites) = (load(@rounds.kept.links, at), load(@rounds.kept.sites, at))
     held = row(k => @words[edge_of(links[k]) | claim_word])
-    clashes = bitmask_x16(k => (held[k] >> 14 == round) & (site_of(held[k]) != site_of(sites[k])))
-      & rows.first(counts.kept - at)
+    clashes = bitmask_x16(
+      k => (round_of(held[k]) == round) & (site_of(held[k]) != site_of(sites[k]))
+    ) & rows.first(counts.kept - at)
     losers = row(k => min(site_of(held[k]), site_of(sites[k])))
     pack(edit @rounds.losers, loser_count, losers, clashes)
     loser_count += clashes.count_ones()
@@ -411,9 +418,9 @@ inline fn Tile.judge(edit self, arrived: Size, counts: Counts) {
 
 // Claims the linked triangle for a site's cavity.
 inline fn Tile.stake(edit self, link: Link, claimant: u32, round: u32) {
-  (at, own) = (edge_of(link) | claim_word, round << 14 | site_of(claimant))
+  (at, own) = (edge_of(link) | claim_word, claim_of(round, claimant))
   held = @words[at]
-  if held >> 14 == round {
+  if round_of(held) == round {
     @mark_lost(min(held, own), round)
     @words[at] = max(held, own)
   } else {
@@ -424,9 +431,13 @@ inline fn Tile.stake(edit self, link: Link, claimant: u32, round: u32) {
 // A site's own slots are empty until it's in, so one of their claims can say when it last lost.
 inline fn loss_word(site: u32) -> u32 { 2 * site_of(site) * words_per_slot + claim_word }
 
-inline fn Tile.mark_lost(edit self, site: u32, round: u32) { @words[loss_word(site)] = round << 14 }
+inline fn Tile.mark_lost(edit self, site: u32, round: u32) {
+  @words[loss_word(site)] = claim_of(round, 0)
+}
 
-inline fn Tile.lost_rounds(self, sites: Row) -> Row { row(k => @words[loss_word(sites[k])] >> 14) }
+inline fn Tile.lost_rounds(self, sites: Row) -> Row {
+  row(k => round_of(@words[loss_word(sites[k])]))
+}
 
 // Each of a winner's borders makes two pairs of links, and the links of a pair lead to each other.
 // One pair is along the border, and one runs between the site and the border's start.
