@@ -1,6 +1,8 @@
 // Puts soundings in order along a Hilbert curve, so that those which are near each other in the
 // list are near each other on the grid. The order depends only on their positions.
 
+part proofs/curve
+
 import parallel
 import random
 import cpu/simd
@@ -24,6 +26,9 @@ type Stop { distance: Int, source: u32 }
 pub fn arrange(soundings: [Point]) -> Sites {
   require soundings.size <= 1 << 32
 
+  claim divides(soundings, result.sources, result.duplicates)
+  claim result.points == result.sources.map(source => soundings[source])
+
   var stops = parallel.filled_by(soundings.size, i => {
     Stop { distance: distance_along(soundings[i]), source: u32(i) }
   })
@@ -31,9 +36,13 @@ pub fn arrange(soundings: [Point]) -> Sites {
   // The sort is stable, so the earliest sounding at each position comes first.
   parallel.sort_by_int(edit stops, stop => stop.distance)
 
+  proof stops_are_in_order(soundings, stops)
+
   var sources = List<u32>(), duplicates = List<Duplicate>()
   sources.reserve_exact(stops.size)
   for i, stop in stops {
+    invariant has_divided(soundings, stops, i, sources, duplicates)
+
     if i > 0 and stop.distance == stops[i - 1].distance {
       duplicates.push(Duplicate { index: stop.source, first: sources[sources.size - 1] })
     } else {
@@ -50,21 +59,43 @@ pub fn arrange(soundings: [Point]) -> Sites {
 pub fn order_in(cell: Cell, points: [Point], edit repeats: List<Duplicate>) -> List<u16> {
   require points.size <= 1 << 16, cell.level <= max_float_level
 
+  claim (old repeats).size <= repeats.size
+  claim if every point in points { cell.has(point) } {
+    divides(points, result.map(i => u32(i)), repeats[(old repeats).size..])
+  }
+
   var keys = keys_in(cell, points)
+  spec unsorted = keys
   numbers.sort_u64s(edit keys)
+  spec stops = keys.map(key => stop_of(key))
+  spec is_inside = every point in points { cell.has(point) }
+  proof if is_inside { keys_are_in_order(cell, points, unsorted, keys) }
+
   var order = List.filled(keys.size, u16(0)), size = 0, previous = u64.max_value()
-  for key in keys {
+  spec var sites = List<u32>()
+  spec var found = List<Duplicate>()
+  for at, key in keys {
+    invariant size <= at and order.size == keys.size
+    invariant previous == if at == 0 { u64.max_value() } else { keys[at - 1] >> 16 }
+    invariant repeats == old repeats + found and are_widened(sites, order[..size])
+    invariant if is_inside { has_divided(points, stops, at, sites, found) }
+
+    proof if is_inside { the_next_stop_is_divided(points, stops, at, sites, found) }
     if key >> 16 == previous {
       repeats.push(Duplicate { index: u16.wrap(key), first: order[size - 1] })
+      spec found += [Duplicate { index: stops[at].source, first: sites[sites.size - 1] }]
     } else {
       order[size] = u16.wrap(key)
       size += 1
+      spec sites += [stops[at].source]
     }
 
     previous = key >> 16
   }
 
   order.truncate(size)
+  prove sites == order.map(i => u32(i)) and found == repeats[(old repeats).size..]
+  proof if is_inside { all_stops_are_divided(points, stops, sites, found) }
   order
 }
 
@@ -72,11 +103,16 @@ pub fn order_in(cell: Cell, points: [Point], edit repeats: List<Duplicate>) -> L
 simd fn keys_in(cell: Cell, points: [Point]) -> List<u64> {
   require cell.level <= max_float_level
 
+  claim result.size == points.size
+  claim every i in 0..points.size { is_key(result[i], cell, points[i], i) }
+
   simd.enable_gathers()
   simd512.enable()
   var keys = List.filled(points.size.round_up(rows.width), u64(0))
   whole = points.size.round_down(rows.width)
   for at in 0..whole by rows.width {
+    invariant every i in 0..at { is_key(keys[i], cell, points[i], i) }
+
     write_keys(cell, points[at..][..rows.width], at, edit keys[at..][..rows.width])
   }
 
@@ -93,6 +129,8 @@ simd fn keys_in(cell: Cell, points: [Point]) -> List<u64> {
 inline fn write_keys(cell: Cell, points: [Point], first_index: Size, edit keys: [u64]) {
   require points.size == rows.width, keys.size == rows.width, cell.level <= max_float_level
 
+  claim every k in 0..rows.width { is_key(keys[k], cell, points[k], first_index + k) }
+
   // The top bits of a position are its cell's, and are shifted out. The cell then fills the height
   // of the curve's square, so the curve crosses a narrow one before it leaves for the other half.
   bits = (cell.level + 1) / 2
@@ -100,13 +138,45 @@ inline fn write_keys(cell: Cell, points: [Point], first_index: Size, edit keys: 
   var xs = rows.row(k => (u32.wrap(points[k].x) & x_mask) <<% spare <<% 1)
   var ys = rows.row(k => u32.wrap(points[k].y) <<% spare <<% 1)
   var step = [u32(0); rows.width], distances = [u64(0); rows.width]
-  for _ in 0..bits.ceil_div(4) {
-    step = rows.row(k => steps[(step[k] & 0x300) | (xs[k] >> 28) << 4 | ys[k] >> 28])
-    for k in 0..rows.width { distances[k] = distances[k] << 8 | u64(step[k] & 255) }
+  spec (all_xs, all_ys) = (xs, ys)
+  for n in 0..bits.ceil_div(4) {
+    invariant every k in 0..rows.width {
+      has_walked(all_xs[k], all_ys[k], n, xs[k], ys[k], step[k], distances[k])
+    }
+
+    spec (turns, places) = (step, distances)
+    step = rows.row(k => next_step(step[k], xs[k], ys[k]))
+    for k in 0..rows.width {
+      invariant every j in 0..rows.width {
+        distances[j] == if j < k { places[j] <<% 8 | u64(step[j] & 255) } else { places[j] }
+      }
+
+      distances[k] = distances[k] << 8 | u64(step[k] & 255)
+    }
+
+    prove every k in 0..rows.width {
+      has_walked(all_xs[k], all_ys[k], n + 1, xs[k] <<% 4, ys[k] <<% 4, step[k], distances[k])
+    } by {
+      one_more_step(all_xs[k], all_ys[k], n, xs[k], ys[k], turns[k], places[k])
+    }
+
     (xs, ys) = (rows.row(k => xs[k] <<% 4), rows.row(k => ys[k] <<% 4))
   }
 
-  for k in 0..rows.width { keys[k] = distances[k] << 16 | u64(first_index + k) }
+  prove every k in 0..rows.width {
+    distances[k] == place_in(cell, points[k]) and distances[k] < 1 << 48
+  }
+
+  for k in 0..rows.width {
+    invariant every j in 0..k { is_key(keys[j], cell, points[j], first_index + j) }
+
+    keys[k] = distances[k] << 16 | u64(first_index + k)
+  }
+}
+
+// Follows the curve into the square that the top four bits of x and y pick.
+inline fn next_step(step: u32, x: u32, y: u32) -> u32 {
+  steps[(step & 0x300) | (x >> 28) << 4 | y >> 28]
 }
 
 // Moves a random item of each block of 2, 4, 8… to the block's start, so that each level is a fair
@@ -150,10 +220,14 @@ pub fn by_level(take items: List<u16>) -> List<u16> {
 // Returns how far along the curve a point is, counting from the least Int. The curve visits each
 // position once, so only equal points have the same distance.
 fn distance_along(point: Point) -> Int {
+  claim result == place_after(point.x + (1 << 31), point.y + (1 << 31), 8) - (1 << 63)
+
   x = Int(point.x) - i32.min_value()
   y = Int(point.y) - i32.min_value()
   var distance: u64 = 0, turn = 0
   for nibble in reverse 0..8 {
+    invariant distance == place_after(x, y, 8 - nibble) and turn == turn_after(x, y, 8 - nibble)
+
     shift = 4 * nibble
     step = steps[turn << 8 | ((x >> shift) & 15) << 4 | ((y >> shift) & 15)]
     distance = distance <<% 8 | u64(step & 255)

@@ -18,7 +18,12 @@ pub type Mask = u16  // A bit for each item of a row.
 
 pub inline fn row(item: fn(Lane16) -> u32) -> Row {
   var items = [u32(0); width]
-  for k in 0..width { items[k] = item(k) }
+  for k in 0..width {
+    invariant every j in 0..k { items[j] == item(j) }
+
+    items[k] = item(k)
+  }
+
   items
 }
 
