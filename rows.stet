@@ -37,6 +37,18 @@ pub inline fn load(column: [u32], at: Size) -> Row {
 pub inline fn pack(edit column: [u32], at: Size, items: Row, chosen: Mask) {
   require at + width <= column.size
 
+  spec end = at + chosen.count_ones()
+  claim every i in 0..at { column[i] == (old column)[i] }
+  claim every k in 0..width {
+    if has_bit(chosen, k) {
+      any i in at..end { column[i] == items[k] }
+    }
+  }
+
+  claim every i in at..end {
+    any k in 0..width { has_bit(chosen, k) and column[i] == items[k] }
+  }
+
   packed = filters.compress_u32(items, chosen)
   for k in 0..width { column[at + k] = packed[k] }
 }

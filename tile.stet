@@ -4,7 +4,8 @@
 // a triangle from the start. The frame's back is covered by two more triangles, which run clockwise
 // and so are never replaced. That gives every edge a triangle on both sides.
 
-part tile_rounds, tile_closing, proofs/tile_decisions, proofs/tile_words
+part tile_rounds, tile_claims, tile_closing
+part proofs/tile_claims, proofs/tile_decisions, proofs/tile_words
 
 import masks { Lane16, bitmask_x16 }
 import cpu/simd
@@ -65,8 +66,10 @@ pub fn OpenSites.chosen(self, indexes: [u16]) -> OpenSites {
   }
 }
 
+type Words = [u32; 2 * site_room * words_per_slot]
+
 type Tile {
-  words: [u32; 2 * site_room * words_per_slot] = [0; 2 * site_room * words_per_slot],
+  words: Words = [0; 2 * site_room * words_per_slot],
   spots: [Spot; site_room] = [0; site_room],
   sources: [u32; site_room] = [0; site_room],
   meshed: [u32; site_room] = [0; site_room],

@@ -161,3 +161,45 @@ test "the offsets to an earlier cell's sides are exact, at every level" (
     }
   }
 }
+
+// Checks what the proof of `Tile.judge` supposes, for the first `count` of some queue.
+fn expect_fair_bids(tile: Tile, links: [u32], sites: [u32], count: Size) {
+  for i in 0..count {
+    wanted = tile.words[slot_of(links[i]) * words_per_slot..][..words_per_slot]
+    own = tile.words[2 * site_of(sites[i]) * words_per_slot..][..3]
+    expect wanted[0] != wanted[1] and round_of(wanted[claim_word]) < tile.rounds.number
+    expect own.all(word => word == 0)
+  }
+}
+
+test "the winners of a crowded round never write the same word" (seed: u8) {
+  soundings = surveys.make(each(surveys.Shape.grid, :fan, :crowd, :tracks), 200, seed)
+  points = Set.of(soundings.map(p => at(p.x + 1000, p.y + 1000))).keys()
+  var tile = Box.of(Tile {}), next = 0, busy = 0
+  tile.place(Cell.around(at(0, 0), 40), fresh(points), List.filled_by(points.size, i => u16(i)))
+  while next < points.size or busy > 0 {
+    // Each site gets a lane as soon as there's room, however near it is to the others.
+    while next < points.size and busy < 16 {
+      tile.start_lane(busy, lane(next, next))
+      (next, busy) = (next + 1, busy + 1)
+    }
+
+    tile.rounds.number += 1
+    (walking, arrived) = tile.locate(busy)
+    counts = tile.explore(arrived) else panic("sixteen cavities fit")
+    expect_fair_bids(tile, tile.rounds.arrived.links, tile.rounds.arrived.lanes, arrived)
+    expect_fair_bids(tile, tile.rounds.crossed.links, tile.rounds.crossed.sites, counts.crossed)
+    expect_fair_bids(tile, tile.rounds.kept.links, tile.rounds.kept.sites, counts.kept)
+
+    tile.judge(arrived, counts)
+    winning = tile.rounds.kept.sites[..counts.kept].count(site => {
+      round_of(tile.words[loss_word(site)]) != tile.rounds.number
+    })
+
+    expect (winning > 0) == (arrived > 0)
+    tile.apply(counts.kept)
+    written = tile.rounds.patches.flat_map(column => column[..winning].map(link => edge_of(link)))
+    expect Set.of(written).size == 4 * winning
+    busy = tile.move_lanes_on(walking, arrived)
+  }
+}

@@ -4,7 +4,8 @@
 //
 // 1. Locate: each lane walks toward its next site, until it's on a triangle that would be replaced.
 // 2. Explore: the lanes that arrived find the rest of their cavities, and the borders of those.
-// 3. Judge: each claims its cavity and its neighbours. The site with the highest number wins.
+// 3. Judge: each claims its cavity and its neighbours, and the highest site wins
+//    (tile_claims.stet).
 // 4. Apply: those that lost nowhere fill their cavities and move on. The others try again.
 //
 // Each step works through queues with a column for each field, and packs its results into other
@@ -144,7 +145,10 @@ simd fn Tile.run_round(edit self, busy: Size) -> Size? {
 
     // The cavities don't all fit in the queues, so only the first one goes ahead.
     if racing == 1 { return none }
-    for i in 1..racing { @mark_lost(@rounds.arrived.lanes[i], @rounds.number) }
+    for i in 1..racing {
+      mark_lost(edit @words, @rounds.arrived.lanes[i], @rounds.number)
+    }
+
     racing = 1
   }
 }
@@ -383,60 +387,6 @@ fn Tile.settle_doubts(edit self, counts: Counts) -> Counts {
   }
 
   Counts { crossed, kept }
-}
-
-// A claim is the round's number above the site's, so those of earlier rounds need no clearing.
-inline fn claim_of(round: u32, site: u32) -> u32 { round << 14 | site_of(site) }
-inline fn round_of(word: u32) -> u32 { word >> 14 }
-
-// A claim on a neighbour only has to keep it from being replaced, since two insertions that share a
-// neighbour write different sides of it. So it's tested against the cavities, and isn't recorded.
-inline fn Tile.judge(edit self, arrived: Size, counts: Counts) {
-  round = @rounds.number
-  for i in 0..arrived {
-    @stake(@rounds.arrived.links[i], @rounds.arrived.lanes[i], round)
-  }
-
-  for i in 0..counts.crossed {
-    @stake(@rounds.crossed.links[i], @rounds.crossed.sites[i], round)
-  }
-
-  var loser_count: Size = 0
-  for at in 0..counts.kept by rows.width {
-    (links, sites) = (load(@rounds.kept.links, at), load(@rounds.kept.sites, at))
-    held = row(k => @words[edge_of(links[k]) | claim_word])
-    clashes = bitmask_x16(
-      k => (round_of(held[k]) == round) & (site_of(held[k]) != site_of(sites[k]))
-    ) & rows.first(counts.kept - at)
-    losers = row(k => min(site_of(held[k]), site_of(sites[k])))
-    pack(edit @rounds.losers, loser_count, losers, clashes)
-    loser_count += clashes.count_ones()
-  }
-
-  for i in 0..loser_count { @mark_lost(@rounds.losers[i], round) }
-}
-
-// Claims the linked triangle for a site's cavity.
-inline fn Tile.stake(edit self, link: Link, claimant: u32, round: u32) {
-  (at, own) = (edge_of(link) | claim_word, claim_of(round, claimant))
-  held = @words[at]
-  if round_of(held) == round {
-    @mark_lost(min(held, own), round)
-    @words[at] = max(held, own)
-  } else {
-    @words[at] = own
-  }
-}
-
-// A site's own slots are empty until it's in, so one of their claims can say when it last lost.
-inline fn loss_word(site: u32) -> u32 { 2 * site_of(site) * words_per_slot + claim_word }
-
-inline fn Tile.mark_lost(edit self, site: u32, round: u32) {
-  @words[loss_word(site)] = claim_of(round, 0)
-}
-
-inline fn Tile.lost_rounds(self, sites: Row) -> Row {
-  row(k => round_of(@words[loss_word(sites[k])]))
 }
 
 // Each of a winner's borders makes two pairs of links, and the links of a pair lead to each other.
