@@ -129,7 +129,6 @@ type Wide = i128 where -(1 << 74) <= it <= 1 << 74
 fn is_beyond(room: Wide, east: Wide, north: Wide) -> Bool {
   claim result == (room > root(east * east + north * north))
 
-  proof beyond_the_root(room, east * east + north * north)
   (room_high, room_low) = squared(room)
   (east_high, east_low) = squared(east)
   (north_high, north_low) = squared(north)

@@ -75,12 +75,9 @@ pub fn order_in(cell: Cell, points: [Point], edit repeats: List<Duplicate>) -> L
   spec var sites = List<u32>()
   spec var found = List<Duplicate>()
   for at, key in keys {
-    invariant size <= at and order.size == keys.size
     invariant previous == if at == 0 { u64.max_value() } else { keys[at - 1] >> 16 }
-    invariant repeats == old repeats + found and are_widened(sites, order[..size])
     invariant if is_inside { has_divided(points, stops, at, sites, found) }
 
-    proof if is_inside { the_next_stop_is_divided(points, stops, at, sites, found) }
     if key >> 16 == previous {
       repeats.push(Duplicate { index: u16.wrap(key), first: order[size - 1] })
       spec found += [Duplicate { index: stops[at].source, first: sites[sites.size - 1] }]

@@ -155,6 +155,8 @@ pub proof fn a_triangle_is_inside_its_circle(a: Point, b: Point, c: Point, p: Po
 
   spec (x, y, z) =
     (exact_orientation(p, b, c), exact_orientation(p, c, a), exact_orientation(p, a, b))
+
+  // p cuts the triangle into three, and the determinant weights each part by a squared distance.
   prove x + y + z == exact_orientation(a, b, c)
   prove exact_circle(a, b, c, p)
     == squared_distance(a, p) * x + squared_distance(b, p) * y + squared_distance(c, p) * z

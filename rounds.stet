@@ -279,7 +279,6 @@ fn Owner.judge(edit self, bids: [Bid]) {
   }
 
   for at, bid in bids {
-    invariant @has_the_range_of(old self)
     invariant every slot: Slot {
       @is_claimed(slot)
         == ((old self).is_claimed(slot)
@@ -303,7 +302,6 @@ fn Owner.judge(edit self, bids: [Bid]) {
 
   spec judged = self
   for at, bid in bids {
-    invariant @has_the_range_of(old self) and @losers == judged.losers
     invariant every slot: Slot {
       @is_claimed(slot)
         == (judged.is_claimed(slot) and not any i in 0..at { wants(bids[i].messages, slot) })
@@ -337,17 +335,7 @@ inline fn Owner.set_all_claimed(edit self, bid: [Message], is_claimed: Bool) {
       == if @owns(slot) and wants(bid, slot) { is_claimed } else { (old self).is_claimed(slot) }
   }
 
-  for at, message in bid {
-    invariant @has_the_range_of(old self) and @losers == old @losers
-    invariant every slot: Slot {
-      @is_claimed(slot)
-        == if @owns(slot) and wants(bid[..at], slot) {
-          is_claimed
-        } else {
-          (old self).is_claimed(slot)
-        }
-    }
-
+  for message in bid {
     @set_claimed(message.patch.slot, is_claimed)
     @set_claimed(message.patch.neighbour(), is_claimed)
   }

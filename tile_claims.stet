@@ -62,10 +62,6 @@ inline fn stake(edit words: Words, link: Link, claimant: u32, round: u32) {
   held = words[at]
   prove at == slot_of(link) * words_per_slot + claim_word
   if round_of(held) == round {
-    prove if round <= max_rounds {
-      site_of(min(held, own)) == min(site_of(held), site_of(claimant))
-    }
-
     mark_lost(edit words, min(held, own), round)
     words[at] = max(held, own)
   } else {
@@ -102,9 +98,6 @@ inline fn find_clashes(
 
     (lower, clashes) = row_of_clashes(words, load(kept.links, at), load(kept.sites, at), round)
     chosen = clashes & rows.first(count - at)
-    prove every k in 0..rows.width {
-      has_bit(chosen, k) == (has_bit(clashes, k) and at + k < count)
-    }
 
     pack(edit losers, loser_count, lower, chosen)
     loser_count += chosen.count_ones()

@@ -92,8 +92,6 @@ pub proof fn multiply(x: F64, a: Factor, b: Factor, size: F64, error: F64) {
 
   claim is_about(x, a * b, size * 1.001, error * 1.002)
 
-  prove has_bits(a * b, 102)
-
   rounding.real_product(a, b)
   product_is_close(real(a * b), F64(a) * F64(b), F64(a).abs() * F64(b).abs(), size, error)
   chain(x, F64(a) * F64(b), real(a * b), error, error * 0.0002, error * 1.002)

@@ -113,7 +113,6 @@ proof fn outside_the_circle(cell: Cell, a: Point, b: Point, c: Point, p: Point) 
   spec (disc, from_a) = (exact_disc(a, b, c), disc_through(ux, uy, vx, vy))
   spec square = from_a.east * from_a.east + from_a.north * from_a.north
   spec (x, y) = (disc.scale * p.x - disc.east, disc.scale * p.y - disc.north)
-  prove disc.scale == 2 * geometry.exact_orientation(a, b, c)
   outside_is_beyond(cell, disc, p)
   beyond_the_root(x.abs(), square)
   beyond_the_root(y.abs(), square)
@@ -164,8 +163,6 @@ proof fn a_larger_cell_is_around_too(inner: Cell, outer: Cell, disc: Disc) {
   require disc.radius >= 0, inner.is_around(disc), inner.lies_in(outer)
 
   claim outer.is_around(disc)
-
-  prove disc.scale > 0
 }
 
 // A tile measures from its cell's corner, and gets the same answers as in the grid's coordinates.

@@ -44,8 +44,6 @@ proof fn sign_is_certain(estimate: Estimate, n: Int) {
 
   claim if estimate.value > estimate.error { n > 0 }
   claim if estimate.value < -estimate.error { n < 0 }
-
-  rounding.real_sign(n)
 }
 
 type Square = Int where 1 <= it <= 1 << 48
@@ -62,6 +60,8 @@ proof fn depth_is_accurate(u: Offset, v: Offset, w: Offset, r: Step, s: Step, t:
   spec (uu, vv, ww) = (square(u), square(v), square(w))
   spec (x, y, z) = (cross(v, w), cross(w, u), cross(u, v))
   spec (d, e, f) = (exact_cross(s, t), exact_cross(t, r), exact_cross(r, s))
+
+  // The three corners are alike.
   square_is_accurate(u, r)
   square_is_accurate(v, s)
   square_is_accurate(w, t)
@@ -153,14 +153,13 @@ proof fn cross_errors_add_up(x: F64, y: F64, z: F64, squares: F64, a: Square, b:
   require is_near(x, y, squares * 0.6e-7 + 1e-20), is_near(y, z, squares * 1e-14 + 1e-9)
 
   claim is_near(x, z, mean(a, b) * 1.25e-7)
-
-  bounds.chain(x, y, z, squares * 0.6e-7 + 1e-15, squares * 1e-14 + 1e-9, mean(a, b) * 1.25e-7)
 }
 
 proof fn cross_is_at_most_the_mean(s: Step, t: Step) {
   spec sum = exact_square(s) + exact_square(t)
   claim -sum <= 2 * exact_cross(s, t) <= sum
 
+  // The room on each side is a sum of squares.
   prove (s.x - t.y) * (s.x - t.y) + (s.y + t.x) * (s.y + t.x) >= 0
   prove (s.x + t.y) * (s.x + t.y) + (s.y - t.x) * (s.y - t.x) >= 0
 }

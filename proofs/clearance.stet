@@ -29,7 +29,6 @@ pub proof fn a_clear_clearance_is_right(
     Step { x: left, y: bottom },
     Step { x: left + 1 + area.width(), y: bottom + 1 + area.height() },
   )
-  prove exact_cross(step(a, b), step(a, c)) == geometry.orientation(a, b, c)
   cell.held_means_within(area, a, b, c)
   circle_is_accurate(u, v, step(a, b), step(a, c))
   clearance_is_accurate(Circle.through(u, v), step(a, b), step(a, c), least, greatest, low, high)
@@ -104,7 +103,7 @@ proof fn circle_is_accurate(u: Offset, v: Offset, s: Step, t: Step) {
   square_is_accurate(u, s)
   square_is_accurate(v, t)
   shrinking_is_accurate(square(u), a)
-  shrinking_is_accurate(square(v), b)
+  shrinking_is_accurate(square(v), b)  // The two steps are alike.
   centre_is_accurate(v.y, t.y, uu, a, u.y, s.y, vv, b)
   centre_is_accurate(u.x, s.x, vv, b, v.x, t.x, uu, a)
   scale_is_accurate(u, v, s, t, a, b)
@@ -133,7 +132,6 @@ proof fn circles_error_is_enough(
   claim is_enough(error, magnitude_of(s, t, a, b))
 
   terms_are_small(s, t, a, b)
-  prove grown(uu) >= F64(a) * 0.9999 and grown(vv) >= F64(b) * 0.9999
   error_in_floats(u.x, u.y, v.x, v.y, uu, vv, F64(a), F64(b))
 }
 
@@ -245,7 +243,6 @@ proof fn a_side_is_right(
   claim if exact > radius { not (gap - circle.radius < -circle.error) }
   claim 0.0 <= F64(circle.radius) <= 1e16
 
-  cell.beyond_the_root(exact, east * east + north * north)
   radius_is_accurate(circle.east, east, e, circle.north, north, n, exact)
   errors_leave_the_sign(gap, circle.radius, circle.error, real(exact), e + n)
 }

@@ -60,17 +60,7 @@ proof fn product_is_accurate(p: Distance, x: F64, a: Square) {
   claim bounds.is_about(F64(p) * x, p * a, size * 1.001 * 1.001, size * 1.82e-7 * 1.002)
   claim 0.0 <= F64(p).abs() * x <= size * 1.001 and rounding.has_bits(p * a, 72)
 
-  product_in_floats(F64(p), x, F64(a))
   bounds.multiply(F64(p) * x, p, a, size * 1.001, size * 1.82e-7)
-}
-
-proof fn product_in_floats(p: F64, x: F64, a: F64) {
-  require p.abs() <= 1e7, 0.5 <= x <= 1e15, 0.9 <= a <= 1e15, is_near(x, a, a * 1.81e-7)
-
-  spec size = p.abs() * a + 0.01
-  claim is_near(p * x, p * a, size * 1.82e-7)
-  claim (p * x).abs() <= size * 1.001 and (p * a).abs() <= size * 1.001
-  claim p.abs() * a.abs() <= size * 1.001 and p.abs() * x <= size * 1.001
 }
 
 proof fn difference_in_floats(x: F32, uu: F32, y: F32, vv: F32) {

@@ -84,10 +84,7 @@ proof fn side_in_floats(x: F64, s: F64, distance: F64, magnitude: F64) {
 proof fn size_of_product(x: F64, y: F64) {
   require x.abs() <= 1e15, y.abs() <= 1e7
 
-  claim x.abs() * y.abs() <= (x * y).abs() * 1.0001 + 1e-25 by {
-    cases x >= 0.0
-    cases y >= 0.0
-  }
+  claim x.abs() * y.abs() <= (x * y).abs() * 1.0001 + 1e-25 by { cases x >= 0.0 }
 
   claim (x * y).abs() <= 1e23
 }
@@ -188,7 +185,6 @@ proof fn gap_errors_add_up(gap: F64, sum: F64, exact: F64, y: F64, error: F64, m
   claim is_near(gap, exact, magnitude * 8.35e-7 + exact.abs() * 3.2e-7)
 
   prove sum.abs() <= (exact.abs() + error) * 1.0001
-  prove y <= exact.abs() * 1.001 + magnitude * 1.02
 
   bounds.chain(
     gap,

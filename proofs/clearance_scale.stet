@@ -164,14 +164,7 @@ proof fn doubling_is_accurate(left: F32, right: F32, magnitude: F64) {
 
   spec rounded = F64(left - right)
   prove is_near(rounded, exact, exact.abs() * 5.97e-8 + 1e-20) by { cases left >= right }
-  halving_is_accurate(left - right)
   two_roundings(scale * 0.5, rounded, exact, magnitude)
-}
-
-proof fn halving_is_accurate(x: F32) {
-  require F64(x).abs() <= 5e14
-
-  claim is_near(grown(x * twice_shrink) * 0.5, F64(x), F64(x).abs() * 5.97e-8 + 1e-20)
 }
 
 proof fn two_roundings(x: F64, y: F64, z: F64, magnitude: F64) {
@@ -179,8 +172,6 @@ proof fn two_roundings(x: F64, y: F64, z: F64, magnitude: F64) {
   require is_near(x, y, y.abs() * 5.97e-8 + 1e-20), is_near(y, z, z.abs() * 5.97e-8 + 1e-20)
 
   claim is_near(x, z, z.abs() * 1.2e-7 + magnitude * 1.3e-16)
-
-  prove y.abs() <= z.abs() * 1.001 + 1e-19
 
   spec error = z.abs() * 5.99e-8 + magnitude * 0.6e-16
   chain(x, y, z, error, error, z.abs() * 1.2e-7 + magnitude * 1.3e-16)
@@ -218,7 +209,7 @@ proof fn scale_in_integers(sx: Distance, sy: Distance, tx: Distance, ty: Distanc
   claim is_near(F64(exact), F64(2 * exact) * 0.5, magnitude * 0.4e-15)
 
   converting_is_accurate(sx, ty, magnitude)
-  converting_is_accurate(sy, tx, magnitude)
+  converting_is_accurate(sy, tx, magnitude)  // The two terms are alike.
   conversions_add_up(F64(sx) * F64(ty), F64(sy) * F64(tx), sx * ty, sy * tx, magnitude)
 }
 

@@ -212,7 +212,6 @@ proof fn keys_are_in_order(cell: Cell, points: [Point], unsorted: [u64], keys: [
     stop.source < points.size and stop.distance == place_in(cell, points[stop.source])
   }
 
-  prove every i in 0..points.size { keys.has(unsorted[i]) }
   prove every j in 0..keys.size {
     every i in 0..j { keys[i] <= keys[j] }
   }
@@ -264,46 +263,8 @@ proof fn one_more_step(x: u32, y: u32, n: Int, x_left: u32, y_left: u32, step: u
   spec next = next_step(step, x_left, y_left)
   claim has_walked(x, y, n + 1, x_left <<% 4, y_left <<% 4, next, place <<% 8 | u64(next & 255))
 
-  prove x_left >> 28 == (Int(x) >> (28 - 4 * n)) & 15
-      and y_left >> 28 == (Int(y) >> (28 - 4 * n)) & 15 by {
-    cases n
-  }
-
-  prove (step & 0x300) | (x_left >> 28) << 4 | y_left >> 28
-    == ((step >> 8) & 3) * 256 + (x_left >> 28) * 16 + (y_left >> 28) by bits
   prove next == steps[turn_after(x, y, n) * 256 + square_at(x, y, n)]
   prove place < 1 << 40
-  prove place <<% 8 | u64(next & 255) == place * 256 + (next & 255)
-  prove x_left <<% 4 == x <<% (4 * (n + 1)) and y_left <<% 4 == y <<% (4 * (n + 1)) by { cases n }
-}
-
-spec fn are_widened(wide: [u32], narrow: [u16]) -> Bool {
-  wide.size == narrow.size and every i in 0..wide.size { wide[i] == narrow[i] }
-}
-
-proof fn the_next_stop_is_divided(
-  points: [Point],
-  stops: [Stop],
-  at: Int,
-  sites: [u32],
-  duplicates: [Duplicate],
-) {
-  require are_in_order(points, stops),
-    has_divided(points, stops, at, sites, duplicates),
-    at < stops.size
-
-  spec source = stops[at].source
-  claim if at > 0 and stops[at].distance == stops[at - 1].distance {
-    has_divided(
-      points,
-      stops,
-      at + 1,
-      sites,
-      duplicates + [Duplicate { index: source, first: sites[sites.size - 1] }],
-    )
-  } else {
-    has_divided(points, stops, at + 1, sites + [source], duplicates)
-  }
 }
 
 proof fn all_stops_are_divided(

@@ -18,9 +18,6 @@ pub proof fn a_near_answer_is_exact(
 
   spec (r, s, t) = (step(p, a), step(p, b), step(p, c))
   small_numbers_fit(u, v, w, r, s, t)
-  whole_is_exact(u, r)
-  whole_is_exact(v, s)
-  whole_is_exact(w, t)
   nothing_is_lost(u.as_point(), v.as_point(), w.as_point(), r, s, t)
   prove exact_depth(r, s, t) == geometry.exact_circle(a, b, c, p)
   prove exact_cross(s, t) == geometry.orientation(b, c, p)
@@ -46,11 +43,15 @@ proof fn small_numbers_fit(u: Offset, v: Offset, w: Offset, r: Step, s: Step, t:
   spec (a, b, c) = (exact_square(r), exact_square(s), exact_square(t))
   depth_is_accurate(u, v, w, r, s, t)
   a_small_estimate_fits(circle_depth(u, v, w), exact_depth(r, s, t))
+
+  // The three corners are alike.
   square_is_accurate(u, r)
   square_is_accurate(v, s)
   square_is_accurate(w, t)
   error_is_enough(square(u), square(v), square(w), a, b, c)
   products_are_small(a, b, c, F64(circle_depth(u, v, w).error))
+
+  // So are the three cross products, which settle a tie.
   a_cross_fits(s, t)
   a_cross_fits(t, r)
   a_cross_fits(r, s)
@@ -71,8 +72,6 @@ proof fn products_are_small(a: Square, b: Square, c: Square, error: F64) {
 
   claim a * b <= 1 << 60 and b * c <= 1 << 60 and c * a <= 1 << 60
 
-  prove most(a, b, c) <= 1e16 and most(b, c, a) <= 1e16 and most(c, a, b) <= 1e16
-
   a_product_is_small(a, b, c)
   a_product_is_small(b, c, a)
   a_product_is_small(c, a, b)
@@ -83,10 +82,8 @@ proof fn a_product_is_small(a: Square, b: Square, c: Square) {
 
   claim a * b <= 1 << 60
 
-  prove F64(a) * F64(b) <= 1e17
-
-  rounding.real_product(a, b)
   prove real(a * b).abs() <= 1e18
+
   rounding.real_limits(a * b)
 }
 
@@ -97,13 +94,6 @@ proof fn a_cross_fits(s: Step, t: Step) {
 
   spec (cross, dot) = (exact_cross(s, t), s.x * t.x + s.y * t.y)
   prove cross * cross + dot * dot == exact_square(s) * exact_square(t)
-  prove cross * cross <= 1 << 60
-}
-
-proof fn whole_is_exact(u: Offset, s: Step) {
-  require u.is_exactly(s)
-
-  claim u.as_point().x == s.x and u.as_point().y == s.y
 }
 
 proof fn nothing_is_lost(a: Point, b: Point, c: Point, r: Step, s: Step, t: Step) {

@@ -55,10 +55,6 @@ pub proof fn real_sum(a: Int, b: Int) {
 
   claim adds_up(real(a), real(b), real(a + b))
 
-  real_absolute(a)
-  real_absolute(b)
-  real_absolute(a + b)
-
   // Of the three numbers, the largest in size is the other two added together.
   if a >= 0 and b >= 0 {
     natural_sum(a, b)
@@ -89,7 +85,6 @@ proof fn natural_sum(a: Int, b: Int) {
   claim adds_up_with_any_signs(real(a), real(b), real(a + b))
 
   spec sum = a + b
-  digits_sum(a / base, a % base, b / base, b % base, sum / base, sum % base)
   signs_can_change(real(a), real(b), real(sum))
 }
 
@@ -106,21 +101,6 @@ proof fn signs_can_change(x: F64, y: F64, z: F64) {
   require 0.0 <= x <= 1e32, 0.0 <= y <= 1e32, 0.0 <= z <= 1e32, is_near(x + y, z, z * 1e-14 + 1e-20)
 
   claim adds_up_with_any_signs(x, y, z)
-}
-
-proof fn digits_sum(
-  a1: Natural,
-  a0: Natural,
-  b1: Natural,
-  b0: Natural,
-  high: Natural,
-  low: Natural,
-) {
-  require (a1 + b1) * base + a0 + b0 == high * base + low
-
-  spec sum = joined(high, low)
-  claim is_near(joined(a1, a0) + joined(b1, b0), sum, sum * 1e-14 + 1e-20)
-  claim joined(a1, a0) >= 0.0 and joined(b1, b0) >= 0.0 and sum >= 0.0
 }
 
 pub proof fn real_product(a: Digit, b: Digit) {
@@ -230,14 +210,4 @@ proof fn real_square(n: Int) {
 
   claim 0 <= n * n <= 1 << 152 and 0.0 <= real(n) * real(n) <= 1e49
   claim is_near(real(n) * real(n), long(n * n), long(n * n) * 1e-13 + 1e-20)
-
-  digits_square(n / base, n % base, n * n / base / base, n * n / base % base, n * n % base)
-}
-
-proof fn digits_square(a1: Natural, a0: Natural, top: Natural, high: Natural, low: Natural) {
-  require a1 <= 1 << 24
-  require (a1 * base + a0) * (a1 * base + a0) == (top * base + high) * base + low
-
-  spec square = joined_3(top, high, low)
-  claim is_near(joined(a1, a0) * joined(a1, a0), square, square * 1e-13 + 1e-20)
 }

@@ -51,6 +51,8 @@ pub proof fn walks_end_in_the_cavity(
   claim if next_link(u, v, w, here, sides) == here { geometry.in_circle(a, b, c, p) }
 
   rows.a_clear_depth_is_right(a, b, c, p, u, v, w)
+
+  // If the site is beyond any edge, the walk goes on. Otherwise the triangle holds it.
   if geometry.orientation(p, a, b) < 0 {
     rows.every_turn_is_noticed(a, b, p, u, v)
   } else if geometry.orientation(p, b, c) < 0 {

@@ -19,14 +19,7 @@ proof fn a_turn_in_integers(sx: Distance, sy: Distance, tx: Distance, ty: Distan
   claim if sx * ty - sy * tx < 0 { cross <= -0.85 }
   claim if sx * ty - sy * tx > 0 { cross >= 0.85 }
 
-  a_product_is_close(sx, ty)
-  a_product_is_close(sy, tx)
   a_difference_is_close(F64(sx) * F64(ty), F64(sy) * F64(tx), sx * ty, sy * tx)
-}
-
-proof fn a_product_is_close(a: Distance, b: Distance) {
-  claim is_near(F64(a) * F64(b), F64(a * b), 0.04) and (F64(a) * F64(b)).abs() <= 7.1e13
-  claim -(1 << 47) <= a * b <= 1 << 47
 }
 
 proof fn a_difference_is_close(x: F64, y: F64, a: Area, b: Area) {
@@ -78,6 +71,4 @@ proof fn the_rests_keep_their_order(first: F64, second: F64, product: F64, left:
 
   claim if first - second <= -0.85 { left < right }
   claim if first - second >= 0.85 { left > right }
-
-  prove is_near(right, second - product, 0.29)
 }
