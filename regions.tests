@@ -89,3 +89,20 @@ test "tiles close nearly all of a survey's sites" {
   region = mesh_grid(soundings, TileSizes { fewest: 10, most: 1500 }, edit room)
   expect region.open.size() < soundings.size / 10
 }
+
+test "when a tile gives up, its soundings and duplicates all go on to the shared rounds" {
+  set_time_limit(120s)
+
+  // A sounding beside a long line has too large a cavity, unless it happens to go in early.
+  line = List.filled_by(9000, i => at(i, 0))
+  var has_given_up = false
+  for x in [2000, 4500, 7000] {
+    soundings = line + [at(x, 100), line[7]]
+    var room = List.filled(2 * soundings.size, [u32(0); 3])
+    region = mesh_grid(soundings, usual_sizes, edit room)
+    if region.open.meshed.all(level => level == 0) { has_given_up = true }
+    expect_the_plain_mesh(soundings, usual_sizes)
+  }
+
+  expect has_given_up
+}
