@@ -77,23 +77,56 @@ the answer only where rounding can't have changed it (rows.stet).
 
 ## What's proved, and what's tested
 
-**Proved,** for all coordinates (geometry.stet):
-- The integer orientation and in-circle tests agree with exact arithmetic, and never overflow.
-- Their ties are consistent. Of a convex quadrilateral's two diagonals, the in-circle test accepts
-  exactly one, whichever triangle it's asked about and whichever corner comes first.
+The mesher's decisions are proved one at a time, as listed here. That they add up to the right mesh
+is only tested. The longer proofs are in proofs/, and none of them is compiled.
 
-The shared rounds use those for every decision, but tiles only for what floats can't settle.
+**Proved,** for the calls that return:
+- **The exact tests** of a line and a circle agree with unbounded integers, and never overflow
+  (geometry.stet). Of a convex quadrilateral's two diagonals they accept exactly one, whichever
+  triangle is asked about and whichever corner comes first. The shared rounds use only these.
+- **Rounding doesn't change a tile's decisions** (proofs/tile_decisions.stet). Wherever a tile
+  doesn't fall back on an exact test, a triangle joins a cavity just as that test would say, ties
+  included. A walk only stops on a triangle that its sounding would replace, and a triangle is
+  sorted as open, covered or closed just as exact arithmetic would sort it. These proofs suppose
+  that the floats start as the exact differences between distinct positions of one tile, and for
+  walking and sorting, that the triangle runs counterclockwise. That much is only tested, and so is
+  the code that fetches those positions and acts on the answers.
+- **Cells** are nested, and halving one puts each of its positions in just one half (cell.stet).
+  The test of whether a cell holds a circle is exact. Nothing outside that cell is inside the circle
+  or on it, and any tile's cell around that one holds it too, from any corner or origin.
+- **Two winners of a round don't share a triangle.** In a shared round, if two lanes' patches for an
+  owner write the same one of its triangles, one lane loses. A patch is posted to the owners of both
+  triangles that it names, and writes no others (rounds.stet). In a tile, if a triangle is in one
+  cavity and in or beside another, the lower site loses (tile_claims.stet). That supposes that the
+  round is new, the triangles exist and the sites aren't in yet. Those conditions, that losers then
+  write nothing, and that somebody always wins, are only tested.
+- **Finding duplicates.** Sorting a cell's soundings along the curve makes each one either the only
+  site at its position, or a duplicate of that site. So does sorting those that are left for the
+  shared rounds (curve.stet). That the earliest is chosen, that each sounding reaches its own cell,
+  and that each site ends up as a corner, are only tested.
+- **Numbers fit their bits.** A full tile's sites, edges, lanes and rounds come out of their words
+  as they went in, and so do the shared rounds' edges at the greatest number of soundings.
+- The call fails with `:too_many_soundings` exactly when there are more than 536,870,912.
 
-**Only tested:**
-- The tiles' tests in floats, which make most of the decisions, agree with the proved ones, ties
-  included. Their test of whether a circle stays inside a cell agrees with one in big integers.
-- The triangles cover the hull once, use every position and have empty circumcircles, and duplicates
-  are reported rightly. An audit with its own arithmetic checks that on generated soundings, on ten
-  shapes of survey, and on the full fifty million (test/full_estuary.sh).
-- Tiles of any size give the same triangles and duplicates as the shared rounds alone.
-- Ties go the way that's described above, compared with a brute-force model on small inputs.
+**Only tested,** besides the conditions above:
+- The triangles cover the hull once, use every position, have empty circumcircles and follow the
+  rule for ties, and duplicates are reported rightly. An audit with its own arithmetic checks all of
+  that, so only one mesh can pass. It runs on generated soundings, on thirteen shapes of survey with
+  400,000 or more each (test/threads.sh), and on the full fifty million (test/full_estuary.sh).
+  Three of the shapes are made of ties that are hard to round.
+- The audit and the mesher agree with a brute-force model on small inputs.
+- Each triangle at a seam is kept exactly once. Tiles of any size, and tiles that give up, lead to
+  the same triangles and duplicates as the shared rounds alone.
+- A tile's turn test finds no turn between three soundings that are exactly in line. A slip there
+  could only cost time.
 - The output is identical on one to four threads (test/threads.sh). Many simultaneous insertions
   give the same triangles as one at a time, and the soundings' order and origin don't change them.
+- `:no_area` is given just when there's no area, and the rounds end.
 
-**Checked at run time:** indexes and sums outside geometry.stet that the compiler couldn't prove.
+**Checked at run time,** with a panic if it fails:
+- On every call, the tiles' triangles and the rest add up to the number that Euler's formula gives.
+  That catches a seam's triangle that's lost or doubled, unless two such faults cancel.
+- The indexes and sums that the compiler couldn't prove. Given their callers' conditions, there are
+  none in geometry.stet or cell.stet. There are many elsewhere (`stet review --guards`).
+
 Time and memory are only measured.
