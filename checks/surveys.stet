@@ -18,6 +18,7 @@ pub type Shape =
   | plaid     // A tilted grid with uneven gaps, so its ties are of every size and get rounded.
   | kites     // Ties among three soundings that are close together and one that's very far.
   | hoops     // Exact circles that just touch, miss or cross the lines where tiles meet.
+  | ambush    // Two rows, which coins from seed 0 would divide into a coarse one and a fine one.
 
 pub fn make(shape: Shape, count: Size, seed: Int = 1) -> List<Point> {
   var rng = random.new(seed)
@@ -46,6 +47,7 @@ pub fn make(shape: Shape, count: Size, seed: Int = 1) -> List<Point> {
     :plaid => plaid(count, edit rng)
     :kites => in_groups(count, i => kite(i, edit rng))
     :hoops => in_groups(count, i => hoop(i, edit rng))
+    :ambush => ambush(count)
   }
 }
 
@@ -227,4 +229,13 @@ fn on_circle(factors: [(Int, Int)], edit rng: random.Rng) -> (Int, Int) {
 fn turned(step: (Int, Int), quarter_turns: Int) -> (Int, Int) {
   (x, y) = step
   [(x, y), (-y, x), (-x, -y), (y, -x)][quarter_turns]
+}
+
+// A coin puts one of each pair of neighbours in the upper row.
+fn ambush(count: Size) -> List<Point> {
+  var coins = random.new(0)
+  in_groups(count, pair => {
+    coin = Int(coins.next() >> 63)
+    [at(20 * pair, coin), at(20 * pair + 10, 1 - coin)]
+  })
 }

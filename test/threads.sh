@@ -32,3 +32,4 @@ check ring 400000 1572af7063149ee2
 check plaid 400000 e40b3a5719dc6a44
 check kites 400000 feb2017907b1862b
 check hoops 400000 e0aeae7e9ab9c6a6
+check ambush 400000 db0ff42d8992a42a
