@@ -1,3 +1,5 @@
+import ./checks/surveys
+
 fn at(x: Int, y: Int) -> Point { Point { x: i32(x), y: i32(y) } }
 
 test "the curve crosses a block of the grid one step at a time" {
@@ -53,6 +55,42 @@ test "a coarse level takes evenly from a pattern that repeats" {
   mix_levels(edit rows)
   coarse = List.filled_by(1000, i => rows[8 * i])
   for row in 0..4 { expect 200 < coarse.count(found => found == row) < 300 }
+}
+
+// The points' indexes after mixing. Those at odd places are the finest level.
+fn mixed_indexes(take points: List<Point>) -> List<u32> {
+  var indexes = List.filled_by(points.size, i => u32(i))
+  mix_levels(edit points)
+  mix_levels(edit indexes)
+  indexes
+}
+
+fn with_a_bit_flipped(point: Point, bit: u8) -> Point {
+  flip = u64(1) << (Int(bit) % 64)
+  Point { x: point.x ^ i32.wrap(flip), y: point.y ^ i32.wrap(flip >> 32) }
+}
+
+test "the coarse levels take evenly from points that were moved to be in step with the mixing" (
+  shape: surveys.Shape,
+  seed: u8,
+  bit: u8,
+) {
+  before = arrange(surveys.make(shape, 1000 + Int(seed), seed)).points
+  var after = copy before
+  for place, i in mixed_indexes(before) {
+    if place % 2 == 1 { after[i] = with_a_bit_flipped(before[i], bit) }
+  }
+
+  coarse = mixed_indexes(after).chunks(2).map(pair => pair[0])
+  expect coarse.size / 4 < coarse.count(i => after[i] != before[i]) < 3 * coarse.size / 4
+}
+
+test "no point can be moved without changing the mixing" (more: u8, pick: u16, bit: u8) {
+  before = List.filled_by(200 + 5 * Int(more), i => at(i, 0))
+  var after = copy before
+  i = each(Int(pick) % before.size, before.size - 1)
+  after[i] = with_a_bit_flipped(before[i], bit)
+  expect mixed_indexes(after) != mixed_indexes(before)
 }
 
 test "the curve through a cell takes one step at a time, and reports repeats" {
