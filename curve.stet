@@ -5,6 +5,7 @@ part proofs/curve
 
 import parallel
 import random
+import siphash
 import cpu/simd
 import cpu/simd512
 import sorted/numbers
@@ -176,24 +177,48 @@ inline fn next_step(step: u32, x: u32, y: u32) -> u32 {
   steps[(step & 0x300) | (x >> 28) << 4 | y >> 28]
 }
 
-// Moves a random item of each block of 2, 4, 8… to the block's start, so that each level is a fair
-// sample, though still close to the curve's order. Lists of one size are all mixed the same way.
+// Moves a random point of each block of 2, 4, 8… to the block's start, so that each level is a fair
+// sample, though still close to the curve's order. Each name moves with its point.
 //
 // Without this, regular soundings can fall in step with the levels. If the coarse ones are all on
-// one line, every later cavity spans the whole survey, and the time is quadratic.
-pub fn mix_levels<T>(edit items: [T]) {
-  var rng = random.new(0), gap = 1
-  while gap < items.size {
-    for start in 0..items.size - gap by 2 * gap {
-      items.swap(start, start + gap * Int(rng.next() >> 63))
+// one line, every later cavity spans the whole survey, and time and memory are at least quadratic.
+// Soundings can be in step with any fixed coins too, so the coins come from the points themselves.
+pub fn mix_levels(edit points: [Point], edit names: [u32]) {
+  require names.size == points.size
+
+  var rng = random.new(hash_of(points)), gap = 1
+  while gap < points.size {
+    for start in 0..points.size - gap by 2 * gap {
+      chosen = start + gap * Int(rng.next() >> 63)
+      points.swap(start, chosen)
+      names.swap(start, chosen)
     }
 
     gap *= 2
   }
 }
 
+// A hash that could be run backward would let one added point choose the result.
+fn hash_of(points: [Point]) -> u64 {
+  var hash: u64 = 0, bytes = List<u8>()
+  for chunk in points.chunks(512) {
+    bytes.clear()
+    for point in chunk {
+      bytes.put_le32(u32.wrap(point.x))
+      bytes.put_le32(u32.wrap(point.y))
+    }
+
+    hash = siphash.siphash13([0; 16], hash, bytes)
+  }
+
+  hash
+}
+
 // Like `mix_levels`, but puts each level's items together, from the coarsest on. The finest is one
 // of each pair, in the last half of the result, and the first half is the others, treated likewise.
+//
+// These coins are fixed, which saves hashing every sounding. That's safe for a tile, since it gives
+// up on large cavities.
 pub fn by_level(take items: List<u16>) -> List<u16> {
   var levels = List.filled(items.size, u16(0)), size = items.size
   var rng = random.new(0), coins: u64 = 0

@@ -39,11 +39,21 @@ test "each sounding is a site, or a duplicate of the first at its position" (cel
   expect arrange(soundings.reversed()).points == sites.points
 }
 
+fn line_of(count: Size) -> List<Point> { List.filled_by(count, i => at(i, 0)) }
+
+// The points' indexes after mixing. Those at odd places are the finest level.
+fn mixed_indexes(take points: List<Point>) -> List<u32> {
+  var indexes = List.filled_by(points.size, i => u32(i))
+  mix_levels(edit points, edit indexes)
+  indexes
+}
+
 test "mixing keeps every item, and leaves each level's items in their own blocks" (size: u8) {
-  plain = List.filled_by(size, i => i)
-  var mixed = copy plain
-  mix_levels(edit mixed)
+  plain = List.filled_by(size, i => u32(i))
+  var points = line_of(size), mixed = copy plain
+  mix_levels(edit points, edit mixed)
   expect mixed.sorted() == plain
+  expect points == mixed.map(i => at(i, 0))
   for i in 1..mixed.size {
     block = 2 << i.trailing_zeros()
     expect mixed[i] / block == i / block
@@ -51,18 +61,9 @@ test "mixing keeps every item, and leaves each level's items in their own blocks
 }
 
 test "a coarse level takes evenly from a pattern that repeats" {
-  var rows = List.filled_by(8000, i => i % 4)
-  mix_levels(edit rows)
+  rows = mixed_indexes(line_of(8000)).map(i => i % 4)
   coarse = List.filled_by(1000, i => rows[8 * i])
   for row in 0..4 { expect 200 < coarse.count(found => found == row) < 300 }
-}
-
-// The points' indexes after mixing. Those at odd places are the finest level.
-fn mixed_indexes(take points: List<Point>) -> List<u32> {
-  var indexes = List.filled_by(points.size, i => u32(i))
-  mix_levels(edit points)
-  mix_levels(edit indexes)
-  indexes
 }
 
 fn with_a_bit_flipped(point: Point, bit: u8) -> Point {
@@ -86,7 +87,7 @@ test "the coarse levels take evenly from points that were moved to be in step wi
 }
 
 test "no point can be moved without changing the mixing" (more: u8, pick: u16, bit: u8) {
-  before = List.filled_by(200 + 5 * Int(more), i => at(i, 0))
+  before = line_of(200 + 5 * Int(more))
   var after = copy before
   i = each(Int(pick) % before.size, before.size - 1)
   after[i] = with_a_bit_flipped(before[i], bit)

@@ -46,8 +46,7 @@ pub fn triangulate(
 ) -> List<[u32; 3]>? {
   require names.size == points.size
 
-  curve.mix_levels(edit points)
-  curve.mix_levels(edit names)
+  curve.mix_levels(edit points, edit names)
   var mesh = try Triangulation.seeded(points)
   insert_all(edit mesh, schedule)
   mesh.into_triangles(names)
