@@ -10,6 +10,10 @@
   threads. Every insertion does claim its triangles, and retries if it loses. But most are in a tile
   that one thread owns, and only what the tiles leave is claimed from one thread to another. That's
   seven times as fast as sharing every round, in half the memory, and gives the same triangles.
+- **May two winners border the same triangle?** SPEC.md has each insertion win all of its
+  neighbours, as it does in the shared rounds. In a tile, two that only border the same triangle
+  both go ahead, since they write different sides of it. Making one retry would give the same
+  triangles in more rounds.
 
 ## Rules that must always hold
 1. The same soundings give the same mesh, whatever the number of threads or their timing.

@@ -39,6 +39,7 @@ corners [0, 1, 3]
   Reordering the soundings or moving the origin gives the same triangles.
 - **It fails** with `:no_area` unless there are three soundings that aren't on one line, and with
   `:too_many_soundings` if there are more than 536,870,912.
+- **In a server's request,** Stet runs the call on one thread. The mesh is the same.
 
 Set `STET_CORES` to limit the threads. The demo charts a small survey, and the benchmark meshes a
 large one of a shape from checks/surveys.stet. With `--audit` it also checks the mesh.
@@ -71,9 +72,10 @@ that win everywhere are applied, and the rest try again. The rounds come in two 
   threads share (rounds.stet). Each insertion posts its claims and edits to the owners of the
   triangles.
 
-Both insert from coarse to fine along a Hilbert curve (curve.stet). The division of work depends on
-the soundings' positions, and never on the threads. Tiles try each test in floats first, and accept
-the answer only where rounding can't have changed it (rows.stet).
+Both insert from coarse to fine along a Hilbert curve (curve.stet). The shared rounds pick their
+coarse soundings by a hash of all of their positions, so a slow order is very unlikely for any
+survey. The division of work depends on the positions, and never on the threads. Tiles try each test
+in floats first, and accept the answer only where rounding can't have changed it (rows.stet).
 
 ## What's proved, and what's tested
 
@@ -94,12 +96,14 @@ is only tested. The longer proofs are in proofs/, and none of them is compiled.
 - **Cells** are nested, and halving one puts each of its positions in just one half (cell.stet).
   The test of whether a cell holds a circle is exact. Nothing outside that cell is inside the circle
   or on it, and any tile's cell around that one holds it too, from any corner or origin.
-- **Two winners of a round don't share a triangle.** In a shared round, if two lanes' patches for an
-  owner write the same one of its triangles, one lane loses. A patch is posted to the owners of both
-  triangles that it names, and writes no others (rounds.stet). In a tile, if a triangle is in one
-  cavity and in or beside another, the lower site loses (tile_claims.stet). That supposes that the
-  round is new, the triangles exist and the sites aren't in yet. Those conditions, that losers then
-  write nothing, and that somebody always wins, are only tested.
+- **Of two insertions that clash in a round, one loses.** In a shared round, they clash if their
+  edits for an owner write the same one of its triangles. An edit is posted to the owners of both
+  triangles that it names, and writes no others (rounds.stet). In a tile, they clash if one would
+  replace a triangle that the other would replace or border (tile_claims.stet). That proof supposes
+  that the round is new, the triangles exist and the sites aren't in yet. Those conditions are only
+  tested. So is the rest of a round: that each insertion claims the right triangles, that losers
+  write nothing, that somebody always wins, and that two winners in a tile which border the same
+  triangle write different sides of it.
 - **Finding duplicates.** Sorting a cell's soundings along the curve makes each one either the only
   site at its position, or a duplicate of that site. So does sorting those that are left for the
   shared rounds (curve.stet). That the earliest is chosen, that each sounding reaches its own cell,
@@ -121,6 +125,7 @@ is only tested. The longer proofs are in proofs/, and none of them is compiled.
   could only cost time.
 - The output is identical on one to four threads (test/threads.sh). Many simultaneous insertions
   give the same triangles as one at a time, and the soundings' order and origin don't change them.
+- Soundings that are moved to fall in step with the shared rounds' order get another order.
 - `:no_area` is given just when there's no area, and the rounds end.
 
 **Checked at run time,** with a panic if it fails:
