@@ -1,0 +1,64 @@
+// Shores and breaklines as a caller gives them, and what makes one bad.
+
+import ./geometry { Point }
+
+pub type Line = List<u32>  // Indexes into the soundings.
+
+pub data Lines { shores: [Line], breaklines: [Line] }
+
+// A line's place in the list of shores or of breaklines, counting from 0.
+pub type LineId = shore(Size) | breakline(Size)
+
+LineId is Shown {
+  fn text(self) -> Text {
+    match self {
+      :shore(number) => "shore {number}"
+      :breakline(number) => "breakline {number}"
+    }
+  }
+}
+
+pub type Flaw = index_past_end(u32) | too_few_positions
+
+pub data BadLine { line: LineId, flaw: Flaw }
+
+BadLine is Shown {
+  fn text(self) -> Text {
+    match (@flaw, @line) {
+      (:index_past_end(index), _) =>
+        "{@line} has the index {index}, which is past the last sounding"
+      (:too_few_positions, :shore(_)) => "{@line} has fewer than three distinct positions"
+      (:too_few_positions, :breakline(_)) => "{@line} has fewer than two distinct positions"
+    }
+  }
+}
+
+// Returns the first bad line, taking shores before breaklines.
+pub fn Lines.first_bad(self, soundings: [Point]) -> BadLine? {
+  for number, shore in @shores {
+    if flaw_of(shore, 3, soundings) is some(flaw) { return BadLine { line: :shore(number), flaw } }
+  }
+
+  for number, breakline in @breaklines {
+    if flaw_of(breakline, 2, soundings) is some(flaw) {
+      return BadLine { line: :breakline(number), flaw }
+    }
+  }
+
+  none
+}
+
+fn flaw_of(line: [u32], fewest_positions: Int, soundings: [Point]) -> Flaw? {
+  if line.first_where(index => index >= soundings.size) is some(index) {
+    return :index_past_end(index)
+  }
+
+  if positions_up_to_three(line, soundings) < fewest_positions { :too_few_positions } else { none }
+}
+
+// Counts a line's distinct positions, and stops at three.
+fn positions_up_to_three(line: [u32], soundings: [Point]) -> Int {
+  first = soundings[line.first() else return 0]
+  second = soundings[line.first_where(index => soundings[index] != first) else return 1]
+  if line.any(index => soundings[index] != first and soundings[index] != second) { 3 } else { 2 }
+}
