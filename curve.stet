@@ -199,7 +199,7 @@ pub fn mix_levels(edit points: [Point], edit names: [u32]) {
 }
 
 // A hash that could be run backward would let one added point choose the result.
-fn hash_of(points: [Point]) -> u64 {
+pub fn hash_of(points: [Point]) -> u64 {
   var hash: u64 = 0, bytes = List<u8>()
   for chunk in points.chunks(512) {
     bytes.clear()

@@ -17,6 +17,14 @@ pub inline fn orientation(a: Point, b: Point, c: Point) -> i128 {
   cross(offset(b, a), offset(c, a))
 }
 
+// Returns a number that's positive if the way from c to d heads to the left of the way from a to b,
+// negative if it heads to the right, and 0 if they're parallel.
+pub inline fn turn_between(a: Point, b: Point, c: Point, d: Point) -> i128 {
+  claim result == exact_orientation(a, b, d) - exact_orientation(a, b, c)
+
+  cross(offset(b, a), offset(d, c))
+}
+
 // Returns 1 if p is inside the circle through a, b and c, 0 if it's on it and -1 if it's outside.
 // The signs are the other way around if a, b and c run clockwise.
 pub inline fn circle_side(a: Point, b: Point, c: Point, p: Point) -> Int {

@@ -1,4 +1,4 @@
-// Shores and breaklines as a caller gives them, and what makes one bad.
+// Shores and breaklines as a caller gives them: their steps, and what can be wrong with them.
 
 import ./geometry { Point }
 
@@ -61,4 +61,22 @@ fn positions_up_to_three(line: [u32], soundings: [Point]) -> Int {
   first = soundings[line.first() else return 0]
   second = soundings[line.first_where(index => soundings[index] != first) else return 1]
   if line.any(index => soundings[index] != first and soundings[index] != second) { 3 } else { 2 }
+}
+
+// A step's place in its line, counting from 0. Steps of no length are counted too.
+pub data Step { line: LineId, number: Size }
+
+// Passes each step to `visit` in order, with the indexes of its ends. Shores come first.
+pub inline fn Lines.each_step(self, visit: fn(Step, u32, u32)) {
+  for i, shore in @shores {
+    for number, from in shore {
+      visit(Step { line: :shore(i), number }, from, shore[(number + 1) % shore.size])
+    }
+  }
+
+  for i, breakline in @breaklines {
+    for number in 0..breakline.size - 1 {
+      visit(Step { line: :breakline(i), number }, breakline[number], breakline[number + 1])
+    }
+  }
 }
