@@ -135,7 +135,7 @@ fn check_edges_from(from: Int, edges: Edges, soundings: [Point], edit outline: L
 // Checks the edge from a to b, which has `left` across from it on one side and `right` on the
 // other. If all four are on one circle, the greatest has to be cut off, so it can't be an end of
 // the edge.
-fn check_diagonal(a: Point, b: Point, left: Point, right: Point) fails Fault {
+pub fn check_diagonal(a: Point, b: Point, left: Point, right: Point) fails Fault {
   depth = depth_in_circle(a, b, left, right)
   if depth > 0 { fail :circle_is_not_empty }
   if depth == 0 and greater(a, b) > greater(left, right) { fail :tie_goes_the_wrong_way }
