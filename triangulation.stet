@@ -28,7 +28,7 @@ pub data Triangulation {
 
 pub fn slot_of(edge: Edge) -> Slot { edge >> 2 }
 pub fn side_of(edge: Edge) -> Int { Int(edge & 3) }
-fn edge_at(slot: Slot, side: u32) -> Edge { 4 * slot + side }
+pub fn edge_at(slot: Slot, side: u32) -> Edge { 4 * slot + side }
 
 // Up to the limit, each side of each site's two slots has its own edge, and no site is `infinity`.
 pub proof fn the_most_sites_can_be_numbered(site: Site, second: u32, side: u32) {
