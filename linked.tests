@@ -2,7 +2,7 @@ import ./checks/surveys
 import ./estuary
 
 // Checks the links against a table of every edge by its ends.
-pub fn expect_linked(mesh: LinkedMesh) {
+fn expect_linked(mesh: LinkedMesh) {
   var edges = Map<(Site, Site), Edge>()
   each_edge(mesh.corners.size, edge => { edges[(mesh.start(edge), mesh.start(next(edge)))] = edge })
   expect edges.size == 3 * mesh.corners.size
