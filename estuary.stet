@@ -1,12 +1,14 @@
-// Builds the Delaunay triangulation of soundings on an integer grid. The same soundings always give
-// the same mesh.
+// Builds the Delaunay triangulation of soundings on an integer grid, over their whole hull or just
+// the water between shores. The same input always gives the same mesh.
 
 pub module
 
 import ./curve
 import ./geometry
+import ./lines { Lines }
 import ./regions
 import ./triangulation
+import ./water
 
 // A sounding's position, as `Point { x, y }`. Each coordinate can be any i32.
 pub type Point = geometry.Point
@@ -44,4 +46,61 @@ pub fn triangulate(soundings: [Point]) -> Mesh fails MeshError {
   if soundings.size > max_soundings { fail :too_many_soundings }
   (triangles, duplicates) = regions.triangulate(soundings, regions.usual_sizes) else fail :no_area
   Mesh { triangles, duplicates }
+}
+
+// A shore or a breakline, as a list of indexes into the soundings. It takes a straight step from
+// each to the next, and a shore also steps from its last to its first.
+pub type Line = lines.Line
+
+pub data WaterMesh {
+  triangles: List<Triangle>,
+  duplicates: List<Duplicate>,  // These are the same as with no lines.
+  ashore: List<u32>,            // Those that are neither a corner nor a duplicate, in rising order.
+}
+
+// `:shore(n)` or `:breakline(n)`, counting from 0.
+pub type LineId = lines.LineId
+
+// `:index_past_end(index)` or `:too_few_positions`.
+pub type Flaw = lines.Flaw
+
+// A `line` and its `flaw`.
+pub type BadLine = lines.BadLine
+
+// A `line`, and the `number` of one of its steps, counting from 0. Steps of no length are counted.
+pub type Step = lines.Step
+
+// The `first` and `second` of two steps that cross between soundings.
+pub type Crossing = lines.Crossing
+
+pub type WaterError = too_many_soundings | bad_line(BadLine) | no_area | crossing(Crossing)
+
+WaterError is Shown {
+  fn text(self) -> Text {
+    match self {
+      :too_many_soundings => "{MeshError.too_many_soundings}"
+      :bad_line(bad) => "{bad}"
+      :no_area => "{MeshError.no_area}, and any shores have to enclose some water"
+      :crossing(crossing) => "{crossing}"
+    }
+  }
+}
+
+// Returns triangles that cover just the water, which is what's inside an odd number of shores, or
+// the convex hull if there are none. Wherever a line has water beside it, it runs along their
+// edges. Across any other edge, no triangle's circumcircle strictly holds its neighbour's third
+// corner.
+pub fn triangulate_water(soundings: [Point], shores: [Line], breaklines: [Line]) -> WaterMesh
+    fails WaterError {
+  if soundings.size > max_soundings { fail :too_many_soundings }
+  given = Lines { shores, breaklines }
+  if given.first_bad(soundings) is some(bad) { fail :bad_line(bad) }
+  (hull, duplicates) = regions.triangulate(soundings, regions.usual_sizes) else fail :no_area
+  triangles = water.fit(soundings, hull, duplicates, given) catch crossing {
+    fail :crossing(crossing)
+  }
+
+  if triangles.is_empty() { fail :no_area }
+  ashore = water.ashore(soundings.size, triangles, duplicates)
+  WaterMesh { triangles, duplicates, ashore }
 }

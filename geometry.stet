@@ -25,6 +25,23 @@ pub inline fn turn_between(a: Point, b: Point, c: Point, d: Point) -> i128 {
   cross(offset(b, a), offset(d, c))
 }
 
+// Says whether p is on the segment from a to b, counting its ends.
+pub fn is_on_segment(a: Point, b: Point, p: Point) -> Bool {
+  p == a or p == b or (orientation(a, b, p) == 0 and a.precedes(p) == p.precedes(b))
+}
+
+// Says whether the segments from a to b and from c to d cross at one point that's an end of
+// neither.
+pub fn segments_cross(a: Point, b: Point, c: Point, d: Point) -> Bool {
+  separates(a, b, c, d) and separates(c, d, a, b)
+}
+
+// Says whether p and q are on opposite sides of the line through a and b.
+fn separates(a: Point, b: Point, p: Point, q: Point) -> Bool {
+  (p_side, q_side) = (orientation(a, b, p), orientation(a, b, q))
+  p_side < 0 < q_side or q_side < 0 < p_side
+}
+
 // Returns 1 if p is inside the circle through a, b and c, 0 if it's on it and -1 if it's outside.
 // The signs are the other way around if a, b and c run clockwise.
 pub inline fn circle_side(a: Point, b: Point, c: Point, p: Point) -> Int {

@@ -1,6 +1,6 @@
 // Shores and breaklines as a caller gives them: their steps, and what can be wrong with them.
 
-import ./geometry { Point }
+import ./geometry { Point, is_on_segment, segments_cross }
 
 pub type Line = List<u32>  // Indexes into the soundings.
 
@@ -79,4 +79,33 @@ pub inline fn Lines.each_step(self, visit: fn(Step, u32, u32)) {
       visit(Step { line: :breakline(i), number }, breakline[number], breakline[number + 1])
     }
   }
+}
+
+// Two steps that cross between soundings. `first` is the earlier, taking shores before breaklines.
+pub data Crossing { first: Step, second: Step }
+
+Crossing is Shown {
+  fn text(self) -> Text {
+    "step {@first.number} of {@first.line} crosses step {@second.number} of {@second.line}"
+      + " between soundings"
+  }
+}
+
+// Names a step that has the piece from p to q, and one that crosses that piece. There have to be
+// both. Searching for them now saves storing a step with every edge.
+pub fn Lines.crossing_on(self, p: Point, q: Point, soundings: [Point]) -> Crossing {
+  var found = List<Step>(), has_owner = false, has_crosser = false
+  @each_step((step, from, to) => {
+    (a, b) = (soundings[from], soundings[to])
+    if not has_owner and is_on_segment(a, b, p) and is_on_segment(a, b, q) {
+      has_owner = true
+      found.push(step)
+    } else if not has_crosser and segments_cross(a, b, p, q) {
+      has_crosser = true
+      found.push(step)
+    }
+  })
+
+  [first, second] = found else panic("one step has the piece, and another crosses it")
+  Crossing { first, second }
 }

@@ -1,0 +1,131 @@
+import ./estuary { BadLine, Line, Step, WaterError, triangulate_water }
+
+fn at(x: Int, y: Int) -> Point { Point { x: i32(x), y: i32(y) } }
+
+fn points(pairs: [(Int, Int)]) -> List<Point> { pairs.map(((x, y)) => at(x, y)) }
+
+// Starts each triangle at its least corner, and sorts them.
+fn tidy(triangles: [Triangle]) -> List<Triangle> {
+  turned = triangles.map(t => {
+    k = t.find_min_by(corner => corner) else panic("a triangle has corners")
+    [t[k], t[(k + 1) % 3], t[(k + 2) % 3]]
+  })
+
+  turned.sorted_by(t => (t[0], t[1], t[2]))
+}
+
+fn expect_mesh(
+  mesh: estuary.WaterMesh,
+  triangles: [Triangle],
+  ashore: [u32] = [],
+  duplicates: [Duplicate] = [],
+) {
+  expect tidy(mesh.triangles) == triangles
+  expect mesh.ashore == ashore
+  expect mesh.duplicates == duplicates
+}
+
+const grid = List.filled_by(9, i => at(i % 3 * 10, i / 3 * 10))
+
+test "a breakline replaces the shorter diagonal" {
+  diamond = points([(0, 0), (10, -3), (20, 0), (10, 3)])
+  expect_mesh(triangulate_water(diamond, [], []), [[0, 1, 3], [1, 2, 3]])
+  expect_mesh(triangulate_water(diamond, [], [[0, 2]]), [[0, 1, 2], [0, 2, 3]])
+}
+
+test "the land inside a bend is left out, however the shore is given" {
+  bend =
+    points([(0, 0), (30, 0), (30, 10), (10, 10), (10, 30), (0, 30), (18, 18), (18, 18), (10, 10)])
+  shores: List<Line> = [[0, 1, 2, 8, 4, 5], [3, 2, 1, 0, 5, 4, 3]]
+  breaklines: List<Line> = if each(false, true) { [[0, 6]] } else { [] }
+  expect_mesh(
+    triangulate_water(bend, [shores[each(0, 1)]], breaklines),
+    [[0, 1, 3], [0, 3, 5], [1, 2, 3], [3, 4, 5]],
+    ashore: [6],
+    duplicates: [Duplicate { index: 7, first: 6 }, Duplicate { index: 8, first: 3 }],
+  )
+}
+
+test "a shore inside another is an island, and one inside that is a pond" {
+  nested =
+    points([(0, 0), (60, 0), (30, 60), (15, 10), (45, 10), (30, 40), (25, 15), (35, 15), (30, 25)])
+  moat: List<Triangle> = [[0, 1, 4], [0, 3, 5], [0, 4, 3], [0, 5, 2], [1, 2, 5], [1, 5, 4]]
+  expect_mesh(triangulate_water(nested, [[0, 1, 2], [3, 4, 5]], []), moat, ashore: [6, 7, 8])
+  expect_mesh(triangulate_water(nested, [[0, 1, 2], [3, 4, 5], [6, 7, 8]], []), moat + [[6, 7, 8]])
+}
+
+test "breaklines may pass through a sounding, cross there and share pieces" {
+  star: List<Triangle> = [
+    [0, 1, 4],
+    [0, 4, 3],
+    [1, 2, 4],
+    [2, 5, 4],
+    [3, 4, 6],
+    [4, 5, 8],
+    [4, 7, 6],
+    [4, 8, 7],
+  ]
+  expect_mesh(triangulate_water(grid, [], [[0, 8]]), star)
+  expect_mesh(triangulate_water(grid, [], [[0, 8], [2, 6], [4, 0]]), star)
+}
+
+test "shores may share a piece, or cross at a sounding" {
+  expect_mesh(triangulate_water(grid, [[0, 2, 5], [0, 5, 8, 6]], []), [
+    [0, 1, 5],
+    [0, 4, 3],
+    [0, 5, 4],
+    [1, 2, 5],
+    [3, 4, 6],
+    [4, 5, 7],
+    [4, 7, 6],
+    [5, 8, 7],
+  ])
+
+  bow_tie = triangulate_water(grid, [[0, 2, 6, 8]], [])
+  expect_mesh(bow_tie, [[0, 1, 4], [1, 2, 4], [4, 7, 6], [4, 8, 7]], ashore: [3, 5])
+}
+
+test "ties beside a line cut off the greatest corner" {
+  ring = points([(5, 0), (3, 4), (-3, 4), (-5, 0), (-3, -4), (3, -4)])
+  expect_mesh(triangulate_water(ring, [], [[0, 3]]), [[0, 1, 3], [0, 3, 5], [1, 2, 3], [3, 4, 5]])
+}
+
+test "a bad line is refused, and a shore is named before a breakline" {
+  past_the_end = BadLine { line: :breakline(0), flaw: :index_past_end(9) }
+  too_short = BadLine { line: :shore(0), flaw: :too_few_positions }
+  expect refusal(grid, [], [[0, 9]]) == :bad_line(past_the_end)
+  expect refusal(grid, [[0, 1, 0]], []) == :bad_line(too_short)
+  expect refusal(grid, [[0, 1, 0]], [[0, 9]]) == :bad_line(too_short)
+}
+
+fn refusal(soundings: [Point], shores: [Line], breaklines: [Line]) -> WaterError {
+  _ = triangulate_water(soundings, shores, breaklines) catch error { return error }
+  panic("it wasn't refused")
+}
+
+test "a crossing names both steps, counting those of no length" {
+  (first, second) =
+    (Step { line: :breakline(0), number: 0 }, Step { line: :breakline(1), number: 1 })
+  expect refusal(grid, [], [[0, 8], [2, 1, 3]]) == :crossing(Crossing { first, second })
+  expect "{refusal(grid, [[0, 1, 3, 4]], [])}"
+    == "step 1 of shore 0 crosses step 3 of shore 0 between soundings"
+  expect "{refusal(grid, [[0, 1, 3]], [[4, 4, 8], [5, 5, 5, 7]])}"
+    == "step 1 of breakline 0 crosses step 2 of breakline 1 between soundings"
+}
+
+test "shores that enclose no water have no area" {
+  expect refusal(grid, [[0, 1, 2]], []) == :no_area
+  expect refusal(grid, [[0, 2, 8], [0, 2, 8]], []) == :no_area
+  expect "{WaterError.no_area}".ends_with("on one line, and any shores have to enclose some water")
+}
+
+test "the first refusal that applies is given" {
+  // Nothing reads or writes these zeros, so they take no real memory.
+  too_many = refusal(List.filled(536_870_913, at(0, 0)), [[]], [])
+  expect "{too_many}" == "a mesh can have at most 536870912 soundings"
+  expect refusal(grid[..3], [], [[0, 3]]) is :bad_line(_)
+  expect refusal(grid[..3], [[0, 1, 2]], []) == :no_area
+  expect refusal([], [], []) == :no_area
+  expect refusal(grid, [[0, 1, 3, 4]], [[0]]) is :bad_line(_)
+  expect refusal(grid, [[0, 1, 3, 4], [0, 1, 3, 4]], []) is :crossing(_)
+}
