@@ -86,8 +86,7 @@ fn dig(edit mesh: LinkedMesh, first: Edge, goal: Point) -> Trench fails Blocked 
     if turn >= 0 { add_border(edit left, edit mesh, previous(entry)) }
     if turn <= 0 { add_border(edit right, edit mesh, next(entry)) }
     if turn == 0 {
-      right.reverse()
-      return Trench { slots, left, right, end: apex }
+      return Trench { slots, left, right: reversed(right), end: apex }
     }
 
     cut = if turn > 0 { next(entry) } else { previous(entry) }
@@ -109,6 +108,16 @@ fn add_border(edit borders: List<Border>, edit mesh: LinkedMesh, edge: Edge) {
 
   borders.push(Border { from: mesh.start(edge), beyond, mark: mesh.mark(edge) })
   mesh.set_twin(edge, place)
+}
+
+fn reversed(take borders: List<Border>) -> List<Border> {
+  last = u32(borders.size - 1)
+  borders.reverse()
+  for edit border in borders {
+    if border.beyond is :border(place) { border.beyond = :border(last - place) }
+  }
+
+  borders
 }
 
 // Meshes the pocket whose rim begins at `start`, and returns the edge that's on the piece.

@@ -43,9 +43,12 @@ test "a span may cross a piece only at a sounding" {
 }
 
 test "a piece is kept when a later one cuts the triangles on both of its sides" {
-  points = [at(-50, 0), at(50, 0), at(0, 1), at(0, 3), at(-3, -1), at(3, -1)]
+  // The earlier piece is in the left pocket or the right one, and isn't in the middle of its rim.
+  (north, from) = (each(1, -1), each(u32(0), 1))
+  corners = [(-50, 0), (50, 0), (0, 1), (0, 3), (-3, -1), (3, -1), (20, 2)]
+  points = corners.map(((x, y)) => at(x, north * y))
   var mesh = mesh_of(points)
   insert(edit mesh, Span { from: 2, to: 3, is_coast: true })
-  insert(edit mesh, Span { from: 0, to: 1, is_coast: false })
+  insert(edit mesh, Span { from, to: 1 - from, is_coast: false })
   expect marked(mesh) == Map.of_pairs([((2, 3), :coast), ((0, 1), :piece)])
 }
