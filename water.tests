@@ -1,3 +1,7 @@
+import random
+import ./checks/model
+import ./checks/surveys
+import ./checks/water_model
 import ./estuary { BadLine, Line, Step, WaterError, triangulate_water }
 
 fn at(x: Int, y: Int) -> Point { Point { x: i32(x), y: i32(y) } }
@@ -128,4 +132,116 @@ test "the first refusal that applies is given" {
   expect refusal([], [], []) == :no_area
   expect refusal(grid, [[0, 1, 3, 4]], [[0]]) is :bad_line(_)
   expect refusal(grid, [[0, 1, 3, 4], [0, 1, 3, 4]], []) is :crossing(_)
+}
+
+test "with no lines, the mesh is triangulate's, in the same order" {
+  soundings = surveys.make(each(surveys.Shape.all), 600)
+  (plain, mesh) = (estuary.triangulate(soundings), triangulate_water(soundings, [], []))
+  expect mesh.triangles == plain.triangles and mesh.duplicates == plain.duplicates
+  expect mesh.ashore == []
+}
+
+data Chart { soundings: List<Point>, shores: List<Line> = [], breaklines: List<Line> = [] }
+
+fn Chart.mesh(self) -> estuary.WaterMesh { triangulate_water(@soundings, @shores, @breaklines) }
+
+fn Chart.pieces(self) -> List<water_model.Piece> {
+  water_model.pieces(@soundings, @shores, @breaklines)
+}
+
+// Crowds soundings on a small grid, and draws lines among them. Most that would cross are left out.
+fn random_chart(edit rng: random.Rng) -> Chart {
+  (width, height) = (rng.between(2, [5, 60][rng.below(2)]), rng.between(2, 6))
+  soundings = List.filled_by(rng.between(3, 18), _ => at(rng.below(width), rng.below(height)))
+  var chart = Chart { soundings }
+  for _ in 0..rng.below(14) {
+    is_shore = rng.chance(0.4)
+    fewest = if is_shore { 3 } else { 2 }
+    line = List.filled_by(fewest + rng.below(3), _ => u32(rng.below(soundings.size)))
+    if Set.of(line.map(i => soundings[i])).size < fewest { continue }
+    var drawn = copy chart
+    if is_shore { drawn.shores.push(line) } else { drawn.breaklines.push(line) }
+    if water_model.crossings(drawn.pieces()).is_empty() or rng.chance(0.05) { chart = drawn }
+  }
+
+  chart
+}
+
+fn expect_the_models_answer(chart: Chart) {
+  (soundings, all) = (chart.soundings, chart.pieces())
+  crossings = water_model.crossings(all)
+  if not crossings.is_empty() {
+    expect refusal(soundings, chart.shores, chart.breaklines) is :crossing(found)
+      and crossings.has((found.first, found.second))
+    return
+  }
+
+  expected = water_model.triangles(soundings, all)
+  if expected.size == 0 {
+    expect chart.mesh() fails :no_area
+    return
+  }
+
+  mesh = chart.mesh()
+  expect mesh.triangles.size == expected.size and Set.of(outlines(mesh, soundings)) == expected
+  expect mesh.duplicates == estuary.triangulate(soundings).duplicates
+  corners = Set.of(mesh.triangles.flat_map(triangle => triangle)).keys()
+  counted = corners + mesh.duplicates.map(duplicate => duplicate.index) + mesh.ashore
+  expect counted.sorted() == List.filled_by(soundings.size, i => u32(i)) and mesh.ashore.is_sorted()
+}
+
+fn outlines(mesh: estuary.WaterMesh, soundings: [Point]) -> List<model.Outline> {
+  mesh.triangles.map(corners => model.outline(corners.map(i => soundings[i])))
+}
+
+test "any lines give the model's mesh or refusal" (seed: u32) {
+  set_time_limit(120s)
+  var rng = random.new(seed)
+  for _ in 0..10 { expect_the_models_answer(random_chart(edit rng)) }
+}
+
+fn Chart.tidy_triangles(self) -> List<Triangle>? {
+  mesh = @mesh() catch _ { return none }
+  tidy(mesh.triangles)
+}
+
+test "the lines' order, direction and start don't change the triangles" (seed: u32) {
+  var rng = random.new(seed), chart = random_chart(edit rng)
+  before = chart.tidy_triangles()
+  rng.shuffle(edit chart.shores)
+  rng.shuffle(edit chart.breaklines)
+  for edit shore in chart.shores {
+    shore.rotate_left(rng.below(shore.size))
+    if rng.chance(0.5) { shore.reverse() }
+  }
+
+  for edit breakline in chart.breaklines { breakline.reverse() }
+  expect chart.tidy_triangles() == before
+}
+
+test "moving the origin, or stretching to the grid's ends, doesn't change the triangles" (
+  seed: u32,
+) {
+  var rng = random.new(seed)
+  (chart, scale) = (random_chart(edit rng), each(1, 72_796_055))
+  least = Int(i32.min_value())
+  soundings = chart.soundings.map(p => at(least + scale * p.x, least + scale * p.y))
+  expect Chart { ..chart, soundings }.tidy_triangles() == chart.tidy_triangles()
+}
+
+// Returns the refusal, or else each triangle's positions in the order that they're given.
+fn Chart.described(self) -> Text {
+  mesh = @mesh() catch error { return "{error}" }
+  "{mesh.triangles.map(corners => corners.map(i => @soundings[i]))}"
+}
+
+test "reordering the soundings changes only indexes" (seed: u32) {
+  var rng = random.new(seed)
+  chart = random_chart(edit rng)
+  var places = List.filled_by(chart.soundings.size, i => u32(i)), soundings = copy chart.soundings
+  rng.shuffle(edit places)
+  for i, place in places { soundings[place] = chart.soundings[i] }
+  shores = chart.shores.map(line => line.map(i => places[i]))
+  breaklines = chart.breaklines.map(line => line.map(i => places[i]))
+  expect Chart { soundings, shores, breaklines }.described() == chart.described()
 }
