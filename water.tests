@@ -3,6 +3,7 @@ import ./checks/model
 import ./checks/surveys
 import ./checks/water_model
 import ./estuary { BadLine, Line, Step, WaterError, triangulate_water }
+import ./checks/audit
 
 fn at(x: Int, y: Int) -> Point { Point { x: i32(x), y: i32(y) } }
 
@@ -188,6 +189,14 @@ fn expect_the_models_answer(chart: Chart) {
   corners = Set.of(mesh.triangles.flat_map(triangle => triangle)).keys()
   counted = corners + mesh.duplicates.map(duplicate => duplicate.index) + mesh.ashore
   expect counted.sorted() == List.filled_by(soundings.size, i => u32(i)) and mesh.ashore.is_sorted()
+  expect_audited(chart)
+}
+
+fn expect_audited(chart: Chart) {
+  (mesh, given) = (chart.mesh(), Lines { shores: chart.shores, breaklines: chart.breaklines })
+  expect audit.check_water(
+    chart.soundings, given, mesh.triangles, mesh.duplicates, mesh.ashore,
+  ) succeeds
 }
 
 fn outlines(mesh: estuary.WaterMesh, soundings: [Point]) -> List<model.Outline> {
@@ -244,4 +253,23 @@ test "reordering the soundings changes only indexes" (seed: u32) {
   shores = chart.shores.map(line => line.map(i => places[i]))
   breaklines = chart.breaklines.map(line => line.map(i => places[i]))
   expect Chart { soundings, shores, breaklines }.described() == chart.described()
+}
+
+// These are too many soundings for the model, and give much longer pockets.
+test "long lines through each shape of survey give a valid mesh" (seed: u16, shape: surveys.Shape) {
+  set_time_limit(120s)
+  var rng = random.new(seed), chart = Chart { soundings: surveys.make(shape, 150, seed) }
+  for _ in 0..25 {
+    line = List.filled_by(rng.between(2, 3), _ => u32(rng.below(150)))
+    corners = line.map(i => chart.soundings[i])
+    var drawn = copy chart
+    if line.size == 2 and corners[0] != corners[1] { drawn.breaklines.push(line) }
+    if line.size == 3 and audit.turn(corners[0], corners[1], corners[2]) != 0 {
+      drawn.shores.push(line)
+    }
+
+    if water_model.crossings(drawn.pieces()).is_empty() { chart = drawn }
+  }
+
+  expect_audited(chart)
 }

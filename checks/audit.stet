@@ -1,10 +1,13 @@
 // Checks a mesh against the rules in NOTES.md, fast enough for a whole estuary. It does its own
 // arithmetic and calls nothing of the mesher's, so that one slip can't be in both.
 
+part audit_water
+
 import big { Integer }
 import parallel
 import ../curve { Duplicate }
 import ../geometry { Point }
+import ../lines { Lines }
 
 pub type Fault =
   | wrong_duplicate
@@ -15,6 +18,10 @@ pub type Fault =
   | outline_is_not_the_hull
   | circle_is_not_empty
   | tie_goes_the_wrong_way
+  | wrong_ashore
+  | outline_is_not_the_coast
+  | land_is_covered
+  | piece_is_missing
 
 // If every triangle runs counterclockwise, and the edges that aren't shared are just the hull's,
 // then the triangles cover each part of the hull once. In such a mesh, every circumcircle is empty
@@ -22,24 +29,36 @@ pub type Fault =
 // be checked an edge at a time too, so only one set of triangles passes.
 pub fn check(soundings: [Point], triangles: [[u32; 3]], duplicates: [Duplicate]) fails Fault {
   check_every_sounding_counts(soundings, triangles, duplicates)
+  check_turns(soundings, triangles)
+  hull = hull_edges(soundings, duplicates.size)
+  outline = checked_outline(Edges.new(soundings.size, triangles), soundings, Pieces())
+  check_is_hull(outline, hull, soundings)
+}
+
+fn check_turns(soundings: [Point], triangles: [[u32; 3]]) fails Fault {
   if parallel.find_where(
     triangles,
     t => turn(soundings[t[0]], soundings[t[1]], soundings[t[2]]) <= 0,
   ) is not none {
     fail :not_counterclockwise
   }
+}
 
-  hull = hull_edges(soundings, duplicates.size)
-  edges = Edges.new(soundings.size, triangles)
-  outline = parallel.fold(
+// Checks each edge that two triangles share, and returns the ends of the others.
+fn checked_outline(edges: Edges, soundings: [Point], pieces: Pieces) -> List<(u32, u32)>
+    fails Fault {
+  parallel.fold(
     soundings.size,
     64,
-    List<(Point, Point)>(),
-    (edit outline, from) => check_edges_from(from, edges, soundings, edit outline),
+    List<(u32, u32)>(),
+    (edit outline, from) => check_edges_from(u32(from), edges, soundings, pieces, edit outline),
     (edit outline, take more) => outline.append(more),
   )
+}
 
-  if outline.size != hull.size or Set.of(outline) != hull { fail :outline_is_not_the_hull }
+fn check_is_hull(outline: [(u32, u32)], hull: Set<(Point, Point)>, soundings: [Point]) fails Fault {
+  found = Set.of(outline.map(((from, to)) => (soundings[from], soundings[to])))
+  if outline.size != hull.size or found != hull { fail :outline_is_not_the_hull }
 }
 
 fn check_every_sounding_counts(soundings: [Point], triangles: [[u32; 3]], duplicates: [Duplicate])
@@ -118,16 +137,23 @@ fn Edges.apex_of(self, from: Int, to: Int) -> u32? {
   if edge.to == to { edge.apex } else { none }
 }
 
-fn check_edges_from(from: Int, edges: Edges, soundings: [Point], edit outline: List<(Point, Point)>)
-    fails Fault {
+fn check_edges_from(
+  from: u32,
+  edges: Edges,
+  soundings: [Point],
+  pieces: Pieces,
+  edit outline: List<(u32, u32)>,
+) fails Fault {
   leaving = edges.leaving(from)
   for i, edge in leaving {
     if i > 0 and leaving[i - 1].to == edge.to { fail :repeated_edge }
     (a, b) = (soundings[from], soundings[edge.to])
     if edges.apex_of(edge.to, from) is some(far) {
-      if from < edge.to { check_diagonal(a, b, soundings[edge.apex], soundings[far]) }
+      if from < edge.to and not pieces.has((from, edge.to)) {
+        check_diagonal(a, b, soundings[edge.apex], soundings[far])
+      }
     } else {
-      outline.push((a, b))
+      outline.push((from, edge.to))
     }
   }
 }
