@@ -1,4 +1,5 @@
 import random
+import ./checks/charts { Chart }
 import ./checks/model
 import ./checks/surveys
 import ./checks/water_model
@@ -142,8 +143,6 @@ test "with no lines, the mesh is triangulate's, in the same order" {
   expect mesh.ashore == []
 }
 
-data Chart { soundings: List<Point>, shores: List<Line> = [], breaklines: List<Line> = [] }
-
 fn Chart.mesh(self) -> estuary.WaterMesh { triangulate_water(@soundings, @shores, @breaklines) }
 
 fn Chart.pieces(self) -> List<water_model.Piece> {
@@ -193,10 +192,8 @@ fn expect_the_models_answer(chart: Chart) {
 }
 
 fn expect_audited(chart: Chart) {
-  (mesh, given) = (chart.mesh(), Lines { shores: chart.shores, breaklines: chart.breaklines })
-  expect audit.check_water(
-    chart.soundings, given, mesh.triangles, mesh.duplicates, mesh.ashore,
-  ) succeeds
+  mesh = chart.mesh()
+  expect audit.check_water(chart, mesh.triangles, mesh.duplicates, mesh.ashore) succeeds
 }
 
 fn outlines(mesh: estuary.WaterMesh, soundings: [Point]) -> List<model.Outline> {
@@ -272,4 +269,8 @@ test "long lines through each shape of survey give a valid mesh" (seed: u16, sha
   }
 
   expect_audited(chart)
+}
+
+test "each layout of lines gives a valid mesh" {
+  expect_audited(charts.make(each(charts.Layout.all), 2000))
 }

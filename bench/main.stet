@@ -2,29 +2,52 @@
 
 import estuary
 import ../checks/audit
+import ../checks/charts { Layout }
 import ../checks/surveys { Shape }
 
 fn main() -> u8 {
   args = Env.args()
-  [shape_name, count_text, ..] = args else return usage()
-  shape = Shape.from_name(shape_name.utf8_lossy()) else return usage()
+  [name, count_text, ..] = args else return usage()
   count = Size.of(count_text.to_int() else return usage()) else return usage()
   should_audit = args.size == 3 and args[2] == "--audit"
   if args.size > 2 and not should_audit { return usage() }
 
-  soundings = surveys.make(shape, count)
-  start = Clock.monotonic()
-  mesh = estuary.triangulate(soundings)
-  Log.line("meshed in {Clock.monotonic() - start}")
-  if should_audit { audit.check(soundings, mesh.triangles, mesh.duplicates) }
+  mesh = if Layout.from_name(name.utf8_lossy()) is some(layout) {
+    if count < charts.fewest_soundings { return usage() }
+    mesh_chart(charts.make(layout, count), should_audit)
+  } else {
+    shape = Shape.from_name(name.utf8_lossy()) else return usage()
+    mesh_survey(surveys.make(shape, count), should_audit)
+  }
+
   Console.print("{mesh.triangles.size} triangles, {mesh.duplicates.size} duplicates")
   Console.print("as a set {set_fingerprint(mesh).hex(16)}, in order {fingerprint(mesh).hex(16)}")
   0
 }
 
+fn mesh_survey(soundings: [estuary.Point], should_audit: Bool) -> estuary.Mesh {
+  start = Clock.monotonic()
+  mesh = estuary.triangulate(soundings)
+  Log.line("meshed in {Clock.monotonic() - start}")
+  if should_audit { audit.check(soundings, mesh.triangles, mesh.duplicates) }
+  mesh
+}
+
+fn mesh_chart(chart: charts.Chart, should_audit: Bool) -> estuary.Mesh {
+  start = Clock.monotonic()
+  estuary.WaterMesh { triangles, duplicates, ashore } =
+    estuary.triangulate_water(chart.soundings, chart.shores, chart.breaklines)
+  Log.line("meshed in {Clock.monotonic() - start}")
+  if should_audit { audit.check_water(chart, triangles, duplicates, ashore) }
+  Console.print("{ashore.size} ashore")
+  estuary.Mesh { triangles, duplicates }
+}
+
 fn usage() -> u8 {
-  Log.line("usage: bench SHAPE COUNT [--audit]")
+  Log.line("usage: bench SHAPE|LAYOUT COUNT [--audit]")
   Console.print("The shapes are {Shape.all.map(shape => "{shape.name}").join(", ")}.")
+  Console.print("The layouts have lines, and need a count of {charts.fewest_soundings} or more.")
+  Console.print("They are {Layout.all.map(layout => "{layout.name}").join(", ")}.")
   2
 }
 

@@ -7,7 +7,7 @@ import big { Integer }
 import parallel
 import ../curve { Duplicate }
 import ../geometry { Point }
-import ../lines { Lines }
+import ./charts { Chart }
 
 pub type Fault =
   | wrong_duplicate

@@ -1,4 +1,3 @@
-import ../lines { Line }
 import ./model
 
 fn at(x: Int, y: Int) -> Point { Point { x: i32(x), y: i32(y) } }
@@ -68,34 +67,26 @@ test "of the ways to cut up a polygon on a circle, only the model's passes" {
 }
 
 test "a breakline has to be an edge, and then needn't be the short diagonal" {
-  breaklines: List<Line> = [[0, 2]]
-  (long, bare) = (Lines { shores: [], breaklines }, Lines { shores: [], breaklines: [] })
-  expect check_water(diamond(), long, [[0, 1, 2], [0, 2, 3]], [], []) succeeds
-  expect check_water(diamond(), long, halves, [], []) fails :piece_is_missing
-  expect check_water(diamond(), bare, [[0, 1, 2], [0, 2, 3]], [], []) fails :circle_is_not_empty
+  (long, bare) =
+    (Chart { soundings: diamond(), breaklines: [[0, 2]] }, Chart { soundings: diamond() })
+  expect check_water(long, [[0, 1, 2], [0, 2, 3]], [], []) succeeds
+  expect check_water(long, halves, [], []) fails :piece_is_missing
+  expect check_water(bare, [[0, 1, 2], [0, 2, 3]], [], []) fails :circle_is_not_empty
 }
 
 test "an island has to be left out, and just its soundings are ashore" {
   // A lake, an island in it, and a sounding on the island.
   corners = [(0, 0), (60, 0), (30, 60), (15, 10), (45, 10), (30, 40), (30, 20)]
-  var soundings = corners.map(((x, y)) => at(x, y))
-  shores: List<Line> = [[0, 1, 2], [3, 4, 5]]
-  both = Lines { shores, breaklines: [] }
+  var lake = Chart { soundings: corners.map(((x, y)) => at(x, y)), shores: [[0, 1, 2], [3, 4, 5]] }
   moat: List<[u32; 3]> = [[0, 1, 4], [0, 3, 5], [0, 4, 3], [0, 5, 2], [1, 2, 5], [1, 5, 4]]
-  expect check_water(soundings, both, moat, [], [6]) succeeds
-  expect check_water(soundings, both, moat, [], []) fails :lost_sounding
-  expect check_water(soundings, both, moat, [], [5, 6]) fails :wrong_ashore
-  expect check_water(
-    soundings,
-    both,
-    moat,
-    [Duplicate { index: 6, first: 0 }],
-    [],
-  ) fails :wrong_duplicate
-  expect check_water(soundings, both, moat[1..], [], [6]) fails :outline_is_not_the_coast
-  expect check_water(soundings, both, moat + [[3, 4, 5]], [], [6]) fails :outline_is_not_the_coast
-  expect check_water(soundings, both, [[0, 1, 2], [3, 4, 5]], [], [6]) fails :land_is_covered
+  expect check_water(lake, moat, [], [6]) succeeds
+  expect check_water(lake, moat, [], []) fails :lost_sounding
+  expect check_water(lake, moat, [], [5, 6]) fails :wrong_ashore
+  expect check_water(lake, moat, [Duplicate { index: 6, first: 0 }], []) fails :wrong_duplicate
+  expect check_water(lake, moat[1..], [], [6]) fails :outline_is_not_the_coast
+  expect check_water(lake, moat + [[3, 4, 5]], [], [6]) fails :outline_is_not_the_coast
+  expect check_water(lake, [[0, 1, 2], [3, 4, 5]], [], [6]) fails :land_is_covered
 
-  soundings[6] = at(30, 5)
-  expect check_water(soundings, both, moat, [], [6]) fails :wrong_ashore
+  lake.soundings[6] = at(30, 5)
+  expect check_water(lake, moat, [], [6]) fails :wrong_ashore
 }

@@ -7,21 +7,17 @@ type Pieces = Map<(u32, u32), Bool>
 
 // If the edges that aren't shared are just the coast, and each has its triangle on the water's
 // side, then the triangles cover each part of the water once and none of the land.
-pub fn check_water(
-  soundings: [Point],
-  lines: Lines,
-  triangles: [[u32; 3]],
-  duplicates: [Duplicate],
-  ashore: [u32],
-) fails Fault {
+pub fn check_water(chart: Chart, triangles: [[u32; 3]], duplicates: [Duplicate], ashore: [u32])
+    fails Fault {
+  soundings = chart.soundings
   check_each_has_one_role(soundings.size, triangles, duplicates, ashore)
-  pieces = pieces_of(lines, checked_sites(soundings, duplicates), soundings)
+  pieces = pieces_of(chart, checked_sites(soundings, duplicates))
   check_turns(soundings, triangles)
   edges = Edges.new(soundings.size, triangles)
   outline = checked_outline(edges, soundings, pieces)
   left_out =
     pieces.keys().filter(((a, b)) => edges.apex_of(a, b) is none and edges.apex_of(b, a) is none)
-  if lines.shores.is_empty() {
+  if chart.shores.is_empty() {
     check_is_hull(outline, hull_edges(soundings, duplicates.size), soundings)
     if not left_out.is_empty() { fail :piece_is_missing }
     if not ashore.is_empty() { fail :wrong_ashore }
@@ -91,12 +87,12 @@ fn checked_sites(soundings: [Point], duplicates: [Duplicate]) -> List<Site> fail
   sites
 }
 
-fn pieces_of(lines: Lines, sites: [Site], soundings: [Point]) -> Pieces {
+fn pieces_of(chart: Chart, sites: [Site]) -> Pieces {
   var pieces = Pieces()
-  closed = lines.shores.map(shore => shore + [shore[0]])
-  for number, line in closed + lines.breaklines {
+  closed = chart.shores.map(shore => shore + [shore[0]])
+  for number, line in closed + chart.breaklines {
     for i in 1..line.size {
-      passed = sites_between(soundings[line[i - 1]], soundings[line[i]], sites)
+      passed = sites_between(chart.soundings[line[i - 1]], chart.soundings[line[i]], sites)
       for k in 1..passed.size {
         (a, b) = (passed[k - 1], passed[k])
         edit is_coast = pieces.get_or_insert((min(a, b), max(a, b)), false)
