@@ -27,7 +27,12 @@ pub fn fit(
     }
   }
 
-  if lines.shores.is_empty() { take mesh.corners } else { without_land(mesh) }
+  if lines.shores.is_empty() { return take mesh.corners }
+
+  // Shrinking makes a copy, so it waits until the links have been freed.
+  var kept = without_land(mesh)
+  kept.shrink_to_fit()
+  kept
 }
 
 type Ground = unknown | land | water
@@ -47,7 +52,6 @@ fn without_land(take mesh: LinkedMesh) -> List<Triangle> {
   }
 
   triangles.truncate(kept)
-  triangles.shrink_to_fit()
   triangles
 }
 
