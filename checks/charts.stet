@@ -116,22 +116,20 @@ fn zigzag(length: Size) -> Chart {
 
 fn lanes(length: Size, count: Size) -> Chart {
   var chart = Chart {
-    soundings: List.filled_by(2 * length, i => at(i / 2 * 100, i % 2 * (count + 1))),
+    soundings: List.filled_by(2 * length, i => at(i / 2 * 80, i % 2 * (count + 1))),
   }
 
-  for y in 1..=count { chart.add_breakline([at(-100, y), at(100 * length, y)]) }
+  for y in 1..=count { chart.add_breakline([at(-80, y), at(80 * length, y)]) }
   chart
 }
 
 fn basin(count: Size) -> Chart {
-  var rng = random.new(1), chart = Chart { soundings: [at(300 * count, -1)] }
-  for i in 1..count { chart.soundings.push(at(rng.below(9), 120 * i)) }
-  for i in 1..2 * count { chart.soundings.push(at(600 * count - rng.below(9), 60 * i)) }
-  for i in 1..3 * count {
-    chart.soundings.push(at(200 * i, 120 * count + rng.below(9)))
-  }
+  var rng = random.new(1), chart = Chart { soundings: [at(120 * count, -1)] }
+  for i in 1..count { chart.soundings.push(at(rng.below(9), 48 * i)) }
+  for i in 1..2 * count { chart.soundings.push(at(240 * count - rng.below(9), 24 * i)) }
+  for i in 1..3 * count { chart.soundings.push(at(80 * i, 48 * count + rng.below(9))) }
 
-  chart.add_breakline([at(0, 0), at(600 * count, 0)])
+  chart.add_breakline([at(0, 0), at(240 * count, 0)])
   chart
 }
 
