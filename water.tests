@@ -274,3 +274,19 @@ test "long lines through each shape of survey give a valid mesh" (seed: u16, sha
 test "each layout of lines gives a valid mesh" {
   expect_audited(charts.make(each(charts.Layout.all), 2000))
 }
+
+// A shear keeps lines straight, so the sheared soundings' mesh has long edges that never cross.
+test "many long lines, close together, give a valid mesh" (seed: u32) {
+  set_time_limit(120s)
+  var rng = random.new(seed)
+  (width, height, shear) = (8 << rng.below(8), 8 << rng.below(4), rng.between(-40, 40))
+  var chart = Chart { soundings: List.filled_by(300, _ => at(rng.below(width), rng.below(height))) }
+  sheared = chart.soundings[..rng.between(30, 300)].map(p => at(p.x + shear * p.y, p.y))
+  share = 0.4 * rng.float()
+  for corners in estuary.triangulate(sheared).triangles {
+    if rng.chance(share) { chart.shores.push(copy corners[..]) }
+    if rng.chance(share) { chart.breaklines.push(copy corners[..2]) }
+  }
+
+  expect_audited(chart)
+}
