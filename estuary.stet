@@ -92,6 +92,16 @@ WaterError is Shown {
 // corner.
 pub fn triangulate_water(soundings: [Point], shores: [Line], breaklines: [Line]) -> WaterMesh
     fails WaterError {
+  claim (fails :too_many_soundings) == (soundings.size > 536_870_912)
+  claim if soundings.size <= 536_870_912 {
+    (fails :bad_line(_))
+      == not (lines.are_shores(shores, soundings) and lines.are_breaklines(breaklines, soundings))
+  }
+
+  claim if succeeds {
+    water.are_the_rest(result.ashore, soundings.size, result.triangles, result.duplicates)
+  }
+
   if soundings.size > max_soundings { fail :too_many_soundings }
   given = Lines { shores, breaklines }
   if given.first_bad(soundings) is some(bad) { fail :bad_line(bad) }

@@ -164,6 +164,24 @@ pub proof fn one_diagonal_is_kept(a: Point, b: Point, c: Point, d: Point) {
   claim in_circle(a, b, c, d) != in_circle(b, c, d, a)
 }
 
+// An edge from a to b that fails the test can always be flipped, since neither of the two triangles
+// on the other diagonal is flat or inside out.
+pub proof fn a_flip_turns_nothing_over(a: Point, b: Point, c: Point, d: Point) {
+  require orientation(a, b, c) > 0, orientation(b, a, d) > 0, in_circle(a, b, c, d)
+
+  claim orientation(d, b, c) > 0 and orientation(d, c, a) > 0
+
+  spec (above, below) = (exact_orientation(a, b, c), exact_orientation(b, a, d))
+  spec depth = exact_circle(a, b, c, d)
+  prove depth >= 0
+  prove squared_distance(a, b) * exact_orientation(d, b, c)
+    == depth + squared_distance(b, c) * below + squared_distance(b, d) * above
+  prove squared_distance(a, b) * exact_orientation(d, c, a)
+    == depth + squared_distance(a, c) * below + squared_distance(a, d) * above
+  prove squared_distance(b, c) * below > 0 and squared_distance(b, d) * above > 0
+  prove squared_distance(a, c) * below > 0 and squared_distance(a, d) * above > 0
+}
+
 // It doesn't matter which of a triangle's corners is named first.
 pub proof fn any_corner_can_be_first(a: Point, b: Point, c: Point, p: Point) {
   require orientation(a, b, c) > 0

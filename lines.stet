@@ -35,6 +35,17 @@ BadLine is Shown {
 
 // Returns the first bad line, taking shores before breaklines.
 pub fn Lines.first_bad(self, soundings: [Point]) -> BadLine? {
+  claim match result?.line {
+    none => are_shores(@shores, soundings) and are_breaklines(@breaklines, soundings)
+    some(:shore(n)) => n < @shores.size
+      and are_shores(@shores[..n], soundings)
+      and not is_shore(@shores[n], soundings)
+    some(:breakline(n)) => n < @breaklines.size
+      and are_shores(@shores, soundings)
+      and are_breaklines(@breaklines[..n], soundings)
+      and not is_breakline(@breaklines[n], soundings)
+  }
+
   for number, shore in @shores {
     if flaw_of(shore, 3, soundings) is some(flaw) { return BadLine { line: :shore(number), flaw } }
   }
@@ -49,6 +60,9 @@ pub fn Lines.first_bad(self, soundings: [Point]) -> BadLine? {
 }
 
 fn flaw_of(line: [u32], fewest_positions: Int, soundings: [Point]) -> Flaw? {
+  claim if fewest_positions == 3 { (result is none) == is_shore(line, soundings) }
+  claim if fewest_positions == 2 { (result is none) == is_breakline(line, soundings) }
+
   if line.first_where(index => index >= soundings.size) is some(index) {
     return :index_past_end(index)
   }
@@ -61,6 +75,32 @@ fn positions_up_to_three(line: [u32], soundings: [Point]) -> Int {
   first = soundings[line.first() else return 0]
   second = soundings[line.first_where(index => soundings[index] != first) else return 1]
   if line.any(index => soundings[index] != first and soundings[index] != second) { 3 } else { 2 }
+}
+
+spec fn is_shore(line: [u32], soundings: [Point]) -> Bool {
+  every index in line { index < soundings.size } and any a in line {
+    any b in line {
+      any c in line {
+        soundings[a] != soundings[b]
+          and soundings[b] != soundings[c]
+          and soundings[c] != soundings[a]
+      }
+    }
+  }
+}
+
+spec fn is_breakline(line: [u32], soundings: [Point]) -> Bool {
+  every index in line { index < soundings.size } and any a in line {
+    any b in line { soundings[a] != soundings[b] }
+  }
+}
+
+pub spec fn are_shores(all: [Line], soundings: [Point]) -> Bool {
+  every line in all { is_shore(line, soundings) }
+}
+
+pub spec fn are_breaklines(all: [Line], soundings: [Point]) -> Bool {
+  every line in all { is_breakline(line, soundings) }
 }
 
 // A step's place in its line, counting from 0. Steps of no length are counted too.

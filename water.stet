@@ -76,15 +76,57 @@ fn grounds_of(mesh: LinkedMesh) -> List<Ground> {
 
 // Returns the soundings that are neither a corner nor a duplicate, in rising order.
 pub fn ashore(count: Size, triangles: [Triangle], duplicates: [Duplicate]) -> List<u32> {
+  claim are_the_rest(result, count, triangles, duplicates)
+
   var is_used = List.filled(count, false), left = List<u32>()
-  for triangle in triangles {
+  for at, triangle in triangles {
+    invariant every i in 0..count { is_used[i] == is_corner(i, triangles[..at]) }
+
     for corner in triangle { is_used[corner] = true }
   }
 
-  for duplicate in duplicates { is_used[duplicate.index] = true }
+  for at, duplicate in duplicates {
+    invariant every i in 0..count {
+      is_used[i] == (is_corner(i, triangles) or is_duplicate(i, duplicates[..at]))
+    }
+
+    is_used[duplicate.index] = true
+  }
+
   for index in 0..count {
+    invariant left.is_sorted() and every item in left { item < index and not is_used[item] }
+    invariant every k in 1..left.size { left[k - 1] < left[k] }
+    invariant every i in 0..index {
+      is_used[i] or any item in left { item == i }
+    }
+
     if not is_used[index] { left.push(u32(index)) }
   }
 
   left
+}
+
+pub spec fn are_the_rest(
+  rest: [u32],
+  count: Int,
+  triangles: [[u32; 3]],
+  duplicates: [Duplicate],
+) -> Bool {
+  every k in 1..rest.size { rest[k - 1] < rest[k] }
+    and every i in rest {
+      i < count and not is_corner(i, triangles) and not is_duplicate(i, duplicates)
+    }
+    and every i in 0..count {
+      is_corner(i, triangles) or is_duplicate(i, duplicates) or any item in rest { item == i }
+    }
+}
+
+spec fn is_corner(index: Int, triangles: [Triangle]) -> Bool {
+  any triangle in triangles {
+    triangle[0] == index or triangle[1] == index or triangle[2] == index
+  }
+}
+
+spec fn is_duplicate(index: Int, duplicates: [Duplicate]) -> Bool {
+  any duplicate in duplicates { duplicate.index == index }
 }
