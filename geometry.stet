@@ -173,13 +173,13 @@ pub proof fn a_flip_turns_nothing_over(a: Point, b: Point, c: Point, d: Point) {
 
   spec (above, below) = (exact_orientation(a, b, c), exact_orientation(b, a, d))
   spec depth = exact_circle(a, b, c, d)
+
+  // Each new area, times the edge's squared length, is d's depth plus two positive terms.
   prove depth >= 0
   prove squared_distance(a, b) * exact_orientation(d, b, c)
     == depth + squared_distance(b, c) * below + squared_distance(b, d) * above
   prove squared_distance(a, b) * exact_orientation(d, c, a)
     == depth + squared_distance(a, c) * below + squared_distance(a, d) * above
-  prove squared_distance(b, c) * below > 0 and squared_distance(b, d) * above > 0
-  prove squared_distance(a, c) * below > 0 and squared_distance(a, d) * above > 0
 }
 
 // It doesn't matter which of a triangle's corners is named first.

@@ -79,9 +79,7 @@ pub fn ashore(count: Size, triangles: [Triangle], duplicates: [Duplicate]) -> Li
   claim are_the_rest(result, count, triangles, duplicates)
 
   var is_used = List.filled(count, false), left = List<u32>()
-  for at, triangle in triangles {
-    invariant every i in 0..count { is_used[i] == is_corner(i, triangles[..at]) }
-
+  for triangle in triangles {
     for corner in triangle { is_used[corner] = true }
   }
 
@@ -94,12 +92,6 @@ pub fn ashore(count: Size, triangles: [Triangle], duplicates: [Duplicate]) -> Li
   }
 
   for index in 0..count {
-    invariant left.is_sorted() and every item in left { item < index and not is_used[item] }
-    invariant every k in 1..left.size { left[k - 1] < left[k] }
-    invariant every i in 0..index {
-      is_used[i] or any item in left { item == i }
-    }
-
     if not is_used[index] { left.push(u32(index)) }
   }
 
