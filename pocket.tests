@@ -67,3 +67,10 @@ test "any pocket is meshed with empty circles" (seed: u32) {
   var rng = random.new(seed)
   for _ in 0..20 { expect_valid(random_pocket(edit rng)) }
 }
+
+// Few random pockets need this, and this one only does for some of its coins.
+test "an edge that was flipped toward a corner to make room may have to be flipped away again" {
+  east = each(0..300)
+  corners = [(0, 0), (-13, 1), (-9, 1), (-32, 3), (-29, 5), (-14, 3), (22, 0)]
+  expect_valid(corners.map(((x, y)) => at(x + east, y)))
+}
