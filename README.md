@@ -1,7 +1,8 @@
 # estuary
 
 A Stet package that turns soundings on an integer grid into their Delaunay triangulation, on all
-cores. The same soundings give the same mesh on any number of threads.
+cores. It can mesh their whole hull, or just the water between shores, with edges along breaklines.
+The same input gives the same mesh on any number of threads.
 
 ## Using it
 
@@ -41,8 +42,61 @@ corners [0, 1, 3]
   `:too_many_soundings` if there are more than 536,870,912.
 - **In a server's request,** Stet runs the call on one thread. The mesh is the same.
 
-Set `STET_CORES` to limit the threads. The demo charts a small survey, and the benchmark meshes a
-large one of a shape from checks/surveys.stet. With `--audit` it also checks the mesh.
+## Meshing only the water
+
+`triangulate_water` also takes shores and breaklines. Each is a list of indexes into the soundings,
+so add a shoreline's points to the soundings first. This lake has an island with a sounding on it.
+
+```stet
+import survey/estuary { Line, Point }
+
+fn main() {
+  lake = [Point { x: 0, y: 0 }, Point { x: 60, y: 0 }, Point { x: 30, y: 60 }]
+  island = [Point { x: 15, y: 10 }, Point { x: 45, y: 10 }, Point { x: 30, y: 40 }]
+  soundings = lake[..] + island + [Point { x: 30, y: 20 }]
+  shores: List<Line> = [[0, 1, 2], [3, 4, 5]]
+  breaklines: List<Line> = [[1, 3]]
+
+  mesh = estuary.triangulate_water(soundings, shores, breaklines)
+  Console.print("{mesh.triangles.size} triangles, and {mesh.ashore} ashore")
+}
+```
+```text
+6 triangles, and [6] ashore
+```
+
+- **A line** takes a straight *step* from each sounding to the next, and a shore also steps from its
+  last to its first. A duplicate stands for the first sounding there, and a step of no length is
+  ignored. A step is divided into *pieces* at each sounding that it passes exactly through. Lines
+  may share pieces, and may touch or cross at a sounding. No point is added or moved.
+- **Water** is wherever a ray crosses shores an odd number of times, counting a piece as often as
+  shores run along it. So a shore inside another is an island, and one inside that is a pond. With
+  no shores, it's the convex hull.
+- **Edges.** Each piece with water on either side is an edge, and the others are left out. Across
+  any other edge, no triangle's circumcircle strictly holds its neighbour's third corner, and ties
+  go as above.
+- **`mesh.ashore`** lists the soundings that are neither a corner nor a duplicate, in rising order.
+  The duplicates are the same as `triangulate`'s, so one's `first` may be ashore.
+- **Order.** Reordering or reversing lines, or starting a shore elsewhere, gives the same triangles.
+  With no lines they're `triangulate`'s, in the same order.
+
+It fails with the first of these that applies. Each is a `WaterError`, which prints as a sentence.
+A line is named as `:shore(n)` or `:breakline(n)`. Lines and steps are counted from 0, and steps of
+no length are counted too.
+
+| Failure | When |
+|-|-|
+| `:too_many_soundings` | There are more than 536,870,912. |
+| `:bad_line(BadLine { line, flaw })` | The flaw is `:index_past_end(index)`, or `:too_few_positions` if a shore has fewer than three distinct ones or a breakline fewer than two. It's the first such line, taking shores first. |
+| `:no_area` | The soundings are all on one line. |
+| `:crossing(Crossing { first, second })` | Two pieces cross between soundings, even on land. Each is named by its `Step { line, number }`. |
+| `:no_area` | The shores enclose no water. |
+
+## Speed
+
+Set `STET_CORES` to limit the threads. The demo charts a small survey with a bending shore, an
+island and a breakline. The benchmark meshes a large one, of a shape from checks/surveys.stet or a
+layout of lines from checks/charts.stet. With `--audit` it also checks the mesh.
 
     stet build demo/main.stet -o tmp/demo && tmp/demo > tmp/chart.svg
     stet build bench/main.stet -o tmp/bench && tmp/bench campaign 2000000 --audit
@@ -56,6 +110,14 @@ The input and the result are 1.6 GB of that. The times are from a shared virtual
 AVX-512, and are about 1.6 times as long with only AVX2. Fifty million in a random order take 3.4 s
 and 2.5 GB. Soundings that tiles can't help with, such as a few long lines or a thin scatter over
 the whole grid, take 6 to 25 times as long as a survey, and 2 to 4 times the memory.
+
+With lines, the extra work is nearly all on one thread, and needs about twice the memory.
+
+| Made-up chart, on four threads | 2 million soundings | 50 million |
+|-|-|-|
+| `islands`, which at 50 million has a million steps and 5,041 islands | 0.8 s, 0.15 GB | 18 s, 3.5 GB |
+| `canal`, whose one breakline cuts every triangle | 1.9 s, 0.18 GB | 43 s, 4.1 GB |
+| `furrows`, with a breakline between each row and the next | 1.3 s, 0.15 GB | 48 s, 3.3 GB |
 
 ## How it works
 
@@ -76,6 +138,11 @@ Both insert from coarse to fine along a Hilbert curve (curve.stet). The shared r
 coarse soundings by a hash of all of their positions, so a slow order is very unlikely for any
 survey. The division of work depends on the positions, and never on the threads. Tiles try each test
 in floats first, and accept the answer only where rounding can't have changed it (rows.stet).
+
+Lines are fitted into that finished mesh (water.stet), with exact tests only. Steps that run along
+each other are merged (spans.stet), and go in one at a time, in an order drawn from a hash of their
+positions. A piece removes the triangles that it cuts (pieces.stet), and the hole on each side is
+meshed again (pocket.stet). Then a flood from outside the hull tells water from land.
 
 ## What's proved, and what's tested
 
@@ -110,7 +177,13 @@ is only tested. The longer proofs are in proofs/, and none of them is compiled.
   and that each site ends up as a corner, are only tested.
 - **Numbers fit their bits.** A full tile's sites, edges, lanes and rounds come out of their words
   as they went in, and so do the shared rounds' edges at the greatest number of soundings.
-- The call fails with `:too_many_soundings` exactly when there are more than 536,870,912.
+- **Refusals.** Both calls fail with `:too_many_soundings` exactly when there are more than
+  536,870,912. Otherwise `triangulate_water` fails with `:bad_line` exactly when a line is bad. The
+  search for one returns the first (lines.stet). Which flaw it names is only tested.
+- **`ashore`** is exactly the soundings that are neither a corner nor a duplicate in the answer, in
+  rising order. That they're on land, and that no corner is also a duplicate, are only tested.
+- **A flip** of an edge that fails the circle test, between two counterclockwise triangles, gives two
+  more that are counterclockwise (geometry.stet). The code that flips edges is only tested.
 
 **Only tested,** besides the conditions above:
 - The triangles cover the hull once, use every position, have empty circumcircles and follow the
@@ -126,11 +199,20 @@ is only tested. The longer proofs are in proofs/, and none of them is compiled.
 - The output is identical on one to four threads (test/threads.sh). Many simultaneous insertions
   give the same triangles as one at a time, and the soundings' order and origin don't change them.
 - Soundings that are moved to fall in step with the shared rounds' order get another order.
-- `:no_area` is given just when there's no area, and the rounds end.
+- `:no_area` is given just when there's no area or no water, and the rounds and flips end.
+- With lines, the triangles cover the water once and no land, have each piece beside water as an
+  edge, and follow the rules for circles and ties. The audit checks that on generated charts, on
+  seven layouts with 400,000 or more each (test/water.sh), and on fifty million
+  (slow/full_water_audit.sh, which is run by hand). A brute-force model checks small charts, and
+  that a crossing is refused and rightly named.
+- With lines too, the output is identical on one to four threads (test/water.sh). The order of the
+  soundings or the lines, a line's direction or start, and the origin don't change the triangles.
 
 **Checked at run time,** with a panic if it fails:
 - On every call, the tiles' triangles and the rest add up to the number that Euler's formula gives.
   That catches a seam's triangle that's lost or doubled, unless two such faults cancel.
+- Each corner that's put back in a piece's hole leaves only counterclockwise triangles. The two steps
+  that a refusal names are found by exact tests: one has a piece that the other crosses.
 - The indexes and sums that the compiler couldn't prove. Given their callers' conditions, there are
   none in geometry.stet or cell.stet. There are many elsewhere (`stet review --guards`).
 
