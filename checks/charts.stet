@@ -17,6 +17,7 @@ pub type Layout =
   | lanes     // Two rows with very many breaklines between them, side by side.
   | furrows   // A grid with a breakline between each row and the next.
   | star      // Breaklines that all pass through one sounding.
+  | comb      // A shore with a step for each 50 scattered soundings, and each runs right across.
   // A breakline that goes to and fro along one row, turning at other soundings each time.
   | retraced
 
@@ -46,6 +47,7 @@ pub fn make(layout: Layout, count: Size) -> Chart {
       chart
     }
     :star => star(count / 2)
+    :comb => comb(count, count / 50)
     :retraced => {
       length = count / 2
       turns = List.filled_by(length, i => u32(if i % 2 == 0 { i / 2 } else { length - 1 - i / 2 }))
@@ -136,5 +138,17 @@ fn basin(count: Size) -> Chart {
 fn star(count: Size) -> Chart {
   var chart = Chart { soundings: [at(0, 0)] }
   for y in 0..count { chart.add_breakline([at(-count, -y), at(count, y)]) }
+  chart
+}
+
+// The shore goes to and fro from south to north, and comes back outside the survey's east side.
+fn comb(count: Size, steps: Size) -> Chart {
+  side = 1_000_000_000
+  var rng = random.new(1), chart = Chart { soundings: [] }
+  chart.soundings.reserve_exact(count + steps + 2)
+  for _ in 0..count { chart.soundings.push(at(rng.below(side), rng.below(side))) }
+
+  teeth = List.filled_by(steps, k => at(k % 2 * side, k * side / steps))
+  chart.add_shore(teeth + [at(2 * side, side), at(2 * side, -1)])
   chart
 }

@@ -32,3 +32,4 @@ check star 400000 400000 d1af2f2402e589bf --audit
 # The audit itself is quadratic on these, so water.tests audits smaller ones.
 check lanes 400000 399998 85288bfe4c9fde57
 check retraced 400000 399998 f26331c2d3a12ae7
+check comb 400000 408152 91fca22a536df893
