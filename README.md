@@ -118,6 +118,10 @@ With lines, the extra work is nearly all on one thread, and needs about twice th
 | `islands`, which at 50 million has a million steps and 5,041 islands | 0.8 s, 0.15 GB | 18 s, 3.5 GB |
 | `canal`, whose one breakline cuts every triangle | 1.9 s, 0.18 GB | 43 s, 4.1 GB |
 | `furrows`, with a breakline between each row and the next | 1.3 s, 0.15 GB | 48 s, 3.3 GB |
+| `comb`, whose steps all run right across the survey, a million of them at 50 million | 8.7 s, 0.17 GB | 290 s, 3.6 GB |
+
+Many long steps side by side are the slowest case that we know of, since the triangles between them
+are replaced several times. A million of them through two million soundings take about 20 s.
 
 ## How it works
 
