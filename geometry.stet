@@ -42,6 +42,17 @@ fn separates(a: Point, b: Point, p: Point, q: Point) -> Bool {
   p_side < 0 < q_side or q_side < 0 < p_side
 }
 
+// A distance in grid units.
+pub type Length = Int where it >= 0
+
+// Says whether the straight distance from a to b is at most `length`.
+pub inline fn is_within(a: Point, b: Point, length: Length) -> Bool {
+  claim result == (squared_distance(a, b) <= length * length)
+
+  way = offset(b, a)
+  i128(way.x) * way.x + i128(way.y) * way.y <= i128(length) * length
+}
+
 // Returns 1 if p is inside the circle through a, b and c, 0 if it's on it and -1 if it's outside.
 // The signs are the other way around if a, b and c run clockwise.
 pub inline fn circle_side(a: Point, b: Point, c: Point, p: Point) -> Int {
@@ -208,7 +219,7 @@ pub proof fn a_triangle_is_inside_its_circle(a: Point, b: Point, c: Point, p: Po
   prove squared_distance(c, p) * z >= z
 }
 
-spec fn squared_distance(a: Point, b: Point) -> Int {
+pub spec fn squared_distance(a: Point, b: Point) -> Int {
   claim if a != b { result >= 1 }
 
   (a.x - b.x) * (a.x - b.x) + (a.y - b.y) * (a.y - b.y)

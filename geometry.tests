@@ -57,6 +57,20 @@ test "the smallest turn is noticed across the whole grid" {
   expect orientation(at(low, low), at(0, 0), at(high, high)) == 0
 }
 
+test "a distance of exactly the length is within it, at every size" {
+  scale = each(1, 10, 1 << 14, 1 << 29, (1 << 30) - 1)
+  (a, b) = (at(low, high), at(low + 3 * scale, high - 4 * scale))
+  expect is_within(a, b, 5 * scale) and is_within(b, a, 5 * scale)
+  expect not is_within(a, b, 5 * scale - 1)
+}
+
+test "lengths are exact from nothing to beyond the whole grid" {
+  expect is_within(at(7, 7), at(7, 7), 0) and not is_within(at(7, 7), at(7, 8), 0)
+  expect not is_within(at(low, 0), at(high, 1), (1 << 32) - 1)
+  expect not is_within(at(low, low), at(high, high), 6_074_000_998)
+  expect is_within(at(low, low), at(high, high), each(6_074_000_999, Int.max_value()))
+}
+
 test "of four points on a circle, the diagonal that avoids the last one is kept" {
   ring = [at(5, 0), at(3, 4), at(0, 5), at(-4, 3), at(-5, 0), at(-3, -4), at(0, -5), at(3, -4)]
   (i, j, k, l) = (each(0..5), each(1..6), each(2..7), each(3..8))
