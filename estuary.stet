@@ -4,6 +4,7 @@
 pub module
 
 import ./curve
+import ./gaps
 import ./geometry
 import ./lines { Lines }
 import ./regions
@@ -102,6 +103,12 @@ pub fn triangulate_water(soundings: [Point], shores: [Line], breaklines: [Line])
     water.are_the_rest(result.ashore, soundings.size, result.triangles, result.duplicates)
   }
 
+  Mesh { triangles, duplicates } = mesh_water(soundings, shores, breaklines)
+  ashore = water.ashore(soundings.size, triangles, duplicates)
+  WaterMesh { triangles, duplicates, ashore }
+}
+
+fn mesh_water(soundings: [Point], shores: [Line], breaklines: [Line]) -> Mesh fails WaterError {
   if soundings.size > max_soundings { fail :too_many_soundings }
   given = Lines { shores, breaklines }
   if given.first_bad(soundings) is some(bad) { fail :bad_line(bad) }
@@ -111,6 +118,41 @@ pub fn triangulate_water(soundings: [Point], shores: [Line], breaklines: [Line])
   }
 
   if triangles.is_empty() { fail :no_area }
+  Mesh { triangles, duplicates }
+}
+
+// The greatest length of an edge, in grid units. It's an Int that's zero or more.
+pub type Limit = geometry.Length
+
+// The soundings that a limit would leave in no triangle, in rising order, without duplicates.
+pub type Stranded = List<u32> where not it.is_empty()
+
+pub type LimitError = no_short_triangle | stranded(Stranded)
+
+LimitError is Shown {
+  fn text(self) -> Text {
+    match self {
+      :no_short_triangle => "every triangle has an edge that's longer than the limit, so raise it"
+      :stranded(all) => "the limit leaves {all.size.with_noun("sounding", "soundings")} in no"
+        + " triangle, starting with sounding {all[0]}, so raise it or leave out each one"
+    }
+  }
+}
+
+// Meshes the water as `triangulate_water` does, and then leaves out each triangle that has an edge
+// longer than the limit. A sounding that loses all of its triangles is added to `ashore`. But with
+// no shores nothing can be ashore, so then it fails with `:stranded`.
+pub fn triangulate_water_within(
+  soundings: [Point],
+  shores: [Line],
+  breaklines: [Line],
+  limit: Limit,
+) -> WaterMesh fails WaterError | LimitError {
+  var mesh = mesh_water(soundings, shores, breaklines)
+  gaps.keep_short(edit mesh.triangles, soundings, limit)
+  if mesh.triangles.is_empty() { fail LimitError.no_short_triangle }
+  Mesh { triangles, duplicates } = take mesh
   ashore = water.ashore(soundings.size, triangles, duplicates)
+  if shores.is_empty() and not ashore.is_empty() { fail LimitError.stranded(ashore) }
   WaterMesh { triangles, duplicates, ashore }
 }

@@ -6,12 +6,12 @@ import ./checks/water_model
 import ./estuary { BadLine, Line, Step, WaterError, triangulate_water }
 import ./checks/audit
 
-fn at(x: Int, y: Int) -> Point { Point { x: i32(x), y: i32(y) } }
+pub fn at(x: Int, y: Int) -> Point { Point { x: i32(x), y: i32(y) } }
 
-fn points(pairs: [(Int, Int)]) -> List<Point> { pairs.map(((x, y)) => at(x, y)) }
+pub fn points(pairs: [(Int, Int)]) -> List<Point> { pairs.map(((x, y)) => at(x, y)) }
 
 // Starts each triangle at its least corner, and sorts them.
-fn tidy(triangles: [Triangle]) -> List<Triangle> {
+pub fn tidy(triangles: [Triangle]) -> List<Triangle> {
   turned = triangles.map(t => {
     k = t.find_min_by(corner => corner) else panic("a triangle has corners")
     [t[k], t[(k + 1) % 3], t[(k + 2) % 3]]
@@ -20,7 +20,7 @@ fn tidy(triangles: [Triangle]) -> List<Triangle> {
   turned.sorted_by(t => (t[0], t[1], t[2]))
 }
 
-fn expect_mesh(
+pub fn expect_mesh(
   mesh: estuary.WaterMesh,
   triangles: [Triangle],
   ashore: [u32] = [],
@@ -150,7 +150,7 @@ fn Chart.pieces(self) -> List<water_model.Piece> {
 }
 
 // Crowds soundings on a small grid, and draws lines among them. Most that would cross are left out.
-fn random_chart(edit rng: random.Rng) -> Chart {
+pub fn random_chart(edit rng: random.Rng) -> Chart {
   (width, height) = (rng.between(2, [5, 60][rng.below(2)]), rng.between(2, 6))
   soundings = List.filled_by(rng.between(3, 18), _ => at(rng.below(width), rng.below(height)))
   var chart = Chart { soundings }

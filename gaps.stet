@@ -1,0 +1,26 @@
+// Leaves a survey's gaps unmeshed, by taking away the triangles that have a long edge.
+
+import parallel
+import ./geometry { Length, Point, is_within }
+
+type Triangle = [u32; 3]
+
+// Keeps the triangles that have no edge longer than the limit, in their order.
+pub fn keep_short(edit triangles: List<Triangle>, soundings: [Point], limit: Length) {
+  // Measuring is most of the work, so it's done on all cores. Moving them in place saves a copy.
+  stays = parallel.map(triangles, triangle => is_short(triangle, soundings, limit))
+  var kept = 0
+  for slot in 0..stays.size {
+    if stays[slot] {
+      triangles[kept] = triangles[slot]
+      kept += 1
+    }
+  }
+
+  triangles.truncate(kept)
+}
+
+inline fn is_short(triangle: Triangle, soundings: [Point], limit: Length) -> Bool {
+  (a, b, c) = (soundings[triangle[0]], soundings[triangle[1]], soundings[triangle[2]])
+  is_within(a, b, limit) and is_within(b, c, limit) and is_within(c, a, limit)
+}

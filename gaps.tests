@@ -1,0 +1,94 @@
+import ./curve { Duplicate }
+import ./estuary { Crossing, Limit, LimitError, Line, Step, triangulate_water }
+import ./estuary { triangulate_water_within }
+import ./water { at, expect_mesh, points, tidy }
+
+const patches = points([(0, 0), (10, 0), (0, 30), (10, 30), (50, 0), (60, 0), (50, 30), (60, 30)])
+const both_patches: List<Triangle> = [[0, 1, 2], [1, 3, 2], [4, 5, 6], [5, 7, 6]]
+
+fn grid(side: Size) -> List<Point> {
+  List.filled_by(side * side, i => at(i % side * 10, i / side * 10))
+}
+
+// Checks that the limit takes away just these triangles, and returns how many stay.
+fn count_without(gone: [Triangle], soundings: [Point], breaklines: [Line], limit: Limit) -> Int {
+  whole = triangulate_water(soundings, [], breaklines)
+  mesh = triangulate_water_within(soundings, [], breaklines, limit)
+  expect mesh.triangles == whole.triangles.filter(t => not gone.has(tidy([t])[0]))
+  expect mesh.duplicates == [] and mesh.ashore == []
+  mesh.triangles.size
+}
+
+test "a gap that's wider than the limit stays unmeshed" {
+  expect_mesh(triangulate_water_within(patches, [], [], each(32, 49)), both_patches)
+}
+
+test "an edge of exactly the limit is allowed" {
+  mesh = triangulate_water_within(patches, [], [], 50)
+  expect_mesh(mesh, tidy(both_patches + [[1, 4, 3], [3, 4, 6]]))
+  expect mesh == triangulate_water(patches, [], [])
+}
+
+test "a missing sounding leaves a hole" {
+  holed = grid(5).filter(p => p != at(20, 20))
+  expect count_without([], holed, [], 20) == 30
+  expect count_without([[7, 12, 16], [7, 16, 11]], holed, [], 15) == 28
+}
+
+test "a long breakline goes with the triangles beside it" {
+  beside: List<Triangle> = [[4, 5, 11], [4, 10, 9], [4, 11, 10], [5, 6, 11]]
+  expect count_without([], grid(4), [], 15) == 18
+  expect count_without(beside, grid(4), [[4, 11]], 15) == 14
+  expect count_without([], grid(4), [[4, 11]], 32) == 18
+}
+
+test "a limit works within a shore" {
+  expect_mesh(
+    triangulate_water_within(patches + [at(30, 50), at(10, 0)], [[0, 5, 7, 2]], [], 49),
+    both_patches,
+    ashore: [8],
+    duplicates: [Duplicate { index: 9, first: 1 }],
+  )
+}
+
+test "the other refusals come first, whatever the limit" {
+  limit = each(0, 49, Int.max_value())
+  (first, second) =
+    (Step { line: :breakline(0), number: 0 }, Step { line: :breakline(1), number: 0 })
+  expect triangulate_water_within(patches, [], [[1, 6], [3, 4]], limit) fails :crossing(found)
+    and found == Crossing { first, second }
+  expect triangulate_water_within(patches, [], [[0, 8]], limit) fails :bad_line(_)
+  expect triangulate_water_within(patches[..2], [], [], limit) fails :no_area
+  expect triangulate_water_within(patches, [[0, 1, 4]], [], limit) fails :no_area
+
+  // Nothing reads or writes these zeros, so they take no real memory.
+  too_many = List.filled(536_870_913, at(0, 0))
+  expect triangulate_water_within(too_many, [], [], limit) fails :too_many_soundings
+}
+
+test "a limit that leaves no triangle is refused" {
+  shores: List<Line> = if each(false, true) { [[0, 5, 7, 2]] } else { [] }
+  expect triangulate_water_within(patches, shores, [], each(0, 31)) fails :no_short_triangle
+  expect "{LimitError.no_short_triangle}"
+    == "every triangle has an edge that's longer than the limit, so raise it"
+}
+
+// Soundings 8 and 9 are far from the patches, and 10 repeats 8.
+const with_strays = patches + [at(30, 90), at(30, -60), at(30, 90)]
+
+test "with shores, a sounding that loses all of its triangles is ashore" {
+  expect_mesh(
+    triangulate_water_within(with_strays, [[0, 9, 5, 7, 8, 2]], [], 32),
+    both_patches,
+    ashore: [8, 9],
+    duplicates: [Duplicate { index: 10, first: 8 }],
+  )
+}
+
+test "with no shores, a limit that would lose soundings is refused, and names them" {
+  breaklines: List<Line> = if each(false, true) { [[8, 9]] } else { [] }
+  expect triangulate_water_within(with_strays, [], breaklines, 32) fails :stranded([8, 9])
+  expect "{LimitError.stranded([8, 9])}"
+    == "the limit leaves 2 soundings in no triangle, starting with sounding 8, so raise it or leave"
+      + " out each one"
+}
