@@ -1,7 +1,11 @@
+import random
+import ./checks/charts { Chart }
+import ./checks/surveys
+import ./checks/water_model
 import ./curve { Duplicate }
-import ./estuary { Crossing, Limit, LimitError, Line, Step, triangulate_water }
+import ./estuary { Crossing, Limit, LimitError, Line, Step, WaterError, triangulate_water }
 import ./estuary { triangulate_water_within }
-import ./water { at, expect_mesh, points, tidy }
+import ./water { at, expect_mesh, points, random_chart, tidy }
 
 const patches = points([(0, 0), (10, 0), (0, 30), (10, 30), (50, 0), (60, 0), (50, 30), (60, 30)])
 const both_patches: List<Triangle> = [[0, 1, 2], [1, 3, 2], [4, 5, 6], [5, 7, 6]]
@@ -91,4 +95,74 @@ test "with no shores, a limit that would lose soundings is refused, and names th
   expect "{LimitError.stranded([8, 9])}"
     == "the limit leaves 2 soundings in no triangle, starting with sounding 8, so raise it or leave"
       + " out each one"
+}
+
+// Tries no length at all, the greatest, and limits at and just under some of the triangles' own.
+fn expect_the_models_answers(chart: Chart, edit rng: random.Rng) {
+  Chart { soundings, shores, breaklines } = chart
+  whole = triangulate_water(soundings, shores, breaklines) catch refusal {
+    expect triangulate_water_within(soundings, shores, breaklines, rng.below(9)) fails WaterError(
+      same
+    ) and same == refusal
+    return
+  }
+
+  needs = whole.triangles.map(t => water_model.least_limit(t.map(i => soundings[i])))
+  longest = needs.max() else panic("a mesh has triangles")
+  expect triangulate_water_within(soundings, shores, breaklines, longest) == whole
+
+  picked = List.filled_by(3, _ => needs[rng.below(needs.size)]) + [longest]
+  for limit in picked.flat_map(need => [need - 1, need]) + [0, Int.max_value()] {
+    slots = List.filled_by(needs.size, slot => slot).filter(slot => needs[slot] <= limit)
+    expect_only(slots.map(slot => whole.triangles[slot]), whole.duplicates, chart, limit)
+  }
+}
+
+fn expect_only(triangles: [Triangle], duplicates: [Duplicate], chart: Chart, limit: Limit) {
+  Chart { soundings, shores, breaklines } = chart
+  used = Set.of(triangles.flat_map(t => t) + duplicates.map(duplicate => duplicate.index))
+  rest = List.filled_by(soundings.size, i => u32(i)).filter(i => not used.has(i))
+  if triangles.is_empty() {
+    expect triangulate_water_within(soundings, shores, breaklines, limit) fails :no_short_triangle
+  } else if shores.is_empty() and not rest.is_empty() {
+    expect triangulate_water_within(soundings, shores, breaklines, limit) fails :stranded(named)
+      and named == rest
+  } else {
+    mesh = triangulate_water_within(soundings, shores, breaklines, limit)
+    expect mesh.triangles == triangles and mesh.duplicates == duplicates and mesh.ashore == rest
+  }
+}
+
+test "any lines and limit give the model's triangles, in their old order" (seed: u32) {
+  set_time_limit(120s)
+  var rng = random.new(seed)
+  for _ in 0..5 { expect_the_models_answers(random_chart(edit rng), edit rng) }
+}
+
+test "any soundings and limit give the model's triangles" (soundings: List<Point>, seed: u32) {
+  var rng = random.new(seed)
+  expect_the_models_answers(Chart { soundings }, edit rng)
+}
+
+test "each shape of survey gives the model's triangles" {
+  var rng = random.new(1)
+  soundings = surveys.make(each(surveys.Shape.all), 600)
+  expect_the_models_answers(Chart { soundings }, edit rng)
+}
+
+test "each layout of lines gives the model's triangles" {
+  var rng = random.new(1)
+  expect_the_models_answers(charts.make(each(charts.Layout.all), 1000), edit rng)
+}
+
+test "with no lines, leaving out the stranded soundings mends the refusal" (seed: u32) {
+  var rng = random.new(seed)
+  soundings = List.filled_by(60, _ => at(rng.below(40), rng.below(40)))
+  limit = rng.between(4, 12)
+  _ = triangulate_water_within(soundings, [], [], limit) catch error {
+    if error is LimitError(:stranded(strays)) {
+      others = soundings.filter(p => not strays.any(i => soundings[i] == p))
+      expect triangulate_water_within(others, [], [], limit) succeeds
+    }
+  }
 }

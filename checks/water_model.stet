@@ -1,6 +1,7 @@
-// The pieces, crossings and mesh that the README describes for shores and breaklines, found the
-// slow and obvious way, for a few small soundings.
+// The pieces, crossings and mesh that the README describes for shores, breaklines and limits, found
+// the slow and obvious way, for a few small soundings.
 
+import big { Integer }
 import ../geometry { Point }
 import ../lines { Line, LineId, Step }
 import ./audit { depth_in_circle, turn }
@@ -84,6 +85,22 @@ pub fn triangles(soundings: [Point], all: [Piece]) -> Set<Outline> {
 
   found
 }
+
+// Returns the least limit that allows a triangle, which is its longest edge, rounded up.
+pub fn least_limit(corners: [Point]) -> Int {
+  lengths = corners.flat_map(a => corners.map(b => distance_rounded_up(a, b)))
+  lengths.max() else panic("a triangle has corners")
+}
+
+// Counts up from a guess that's never too high.
+fn distance_rounded_up(a: Point, b: Point) -> Int {
+  (east, north) = (Int(b.x) - a.x, Int(b.y) - a.y)
+  var length = F64(east).hypot(F64(north)).floor().to_int() else panic("it's finite")
+  while squared(length).sub(squared(east)).sub(squared(north)).sign() < 0 { length += 1 }
+  length
+}
+
+fn squared(n: Int) -> Integer { Integer.from_int(n).mul_int(n) }
 
 // At three times the scale, a triangle's middle is on the grid.
 fn tripled(p: Point) -> Point { Point { x: 3 * p.x, y: 3 * p.y } }
