@@ -9,13 +9,20 @@ fn main() -> u8 {
   args = Env.args()
   [name, count_text, ..] = args else return usage()
   count = Size.of(count_text.to_int() else return usage()) else return usage()
-  should_audit = args.size == 3 and args[2] == "--audit"
-  if args.size > 2 and not should_audit { return usage() }
+  should_audit = args.size > 2 and args[args.size - 1] == "--audit"
+  limit: estuary.Limit? = match args[2..args.size - Int(should_audit)] {
+    [] => none
+    [flag, text] if flag == "--limit" => {
+      estuary.Limit.of(text.to_int() else return usage()) else return usage()
+    }
+    else => return usage()
+  }
 
   mesh = if Layout.from_name(name.utf8_lossy()) is some(layout) {
     if count < charts.fewest_soundings { return usage() }
-    mesh_chart(charts.make(layout, count), should_audit)
+    mesh_chart(charts.make(layout, count), limit, should_audit)
   } else {
+    if limit is not none { return usage() }
     shape = Shape.from_name(name.utf8_lossy()) else return usage()
     mesh_survey(surveys.make(shape, count), should_audit)
   }
@@ -33,20 +40,32 @@ fn mesh_survey(soundings: [estuary.Point], should_audit: Bool) -> estuary.Mesh {
   mesh
 }
 
-fn mesh_chart(chart: charts.Chart, should_audit: Bool) -> estuary.Mesh {
+fn mesh_chart(chart: charts.Chart, limit: estuary.Limit?, should_audit: Bool) -> estuary.Mesh {
+  charts.Chart { soundings, shores, breaklines } = chart
   start = Clock.monotonic()
-  estuary.WaterMesh { triangles, duplicates, ashore } =
-    estuary.triangulate_water(chart.soundings, chart.shores, chart.breaklines)
+  estuary.WaterMesh { triangles, duplicates, ashore } = match limit {
+    none => estuary.triangulate_water(soundings, shores, breaklines)
+    some(length) => estuary.triangulate_water_within(soundings, shores, breaklines, length)
+  }
+
   Log.line("meshed in {Clock.monotonic() - start}")
-  if should_audit { audit.check_water(chart, triangles, duplicates, ashore) }
+  if should_audit and limit is some(length) {
+    whole = estuary.triangulate_water(soundings, shores, breaklines).triangles
+    audit.check_limited(soundings, whole, length, triangles, duplicates, ashore)
+  } else if should_audit {
+    audit.check_water(chart, triangles, duplicates, ashore)
+  }
+
   Console.print("{ashore.size} ashore")
   estuary.Mesh { triangles, duplicates }
 }
 
 fn usage() -> u8 {
-  Log.line("usage: bench SHAPE|LAYOUT COUNT [--audit]")
+  Log.line("usage: bench SHAPE COUNT [--audit], or bench LAYOUT COUNT [--limit LENGTH] [--audit]")
   Console.print("The shapes are {Shape.all.map(shape => "{shape.name}").join(", ")}.")
-  Console.print("The layouts have lines, and need a count of {charts.fewest_soundings} or more.")
+  Console.print(
+    "The layouts may have lines, and need a count of {charts.fewest_soundings} or more."
+  )
   Console.print("They are {Layout.all.map(layout => "{layout.name}").join(", ")}.")
   2
 }

@@ -22,6 +22,7 @@ pub type Fault =
   | outline_is_not_the_coast
   | land_is_covered
   | piece_is_missing
+  | not_the_short_triangles
 
 // If every triangle runs counterclockwise, and the edges that aren't shared are just the hull's,
 // then the triangles cover each part of the hull once. In such a mesh, every circumcircle is empty

@@ -90,3 +90,22 @@ test "an island has to be left out, and just its soundings are ashore" {
   lake.soundings[6] = at(30, 5)
   expect check_water(lake, moat, [], [6]) fails :wrong_ashore
 }
+
+test "a limited mesh has to have just the short triangles, in order, and lose no sounding" {
+  // The first two have edges of 5, 5 and 6, and the last has one of 16.
+  soundings = [at(-4, 0), at(0, -3), at(4, 0), at(0, 3), at(4, 16)]
+  whole = halves + [[3, 2, 4]]
+  expect check_limited(soundings, whole, 6, halves, [], [4]) succeeds
+  expect check_limited(soundings, whole, 6, halves, [], []) fails :lost_sounding
+  expect check_limited(soundings, whole, 5, halves, [], [4]) fails :not_the_short_triangles
+  expect check_limited(soundings, whole, 6, whole, [], []) fails :not_the_short_triangles
+  expect check_limited(soundings, whole, 16, halves, [], [4]) fails :not_the_short_triangles
+  expect check_limited(
+    soundings,
+    whole,
+    6,
+    halves.reversed(),
+    [],
+    [4],
+  ) fails :not_the_short_triangles
+}

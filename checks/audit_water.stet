@@ -2,6 +2,8 @@
 
 part of audit
 
+import arrays
+
 // For each piece, by its ends' indexes in rising order, whether an odd number of shores have it.
 type Pieces = Map<(u32, u32), Bool>
 
@@ -36,6 +38,32 @@ pub fn check_water(chart: Chart, triangles: [[u32; 3]], duplicates: [Duplicate],
   }
 
   if count_on_water(ashore.map(a => [a, a, a]), coast, soundings) > 0 { fail :wrong_ashore }
+}
+
+// Checks a mesh that was made with a limit against `whole`, the triangles that it has with none.
+pub fn check_limited(
+  soundings: [Point],
+  whole: [[u32; 3]],
+  limit: Int,
+  triangles: [[u32; 3]],
+  duplicates: [Duplicate],
+  ashore: [u32],
+) fails Fault {
+  check_each_has_one_role(soundings.size, triangles, duplicates, ashore)
+  var found = 0
+  for triangle in whole {
+    corners = arrays.map(triangle, corner => soundings[corner])
+    if corners.any(a => corners.any(b => is_further(a, b, limit))) { continue }
+    if triangles.get(found) != triangle { fail :not_the_short_triangles }
+    found += 1
+  }
+
+  if found != triangles.size { fail :not_the_short_triangles }
+}
+
+fn is_further(a: Point, b: Point, limit: Int) -> Bool {
+  (east, north) = (i128(a.x) - b.x, i128(a.y) - b.y)
+  north * north > (limit - east) * (limit + east)
 }
 
 fn check_each_has_one_role(

@@ -18,6 +18,7 @@ pub type Layout =
   | furrows   // A grid with a breakline between each row and the next.
   | star      // Breaklines that all pass through one sounding.
   | comb      // A shore with a step for each 50 scattered soundings, and each runs right across.
+  | gap       // A grid with no lines, whose halves are 510 apart.
   // A breakline that goes to and fro along one row, turning at other soundings each time.
   | retraced
 
@@ -48,6 +49,7 @@ pub fn make(layout: Layout, count: Size) -> Chart {
     }
     :star => star(count / 2)
     :comb => comb(count, count / 50)
+    :gap => gap((count / 2).isqrt())
     :retraced => {
       length = count / 2
       turns = List.filled_by(length, i => u32(if i % 2 == 0 { i / 2 } else { length - 1 - i / 2 }))
@@ -60,6 +62,15 @@ fn at(x: Int, y: Int) -> Point { Point { x: i32(x), y: i32(y) } }
 
 fn grid(columns: Size, rows: Size) -> List<Point> {
   List.filled_by(columns * rows, i => at(10 * (i % columns), 10 * (i / columns)))
+}
+
+fn gap(side: Size) -> Chart {
+  var soundings = grid(2 * side, side)
+  for edit sounding in soundings {
+    if sounding.x >= 10 * side { sounding.x += 500 }
+  }
+
+  Chart { soundings }
 }
 
 // Adds points to the soundings, and returns the line through them.

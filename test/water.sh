@@ -28,6 +28,7 @@ check canal 400000 400000 1fb87c96728836cd --audit
 check basin 400000 755165 13ea3afb7f0bfdd8 --audit
 check furrows 400000 796322 e68c05d0c3a4cee2 --audit
 check star 400000 400000 d1af2f2402e589bf --audit
+check gap 2000000 3994002 6fce181ad8def5cb --audit
 
 # The audit itself is quadratic on these, so water.tests audits smaller ones.
 check lanes 400000 399998 85288bfe4c9fde57
