@@ -148,6 +148,33 @@ pub fn triangulate_water_within(
   breaklines: [Line],
   limit: Limit,
 ) -> WaterMesh fails WaterError | LimitError {
+  claim if succeeds {
+    water.are_the_rest(result.ashore, soundings.size, result.triangles, result.duplicates)
+  }
+
+  claim if succeeds and shores.is_empty() { result.ashore.is_empty() }
+  claim if fails :stranded(_) { shores.is_empty() }
+  claim if triangulate_water(soundings, shores, breaklines) fails refusal {
+    fails WaterError(same) and same == refusal
+  }
+
+  claim if triangulate_water(soundings, shores, breaklines) returns whole {
+    short = gaps.short_ones(whole.triangles, soundings, limit)
+    if short.size == 0 {
+      fails :no_short_triangle
+    } else if fails :stranded(rest) {
+      water.are_the_rest(rest, soundings.size, short, whole.duplicates)
+    } else {
+      succeeds and result.triangles == short and result.duplicates == whole.duplicates
+    }
+  }
+
+  claim if succeeds and triangulate_water(soundings, shores, breaklines) returns whole {
+    if every triangle in whole.triangles { gaps.has_no_long_edge(triangle, soundings, limit) } {
+      result == whole
+    }
+  }
+
   var mesh = mesh_water(soundings, shores, breaklines)
   gaps.keep_short(edit mesh.triangles, soundings, limit)
   if mesh.triangles.is_empty() { fail LimitError.no_short_triangle }
