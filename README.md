@@ -1,8 +1,9 @@
 # estuary
 
 A Stet package that turns soundings on an integer grid into their Delaunay triangulation, on all
-cores. It can mesh their whole hull, or just the water between shores, with edges along breaklines.
-The same input gives the same mesh on any number of threads.
+cores. It can mesh their whole hull, or just the water between shores, with edges along breaklines,
+and can leave the survey's gaps unmeshed. The same input gives the same mesh on any number of
+threads.
 
 ## Using it
 
@@ -92,11 +93,54 @@ no length are counted too.
 | `:crossing(Crossing { first, second })` | Two pieces cross between soundings, even on land. Each is named by its `Step { line, number }`. |
 | `:no_area` | The shores enclose no water. |
 
+## Leaving gaps unmeshed
+
+Where the boat couldn't go, long triangles would show depths that nobody measured.
+`triangulate_water_within` also takes a **limit**, the greatest length of an edge, as a whole number
+of grid units that's zero or more. These two patches have a gap of 40 between them.
+
+```stet
+import survey/estuary { Point }
+
+fn main() {
+  west = [(0, 0), (10, 0), (0, 30), (10, 30)]
+  east = [(50, 0), (60, 0), (50, 30), (60, 30)]
+  soundings = (west[..] + east).map(((x, y)) => Point { x: i32(x), y: i32(y) })
+
+  mesh = estuary.triangulate_water_within(soundings, shores: [], breaklines: [], limit: 32)
+  for triangle in mesh.triangles { Console.print("corners {triangle}") }
+}
+```
+```text
+corners [1, 2, 0]
+corners [4, 5, 6]
+corners [5, 7, 6]
+corners [2, 1, 3]
+```
+
+- **The water is meshed as above,** and then each triangle with an edge longer than the limit is
+  left out. Length is the straight distance, and an edge of exactly the limit is allowed. The
+  triangles that stay keep their order, and start at the same corners.
+- **A `Limit`** is an Int that can't be negative, so check one from outside with `Limit.of(n)`.
+- **A piece of a line** is measured like any other edge, and goes when the triangles beside it go.
+- **A sounding that loses all of its triangles** is never dropped silently. With shores, it's in
+  `mesh.ashore`, so with a limit that list can hold soundings that are in the water. With no shores,
+  nothing can be ashore, and the call fails.
+
+It fails with a `WaterError` just as above, whatever the limit. After those, it fails with the first
+`LimitError` that applies, which also prints as a sentence.
+
+| Failure | When |
+|-|-|
+| `:no_short_triangle` | Every triangle has an edge that's longer than the limit. |
+| `:stranded(soundings)` | There are no shores, and these soundings would lose all of their triangles. They're in rising order. Raise the limit, or leave out them and their duplicates. |
+
 ## Speed
 
 Set `STET_CORES` to limit the threads. The demo charts a small survey with a bending shore, an
 island and a breakline. The benchmark meshes a large one, of a shape from checks/surveys.stet or a
-layout of lines from checks/charts.stet. With `--audit` it also checks the mesh.
+layout of lines from checks/charts.stet. A layout can have a limit, as in `--limit 15`. With
+`--audit` it also checks the mesh.
 
     stet build demo/main.stet -o tmp/demo && tmp/demo > tmp/chart.svg
     stet build bench/main.stet -o tmp/bench && tmp/bench campaign 2000000 --audit
@@ -123,6 +167,10 @@ With lines, the extra work is nearly all on one thread, and needs about twice th
 Many long steps side by side are the slowest case that we know of, since the triangles between them
 are replaced several times. A million of them through two million soundings take about 20 s.
 
+A limit adds about 0.7 s and at most 0.05 GB to fifty million soundings, or 1.5 s if they're in a
+random order. With the limit 15, the `gap` layout goes from 2.9 to 3.5 s, and from 1.62 to 1.66 GB.
+The list of triangles keeps the room of those that were left out, since freeing it takes a copy.
+
 ## How it works
 
 Every sounding is inserted in rounds, by deterministic reservations. An insertion finds the
@@ -146,7 +194,8 @@ in floats first, and accept the answer only where rounding can't have changed it
 Lines are fitted into that finished mesh (water.stet), with exact tests only. Steps that run along
 each other are merged (spans.stet), and go in one at a time, in an order drawn from a hash of their
 positions. A piece removes the triangles that it cuts (pieces.stet), and the hole on each side is
-meshed again (pocket.stet). Then a flood from outside the hull tells water from land.
+meshed again (pocket.stet). Then a flood from outside the hull tells water from land. A limit
+is applied last (gaps.stet).
 
 ## What's proved, and what's tested
 
@@ -181,11 +230,18 @@ is only tested. The longer proofs are in proofs/, and none of them is compiled.
   and that each site ends up as a corner, are only tested.
 - **Numbers fit their bits.** A full tile's sites, edges, lanes and rounds come out of their words
   as they went in, and so do the shared rounds' edges at the greatest number of soundings.
-- **Refusals.** Both calls fail with `:too_many_soundings` exactly when there are more than
+- **Refusals.** Each call fails with `:too_many_soundings` exactly when there are more than
   536,870,912. Otherwise `triangulate_water` fails with `:bad_line` exactly when a line is bad. The
   search for one returns the first (lines.stet). Which flaw it names is only tested.
 - **`ashore`** is exactly the soundings that are neither a corner nor a duplicate in the answer, in
-  rising order. That they're on land, and that no corner is also a duplicate, are only tested.
+  rising order. That they're on land if there's no limit, and that no corner is also a duplicate,
+  are only tested.
+- **A limit** gives exactly those of `triangulate_water`'s triangles that have no longer edge,
+  measured in unbounded integers, in the same order and from the same corners. The duplicates are
+  the same, and so is any refusal of that call. Otherwise it fails with `:no_short_triangle` exactly
+  when none stays, and with `:stranded` exactly when some do, there are no shores, and a sounding is
+  neither a corner nor a duplicate. It lists just those. If no edge exceeds the limit, any mesh that
+  it returns is `triangulate_water`'s. That such a limit strands nothing is only tested.
 - **A flip** of an edge that fails the circle test, between two counterclockwise triangles, gives two
   more that are counterclockwise (geometry.stet). The code that flips edges is only tested.
 
@@ -206,11 +262,14 @@ is only tested. The longer proofs are in proofs/, and none of them is compiled.
 - `:no_area` is given just when there's no area or no water, and the rounds and flips end.
 - With lines, the triangles cover the water once and no land, have each piece beside water as an
   edge, and follow the rules for circles and ties. The audit checks that on generated charts, on
-  seven layouts with 400,000 or more each (test/water.sh), and on fifty million
+  eight layouts with 400,000 or more each (test/water.sh), and on fifty million
   (slow/full_water_audit.sh, which is run by hand). A brute-force model checks small charts, and
   that a crossing is refused and rightly named.
 - With lines too, the output is identical on one to four threads (test/water.sh). The order of the
   soundings or the lines, a line's direction or start, and the origin don't change the triangles.
+- With a limit, the output is identical on one to four threads, and the audit checks it on up to
+  fifty million soundings (test/limit.sh). With no lines, leaving out the stranded soundings and
+  their duplicates mends that refusal.
 
 **Checked at run time,** with a panic if it fails:
 - On every call, the tiles' triangles and the rest add up to the number that Euler's formula gives.
