@@ -2,8 +2,6 @@
 
 part of audit
 
-import arrays
-
 // For each piece, by its ends' indexes in rising order, whether an odd number of shores have it.
 type Pieces = Map<(u32, u32), Bool>
 
@@ -52,7 +50,7 @@ pub fn check_limited(
   check_each_has_one_role(soundings.size, triangles, duplicates, ashore)
   var found = 0
   for triangle in whole {
-    corners = arrays.map(triangle, corner => soundings[corner])
+    corners = [soundings[triangle[0]], soundings[triangle[1]], soundings[triangle[2]]]
     if corners.any(a => corners.any(b => is_further(a, b, limit))) { continue }
     if triangles.get(found) != triangle { fail :not_the_short_triangles }
     found += 1
