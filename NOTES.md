@@ -19,7 +19,8 @@
    grid. With lines, every piece with water on either side is an edge, unless a limit took the
    triangles beside it. Where two triangles share any other edge, neither's circumcircle strictly
    holds the other's third corner.
-5. Rounding never changes a decision about a line, a circle or a length, and ties always go the same way.
+5. Rounding never changes a decision about a line, a circle or a length, and ties always go the
+   same way.
 6. Two million soundings mesh in seconds, and fifty million in minutes and several gigabytes, even
    with a million steps, thousands of islands and steps that run the survey's whole length.
 7. A limit only takes triangles away, and just those with an edge that's longer than it. It never
