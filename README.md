@@ -27,7 +27,7 @@ fn main() {
 }
 ```
 ```text
-corners [3, 1, 2]
+corners [1, 2, 3]
 corners [0, 1, 3]
 4 repeats 1
 ```
@@ -199,61 +199,68 @@ is applied last (gaps.stet).
 
 ## What's proved, and what's tested
 
-The mesher's decisions are proved one at a time, as listed here. That they add up to the right mesh
-is only tested. The longer proofs are in proofs/, and none of them is compiled.
+That the mesh as a whole is right is only tested. The proofs cover some of the refusals, what a
+limit does to a mesh, and single decisions inside the mesher. They don't show that a call ends, or
+that it never panics. The longer ones are in proofs/, and none of them is compiled.
 
-**Proved,** for the calls that return:
-- **The exact tests** of a line and a circle agree with unbounded integers, and never overflow
-  (geometry.stet). Of a convex quadrilateral's two diagonals they accept exactly one, whichever
-  triangle is asked about and whichever corner comes first. The shared rounds use only these.
-- **Rounding doesn't change a tile's decisions** (proofs/tile_decisions.stet). Wherever a tile
-  doesn't fall back on an exact test, a triangle joins a cavity just as that test would say, ties
-  included. A walk only stops on a triangle that its sounding would replace, and a triangle is
-  sorted as open, covered or closed just as exact arithmetic would sort it. These proofs suppose
-  that the floats start as the exact differences between distinct positions of one tile, and for
-  walking and sorting, that the triangle runs counterclockwise. That much is only tested, and so is
-  the code that fetches those positions and acts on the answers.
-- **Cells** are nested, and halving one puts each of its positions in just one half (cell.stet).
-  The test of whether a cell holds a circle is exact. Nothing outside that cell is inside the circle
-  or on it, and any tile's cell around that one holds it too, from any corner or origin.
-- **Of two insertions that clash in a round, one loses.** In a shared round, they clash if their
-  edits for an owner write the same one of its triangles. An edit is posted to the owners of both
-  triangles that it names, and writes no others (rounds.stet). In a tile, they clash if one would
-  replace a triangle that the other would replace or border (tile_claims.stet). That proof supposes
-  that the round is new, the triangles exist and the sites aren't in yet. Those conditions are only
-  tested. So is the rest of a round: that each insertion claims the right triangles, that losers
-  write nothing, that somebody always wins, and that two winners in a tile which border the same
-  triangle write different sides of it.
-- **Finding duplicates.** Sorting a cell's soundings along the curve makes each one either the only
-  site at its position, or a duplicate of that site. So does sorting those that are left for the
-  shared rounds (curve.stet). That the earliest is chosen, that each sounding reaches its own cell,
-  and that each site ends up as a corner, are only tested.
-- **Numbers fit their bits.** A full tile's sites, edges, lanes and rounds come out of their words
-  as they went in, and so do the shared rounds' edges at the greatest number of soundings.
-- **Refusals.** Each call fails with `:too_many_soundings` exactly when there are more than
-  536,870,912. Otherwise `triangulate_water` fails with `:bad_line` exactly when a line is bad. The
-  search for one returns the first (lines.stet). Which flaw it names is only tested.
+**Proved about a call's answer:**
+- **Too many soundings.** Each call fails with `:too_many_soundings` exactly when there are more
+  than 536,870,912.
+- **Bad lines.** Otherwise, a call that takes lines fails with `:bad_line` exactly when one is bad.
+  The search for it returns the first (lines.stet). Which flaw it names is only tested.
 - **`ashore`** is exactly the soundings that are neither a corner nor a duplicate in the answer, in
   rising order. That they're on land if there's no limit, and that no corner is also a duplicate,
   are only tested.
-- **A limit** gives exactly those of `triangulate_water`'s triangles that have no longer edge,
-  measured in unbounded integers, in the same order and from the same corners. The duplicates are
-  the same, and so is any refusal of that call. Otherwise it fails with `:no_short_triangle` exactly
-  when none stays, and with `:stranded` exactly when some do, there are no shores, and a sounding is
-  neither a corner nor a duplicate. It lists just those. If no edge exceeds the limit, any mesh that
-  it returns is `triangulate_water`'s. That such a limit strands nothing is only tested.
-- **A flip** of an edge that fails the circle test, between two counterclockwise triangles, gives two
-  more that are counterclockwise (geometry.stet). The code that flips edges is only tested.
+- **A limit** keeps exactly those of `triangulate_water`'s triangles that have no edge longer than
+  it, in the same order and from the same corners. The duplicates are the same. If no edge exceeds
+  the limit, any mesh that's returned is `triangulate_water`'s. That such a limit strands nothing
+  is only tested.
+- **A limit's refusals.** Any refusal of `triangulate_water`'s comes first. Then the call fails with
+  `:no_short_triangle` exactly when no triangle stays. Otherwise it fails with `:stranded` exactly
+  when there are no shores and some soundings would be neither a corner nor a duplicate, and it
+  lists just those.
 
-**Only tested,** besides the conditions above:
+**Proved about single decisions.** The code that gathers their inputs and acts on their answers is
+only tested. "How it works", above, describes tiles, cells and rounds.
+- **The exact tests,** of which side of a line a point is on and whether it's inside a circle, agree
+  with unbounded integers and never overflow (geometry.stet). The shared rounds use no floats.
+- **Ties are never left open.** Of a convex quadrilateral's two diagonals, the circle test accepts
+  exactly one, whichever triangle or corner it starts from. Which one it accepts in a tie is only
+  tested.
+- **Flipping an edge** that fails the circle test, between two counterclockwise triangles, gives two
+  more that are counterclockwise.
+- **Rounding doesn't change a tile's decisions** (proofs/tile_decisions.stet). Wherever a tile
+  trusts floats, they agree with exact arithmetic on whether a new sounding replaces a triangle,
+  ties included, and on whether a triangle's circle stays inside a cell. The search for a sounding's
+  place only stops on a triangle that it replaces. These proofs suppose that the floats start as
+  exact differences between distinct positions, and the last two that the triangle runs
+  counterclockwise.
+- **Soundings outside a cell can't spoil its finished triangles** (cell.stet). The test of whether a
+  tile's cell holds a circle is exact, and no position outside that cell is then in the circle or on
+  it. Any larger tile's cell around that one holds the circle too. Halving a cell puts each of its
+  positions in just one half.
+- **Of two insertions that clash in a round, one loses.** In a shared round, they clash if they
+  would write the same triangle. Each edit is posted to the owners of the two triangles that it
+  names, and writes no others (rounds.stet). In a tile, they clash if one would replace a triangle
+  that the other would replace or border (tile_claims.stet). That proof supposes that the round is
+  new, the triangles exist and the soundings aren't in yet. It's only tested that losers write
+  nothing, that somebody always wins, and that winners in a tile write different sides of a
+  neighbour that they share.
+- **Duplicates are found.** Sorting a tile's soundings, or those left for the shared rounds, keeps
+  just one at each position, and lists the others as its duplicates (curve.stet). That it keeps the
+  earliest, and that this one becomes a corner, are only tested.
+- **Numbers fit their bits.** The indexes that are packed into 32-bit words come out as they went
+  in, even in a full tile or with the greatest number of soundings.
+
+**Only tested,** besides what's named above and what those proofs suppose:
 - The triangles cover the hull once, use every position, have empty circumcircles and follow the
   rule for ties, and duplicates are reported rightly. An audit with its own arithmetic checks all of
   that, so only one mesh can pass. It runs on generated soundings, on fourteen shapes of survey with
   400,000 or more each (test/threads.sh), and on the full fifty million (test/full_estuary.sh).
   Three of the shapes are made of ties that are hard to round.
 - The audit and the mesher agree with a brute-force model on small inputs.
-- Each triangle at a seam is kept exactly once. Tiles of any size, and tiles that give up, lead to
-  the same triangles and duplicates as the shared rounds alone.
+- Each triangle at a seam between tiles is kept exactly once. Tiles of any size, and tiles that give
+  up, lead to the same triangles and duplicates as the shared rounds alone.
 - A tile's turn test finds no turn between three soundings that are exactly in line. A slip there
   could only cost time.
 - The output is identical on one to four threads (test/threads.sh). Many simultaneous insertions
@@ -272,10 +279,12 @@ is only tested. The longer proofs are in proofs/, and none of them is compiled.
   their duplicates mends that refusal.
 
 **Checked at run time,** with a panic if it fails:
-- On every call, the tiles' triangles and the rest add up to the number that Euler's formula gives.
-  That catches a seam's triangle that's lost or doubled, unless two such faults cancel.
-- Each corner that's put back in a piece's hole leaves only counterclockwise triangles. The two steps
-  that a refusal names are found by exact tests: one has a piece that the other crosses.
+- The tiles finish as many triangles as Euler's formula calls for. That catches a seam's triangle
+  that's lost or doubled, unless two such faults cancel. It takes the shared rounds' mesh on trust
+  and comes before any lines, so it isn't a check of the finished mesh.
+- As the hole beside a piece of a line is meshed, each corner that's added leaves only
+  counterclockwise triangles.
+- Of the two steps that a `:crossing` names, one has a piece that the other crosses.
 - The indexes and sums that the compiler couldn't prove. Given their callers' conditions, there are
   none in geometry.stet or cell.stet. There are many elsewhere (`stet review --guards`).
 
