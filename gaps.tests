@@ -77,6 +77,13 @@ test "a limit that leaves no triangle is refused" {
     == "every triangle has an edge that's longer than the limit, so raise it"
 }
 
+const square = points([(0, 0), (10, 0), (0, 10), (10, 10)])
+const halves: List<Triangle> = [[0, 1, 2], [1, 3, 2]]
+
+test "a stray sounding doesn't stop the rest from being meshed" {
+  expect_mesh(triangulate_water_within(square + [at(100, 5)], [], [], each(15, 90)), halves)
+}
+
 // Soundings 8 and 9 are far from the patches, and 10 repeats 8.
 const with_strays = patches + [at(30, 90), at(30, -60), at(30, 90)]
 
