@@ -84,6 +84,11 @@ test "a stray sounding doesn't stop the rest from being meshed" {
   expect_mesh(triangulate_water_within(square + [at(100, 5)], [], [], each(15, 90)), halves)
 }
 
+test "only the sounding on land is ashore, whatever the limit" {
+  soundings = square + points([(100, 50), (200, 0), (200, 200), (0, 200), (300, 300)])
+  expect_mesh(triangulate_water_within(soundings, [[0, 5, 6, 7]], [], 15), halves, ashore: [8])
+}
+
 // Soundings 8 and 9 are far from the patches, and 10 repeats 8.
 const with_strays = patches + [at(30, 90), at(30, -60), at(30, 90)]
 
