@@ -169,6 +169,16 @@ pub fn triangulate_water_within(
     }
   }
 
+  // A survey is never refused while it has a triangle to chart.
+  claim if triangulate_water(soundings, shores, breaklines) returns whole {
+    if gaps.short_ones(whole.triangles, soundings, limit).size > 0 { succeeds }
+  }
+
+  // A limit never changes which soundings are ashore.
+  claim if succeeds and triangulate_water(soundings, shores, breaklines) returns whole {
+    result.ashore == whole.ashore
+  }
+
   claim if succeeds and triangulate_water(soundings, shores, breaklines) returns whole {
     if every triangle in whole.triangles { gaps.has_no_long_edge(triangle, soundings, limit) } {
       result == whole
