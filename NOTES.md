@@ -1,20 +1,15 @@
 # Notes
 
 ## Open questions
-- **What should become of a sounding that a limit leaves in no triangle?** The ticket doesn't say.
-  With shores it's listed in `ashore`, as it's neither a corner nor a duplicate, though it may be in
-  the water. With no shores, rule 3 lets it be neither ashore nor lost, and keeping a long triangle
-  for it would chart depths that nobody measured. So the call is refused with `:stranded`, which
-  lists every such sounding. That means that one stray sounding refuses a whole survey. If rule 3
-  may change, they could be ashore there too, or have a list of their own in both cases.
+None.
 
 ## Rules that must always hold
 1. The same soundings, lines and limit give the same mesh or the same refusal, whatever the number
    of threads or their timing.
 2. The triangles cover the water exactly once, and none is flat, covers land or crosses a line. With
    no shores, the water is the survey's convex hull. Only a limit leaves any water unmeshed.
-3. No sounding is lost. Each one is exactly one of a corner in the mesh, a duplicate and ashore.
-   With no shores, none is ashore.
+3. No sounding is lost. Each one is exactly one of a corner in the mesh, a duplicate, ashore and
+   stranded. With no shores none is ashore, and with no limit none is stranded.
 4. With no lines, no sounding lies strictly inside any triangle's circumcircle, even on a regular
    grid. With lines, every piece with water on either side is an edge, unless a limit took the
    triangles beside it. Where two triangles share any other edge, neither's circumcircle strictly
@@ -26,6 +21,7 @@
 7. A limit only takes triangles away, and just those with an edge that's longer than it. It never
    adds, reshapes or reorders one.
 8. A limit that no edge exceeds changes nothing.
+9. A limit never changes which soundings are ashore or duplicates.
 
 ## Other rules
 - A sounding that lies on an edge of the hull is a corner too, unless there's no water beside it or

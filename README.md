@@ -97,7 +97,8 @@ no length are counted too.
 
 Where the boat couldn't go, long triangles would show depths that nobody measured.
 `triangulate_water_within` also takes a **limit**, the greatest length of an edge, as a whole number
-of grid units that's zero or more. These two patches have a gap of 40 between them.
+of grid units that's zero or more. These two patches have a gap of 40 between them, and there's a
+stray sounding far to the north.
 
 ```stet
 import survey/estuary { Point }
@@ -105,17 +106,19 @@ import survey/estuary { Point }
 fn main() {
   west = [(0, 0), (10, 0), (0, 30), (10, 30)]
   east = [(50, 0), (60, 0), (50, 30), (60, 30)]
-  soundings = (west[..] + east).map(((x, y)) => Point { x: i32(x), y: i32(y) })
+  soundings = (west[..] + east + [(30, 90)]).map(((x, y)) => Point { x: i32(x), y: i32(y) })
 
   mesh = estuary.triangulate_water_within(soundings, shores: [], breaklines: [], limit: 32)
   for triangle in mesh.triangles { Console.print("corners {triangle}") }
+  Console.print("{mesh.stranded} stranded")
 }
 ```
 ```text
-corners [1, 2, 0]
-corners [4, 5, 6]
-corners [5, 7, 6]
-corners [2, 1, 3]
+corners [1, 3, 2]
+corners [0, 1, 2]
+corners [6, 4, 5]
+corners [6, 5, 7]
+[8] stranded
 ```
 
 - **The water is meshed as above,** and then each triangle with an edge longer than the limit is
@@ -123,17 +126,15 @@ corners [2, 1, 3]
   triangles that stay keep their order, and start at the same corners.
 - **A `Limit`** is an Int that can't be negative, so check one from outside with `Limit.of(n)`.
 - **A piece of a line** is measured like any other edge, and goes when the triangles beside it go.
-- **A sounding that loses all of its triangles** is never dropped silently. With shores, it's in
-  `mesh.ashore`, so with a limit that list can hold soundings that are in the water. With no shores,
-  nothing can be ashore, and the call fails.
+- **`mesh.stranded`** lists the soundings that are corners with no limit, and lose all of their
+  triangles to it, in rising order. They're in the water or on its shore, and may be on a breakline.
+  A duplicate is never stranded, though its `first` may be.
+- **The answer is a `LimitedMesh`,** whose `duplicates` and `ashore` are the same as with no limit.
+  So each sounding is exactly one of a corner, a duplicate, ashore and stranded.
 
-It fails with a `WaterError` just as above, whatever the limit. After those, it fails with the first
-`LimitError` that applies, which also prints as a sentence.
-
-| Failure | When |
-|-|-|
-| `:no_short_triangle` | Every triangle has an edge that's longer than the limit. |
-| `:stranded(soundings)` | There are no shores, and these soundings would lose all of their triangles. They're in rising order. Raise the limit, or leave out them and their duplicates. |
+It fails with a `WaterError` just as above, whatever the limit. After those, it fails with the
+`LimitError` `:no_short_triangle` if every triangle has an edge that's longer than the limit. That
+also prints as a sentence.
 
 ## Speed
 
@@ -208,17 +209,18 @@ that it never panics. The longer ones are in proofs/, and none of them is compil
   than 536,870,912.
 - **Bad lines.** Otherwise, a call that takes lines fails with `:bad_line` exactly when one is bad.
   The search for it returns the first (lines.stet). Which flaw it names is only tested.
-- **`ashore`** is exactly the soundings that are neither a corner nor a duplicate in the answer, in
-  rising order. That they're on land if there's no limit, and that no corner is also a duplicate,
-  are only tested.
+- **`ashore`,** with no limit, is exactly the soundings that are neither a corner nor a duplicate in
+  the answer, in rising order. That they're on land, and that no corner is also a duplicate, are
+  only tested.
 - **A limit** keeps exactly those of `triangulate_water`'s triangles that have no edge longer than
-  it, in the same order and from the same corners. The duplicates are the same. If no edge exceeds
-  the limit, any mesh that's returned is `triangulate_water`'s. That such a limit strands nothing
-  is only tested.
+  it, in the same order and from the same corners. The duplicates and the soundings ashore are the
+  same, and with no shores none is ashore. If no edge exceeds the limit, every triangle stays and
+  nothing is stranded.
+- **`stranded`** is exactly the soundings that are corners with no limit and not with it, leaving
+  aside duplicates, in rising order. Every sounding is a corner, a duplicate, ashore or stranded,
+  and one that's ashore or stranded is nothing else.
 - **A limit's refusals.** Any refusal of `triangulate_water`'s comes first. Then the call fails with
-  `:no_short_triangle` exactly when no triangle stays. Otherwise it fails with `:stranded` exactly
-  when there are no shores and some soundings would be neither a corner nor a duplicate, and it
-  lists just those.
+  `:no_short_triangle` if no triangle stays, and otherwise it succeeds.
 
 **Proved about single decisions.** The code that gathers their inputs and acts on their answers is
 only tested. "How it works", above, describes tiles, cells and rounds.
@@ -276,12 +278,13 @@ only tested. "How it works", above, describes tiles, cells and rounds.
   soundings or the lines, a line's direction or start, and the origin don't change the triangles.
 - With a limit, the output is identical on one to four threads, and the audit checks it on up to
   fifty million soundings (test/limit.sh). With no lines, leaving out the stranded soundings and
-  their duplicates mends that refusal.
+  their duplicates strands no others.
 
 **Checked at run time,** with a panic if it fails:
 - The tiles finish as many triangles as Euler's formula calls for. That catches a seam's triangle
   that's lost or doubled, unless two such faults cancel. It takes the shared rounds' mesh on trust
   and comes before any lines, so it isn't a check of the finished mesh.
+- With no shores, `triangulate_water` finds no sounding ashore.
 - As the hole beside a piece of a line is meshed, each corner that's added leaves only
   counterclockwise triangles.
 - Of the two steps that a `:crossing` names, one has a piece that the other crosses.

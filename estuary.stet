@@ -9,7 +9,7 @@ import ./geometry
 import ./lines { Lines }
 import ./regions
 import ./triangulation
-import ./water
+import ./water { is_corner, is_duplicate, is_listed }
 
 // A sounding's position, as `Point { x, y }`. Each coordinate can be any i32.
 pub type Point = geometry.Point
@@ -100,11 +100,14 @@ pub fn triangulate_water(soundings: [Point], shores: [Line], breaklines: [Line])
   }
 
   claim if succeeds {
-    water.are_the_rest(result.ashore, soundings.size, result.triangles, result.duplicates)
+    water.are_the_rest(result.ashore, soundings.size, result.triangles, result.duplicates, [])
   }
 
+  claim if succeeds and shores.is_empty() { result.ashore.is_empty() }
+
   Mesh { triangles, duplicates } = mesh_water(soundings, shores, breaklines)
-  ashore = water.ashore(soundings.size, triangles, duplicates)
+  ashore = water.the_rest(soundings.size, triangles, duplicates, others: [])
+  if shores.is_empty() and not ashore.is_empty() { panic("a sounding was lost") }
   WaterMesh { triangles, duplicates, ashore }
 }
 
@@ -124,72 +127,86 @@ fn mesh_water(soundings: [Point], shores: [Line], breaklines: [Line]) -> Mesh fa
 // The greatest length of an edge, in grid units. It's an Int that's zero or more.
 pub type Limit = geometry.Length
 
-// The soundings that a limit would leave in no triangle, in rising order, without duplicates.
-pub type Stranded = List<u32> where not it.is_empty()
+// Each sounding is a corner or is in just one of the other three lists.
+pub data LimitedMesh {
+  triangles: List<Triangle>,
+  duplicates: List<Duplicate>,  // These are the same as with no limit.
+  ashore: List<u32>,            // So are these.
+  stranded: List<u32>,          // Corners that lost every triangle to the limit, in rising order.
+}
 
-pub type LimitError = no_short_triangle | stranded(Stranded)
+pub type LimitError = | no_short_triangle
 
 LimitError is Shown {
   fn text(self) -> Text {
-    match self {
-      :no_short_triangle => "every triangle has an edge that's longer than the limit, so raise it"
-      :stranded(all) => "the limit leaves {all.size.with_noun("sounding", "soundings")} in no"
-        + " triangle, starting with sounding {all[0]}, so raise it or leave out each one"
-    }
+    "every triangle has an edge that's longer than the limit, so raise it"
   }
 }
 
 // Meshes the water as `triangulate_water` does, and then leaves out each triangle that has an edge
-// longer than the limit. A sounding that loses all of its triangles is added to `ashore`. But with
-// no shores nothing can be ashore, so then it fails with `:stranded`.
+// longer than the limit. A sounding that loses all of its triangles is listed as stranded.
 pub fn triangulate_water_within(
   soundings: [Point],
   shores: [Line],
   breaklines: [Line],
   limit: Limit,
-) -> WaterMesh fails WaterError | LimitError {
+) -> LimitedMesh fails WaterError | LimitError {
+  // No sounding is lost, and none that's ashore or stranded is anything else too.
   claim if succeeds {
-    water.are_the_rest(result.ashore, soundings.size, result.triangles, result.duplicates)
+    every i in 0..soundings.size {
+      is_placed = is_corner(i, result.triangles) or is_duplicate(i, result.duplicates)
+      Int(is_placed) + Int(is_listed(i, result.ashore)) + Int(is_listed(i, result.stranded)) == 1
+    }
   }
 
   claim if succeeds and shores.is_empty() { result.ashore.is_empty() }
-  claim if fails :stranded(_) { shores.is_empty() }
   claim if triangulate_water(soundings, shores, breaklines) fails refusal {
     fails WaterError(same) and same == refusal
   }
 
+  // A survey is never refused while it has a triangle to chart, and a limit never changes which
+  // soundings are ashore or duplicates.
   claim if triangulate_water(soundings, shores, breaklines) returns whole {
     short = gaps.short_ones(whole.triangles, soundings, limit)
     if short.size == 0 {
       fails :no_short_triangle
-    } else if fails :stranded(rest) {
-      water.are_the_rest(rest, soundings.size, short, whole.duplicates)
     } else {
-      succeeds and result.triangles == short and result.duplicates == whole.duplicates
+      succeeds
+        and result.triangles == short
+        and result.duplicates == whole.duplicates
+        and result.ashore == whole.ashore
     }
   }
 
-  // A survey is never refused while it has a triangle to chart.
-  claim if triangulate_water(soundings, shores, breaklines) returns whole {
-    if gaps.short_ones(whole.triangles, soundings, limit).size > 0 { succeeds }
-  }
-
-  // A limit never changes which soundings are ashore.
+  // The stranded soundings are just those that the limit stopped from being corners.
   claim if succeeds and triangulate_water(soundings, shores, breaklines) returns whole {
-    result.ashore == whole.ashore
+    water.rise_below(result.stranded, soundings.size) and every i in 0..soundings.size {
+      is_listed(i, result.stranded)
+        == (is_corner(i, whole.triangles)
+          and not is_corner(i, result.triangles)
+          and not is_duplicate(i, whole.duplicates))
+    }
   }
 
   claim if succeeds and triangulate_water(soundings, shores, breaklines) returns whole {
     if every triangle in whole.triangles { gaps.has_no_long_edge(triangle, soundings, limit) } {
-      result == whole
+      result.triangles == whole.triangles and result.stranded.is_empty()
     }
   }
 
   var mesh = mesh_water(soundings, shores, breaklines)
+
+  // With no shores there's no land, which saves a pass over the triangles.
+  ashore: List<u32> = if shores.is_empty() {
+    []
+  } else {
+    water.the_rest(soundings.size, mesh.triangles, mesh.duplicates, others: [])
+  }
+
   gaps.keep_short(edit mesh.triangles, soundings, limit)
   if mesh.triangles.is_empty() { fail LimitError.no_short_triangle }
   Mesh { triangles, duplicates } = take mesh
-  ashore = water.ashore(soundings.size, triangles, duplicates)
-  if shores.is_empty() and not ashore.is_empty() { fail LimitError.stranded(ashore) }
-  WaterMesh { triangles, duplicates, ashore }
+  stranded = water.the_rest(soundings.size, triangles, duplicates, others: ashore)
+  prove stranded.is_empty() or is_listed(stranded[0], stranded)
+  LimitedMesh { triangles, duplicates, ashore, stranded }
 }

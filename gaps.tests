@@ -3,9 +3,9 @@ import ./checks/charts { Chart }
 import ./checks/surveys
 import ./checks/water_model
 import ./curve { Duplicate }
-import ./estuary { Crossing, Limit, LimitError, Line, Step, WaterError, triangulate_water }
-import ./estuary { triangulate_water_within }
-import ./water { at, expect_mesh, points, random_chart, tidy }
+import ./estuary { Crossing, Limit, LimitError, LimitedMesh, Line, Step, WaterError, WaterMesh }
+import ./estuary { triangulate_water, triangulate_water_within }
+import ./water { at, points, random_chart, tidy }
 
 const patches = points([(0, 0), (10, 0), (0, 30), (10, 30), (50, 0), (60, 0), (50, 30), (60, 30)])
 const both_patches: List<Triangle> = [[0, 1, 2], [1, 3, 2], [4, 5, 6], [5, 7, 6]]
@@ -14,12 +14,30 @@ fn grid(side: Size) -> List<Point> {
   List.filled_by(side * side, i => at(i % side * 10, i / side * 10))
 }
 
+fn expect_mesh(
+  mesh: LimitedMesh,
+  triangles: [Triangle],
+  ashore: [u32] = [],
+  duplicates: [Duplicate] = [],
+  stranded: [u32] = [],
+) {
+  expect tidy(mesh.triangles) == triangles
+  expect mesh.ashore == ashore
+  expect mesh.duplicates == duplicates
+  expect mesh.stranded == stranded
+}
+
+fn unchanged(take whole: WaterMesh) -> LimitedMesh {
+  WaterMesh { triangles, duplicates, ashore } = take whole
+  LimitedMesh { triangles, duplicates, ashore, stranded: [] }
+}
+
 // Checks that the limit takes away just these triangles, and returns how many stay.
 fn count_without(gone: [Triangle], soundings: [Point], breaklines: [Line], limit: Limit) -> Int {
   whole = triangulate_water(soundings, [], breaklines)
   mesh = triangulate_water_within(soundings, [], breaklines, limit)
   expect mesh.triangles == whole.triangles.filter(t => not gone.has(tidy([t])[0]))
-  expect mesh.duplicates == [] and mesh.ashore == []
+  expect mesh.duplicates == [] and mesh.ashore == [] and mesh.stranded == []
   mesh.triangles.size
 }
 
@@ -30,7 +48,7 @@ test "a gap that's wider than the limit stays unmeshed" {
 test "an edge of exactly the limit is allowed" {
   mesh = triangulate_water_within(patches, [], [], 50)
   expect_mesh(mesh, tidy(both_patches + [[1, 4, 3], [3, 4, 6]]))
-  expect mesh == triangulate_water(patches, [], [])
+  expect mesh == unchanged(triangulate_water(patches, [], []))
 }
 
 test "a missing sounding leaves a hole" {
@@ -81,32 +99,56 @@ const square = points([(0, 0), (10, 0), (0, 10), (10, 10)])
 const halves: List<Triangle> = [[0, 1, 2], [1, 3, 2]]
 
 test "a stray sounding doesn't stop the rest from being meshed" {
-  expect_mesh(triangulate_water_within(square + [at(100, 5)], [], [], each(15, 90)), halves)
+  mesh = triangulate_water_within(square + [at(100, 5)], [], [], each(15, 90))
+  expect_mesh(mesh, halves, stranded: [4])
+}
+
+test "one short triangle is enough for a stray, and a survey with none is refused" {
+  soundings = square + [at(100, 5)]
+  expect_mesh(triangulate_water_within(soundings, [], [], 91), halves + [[1, 4, 3]])
+  expect triangulate_water_within(soundings, [], [], 14) fails :no_short_triangle
+}
+
+test "a stray may end a breakline, and its duplicate isn't stranded" {
+  soundings = square + points([(100, 5), (100, 5), (-80, 5)])
+  expect_mesh(
+    triangulate_water_within(soundings, [], [[3, 5]], 15),
+    halves,
+    duplicates: [Duplicate { index: 5, first: 4 }],
+    stranded: [4, 6],
+  )
+}
+
+test "a breakline can strand a row" {
+  expect_mesh(
+    triangulate_water_within(grid(3) + [at(-40, 5), at(60, 5)], [], [[9, 10]], 15),
+    [[3, 4, 6], [4, 5, 7], [4, 7, 6], [5, 8, 7]],
+    stranded: [0, 1, 2, 9, 10],
+  )
 }
 
 test "only the sounding on land is ashore, whatever the limit" {
   soundings = square + points([(100, 50), (200, 0), (200, 200), (0, 200), (300, 300)])
-  expect_mesh(triangulate_water_within(soundings, [[0, 5, 6, 7]], [], 15), halves, ashore: [8])
+  shores: List<Line> = [[0, 5, 6, 7]]
+  mesh = triangulate_water_within(soundings, shores, [], 15)
+  expect_mesh(mesh, halves, ashore: [8], stranded: [4, 5, 6, 7])
+
+  whole = triangulate_water(soundings, shores, [])
+  expect whole.triangles.size == 8 and whole.ashore == [8]
+  expect triangulate_water_within(soundings, shores, [], 1000) == unchanged(whole)
 }
 
-// Soundings 8 and 9 are far from the patches, and 10 repeats 8.
-const with_strays = patches + [at(30, 90), at(30, -60), at(30, 90)]
-
-test "with shores, a sounding that loses all of its triangles is ashore" {
-  expect_mesh(
-    triangulate_water_within(with_strays, [[0, 9, 5, 7, 8, 2]], [], 32),
-    both_patches,
-    ashore: [8, 9],
-    duplicates: [Duplicate { index: 10, first: 8 }],
-  )
-}
-
-test "with no shores, a limit that would lose soundings is refused, and names them" {
+test "the same strays are stranded on a shore, on a breakline or on neither" {
+  // Soundings 8 and 9 are far from the patches, and 10 repeats 8.
+  soundings = patches + [at(30, 90), at(30, -60), at(30, 90)]
+  shores: List<Line> = if each(false, true) { [[0, 9, 5, 7, 8, 2]] } else { [] }
   breaklines: List<Line> = if each(false, true) { [[8, 9]] } else { [] }
-  expect triangulate_water_within(with_strays, [], breaklines, 32) fails :stranded([8, 9])
-  expect "{LimitError.stranded([8, 9])}"
-    == "the limit leaves 2 soundings in no triangle, starting with sounding 8, so raise it or leave"
-      + " out each one"
+  expect_mesh(
+    triangulate_water_within(soundings, shores, breaklines, 32),
+    both_patches,
+    duplicates: [Duplicate { index: 10, first: 8 }],
+    stranded: [8, 9],
+  )
 }
 
 // Tries no length at all, the greatest, and limits at and just under some of the triangles' own.
@@ -121,28 +163,28 @@ fn expect_the_models_answers(chart: Chart, edit rng: random.Rng) {
 
   needs = whole.triangles.map(t => water_model.least_limit(t.map(i => soundings[i])))
   longest = needs.max() else panic("a mesh has triangles")
-  expect triangulate_water_within(soundings, shores, breaklines, longest) == whole
+  expect triangulate_water_within(soundings, shores, breaklines, longest) == unchanged(whole)
 
   picked = List.filled_by(3, _ => needs[rng.below(needs.size)]) + [longest]
   for limit in picked.flat_map(need => [need - 1, need]) + [0, Int.max_value()] {
     slots = List.filled_by(needs.size, slot => slot).filter(slot => needs[slot] <= limit)
-    expect_only(slots.map(slot => whole.triangles[slot]), whole.duplicates, chart, limit)
+    expect_only(slots.map(slot => whole.triangles[slot]), whole, chart, limit)
   }
 }
 
-fn expect_only(triangles: [Triangle], duplicates: [Duplicate], chart: Chart, limit: Limit) {
+fn expect_only(triangles: [Triangle], whole: WaterMesh, chart: Chart, limit: Limit) {
   Chart { soundings, shores, breaklines } = chart
-  used = Set.of(triangles.flat_map(t => t) + duplicates.map(duplicate => duplicate.index))
-  rest = List.filled_by(soundings.size, i => u32(i)).filter(i => not used.has(i))
   if triangles.is_empty() {
     expect triangulate_water_within(soundings, shores, breaklines, limit) fails :no_short_triangle
-  } else if shores.is_empty() and not rest.is_empty() {
-    expect triangulate_water_within(soundings, shores, breaklines, limit) fails :stranded(named)
-      and named == rest
-  } else {
-    mesh = triangulate_water_within(soundings, shores, breaklines, limit)
-    expect mesh.triangles == triangles and mesh.duplicates == duplicates and mesh.ashore == rest
+    return
   }
+
+  mesh = triangulate_water_within(soundings, shores, breaklines, limit)
+  corners = Set.of(triangles.flat_map(t => t))
+  stranded = Set.of(whole.triangles.flat_map(t => t)).difference(corners).keys().sorted()
+  expect mesh == LimitedMesh { ..unchanged(whole), triangles: copy triangles, stranded }
+  counted = corners.keys() + mesh.duplicates.map(d => d.index) + mesh.ashore + mesh.stranded
+  expect counted.sorted() == List.filled_by(soundings.size, i => u32(i))
 }
 
 test "any lines and limit give the model's triangles, in their old order" (seed: u32) {
@@ -167,14 +209,11 @@ test "each layout of lines gives the model's triangles" {
   expect_the_models_answers(charts.make(each(charts.Layout.all), 1000), edit rng)
 }
 
-test "with no lines, leaving out the stranded soundings mends the refusal" (seed: u32) {
+test "with no lines, leaving out the stranded soundings strands no others" (seed: u32) {
   var rng = random.new(seed)
   soundings = List.filled_by(60, _ => at(rng.below(40), rng.below(40)))
   limit = rng.between(4, 12)
-  _ = triangulate_water_within(soundings, [], [], limit) catch error {
-    if error is LimitError(:stranded(strays)) {
-      others = soundings.filter(p => not strays.any(i => soundings[i] == p))
-      expect triangulate_water_within(others, [], [], limit) succeeds
-    }
-  }
+  mesh = triangulate_water_within(soundings, [], [], limit) catch :no_short_triangle { return }
+  others = soundings.filter(p => not mesh.stranded.any(i => soundings[i] == p))
+  expect triangulate_water_within(others, [], [], limit).stranded == []
 }

@@ -74,9 +74,14 @@ fn grounds_of(mesh: LinkedMesh) -> List<Ground> {
   grounds
 }
 
-// Returns the soundings that are neither a corner nor a duplicate, in rising order.
-pub fn ashore(count: Size, triangles: [Triangle], duplicates: [Duplicate]) -> List<u32> {
-  claim are_the_rest(result, count, triangles, duplicates)
+// Returns the soundings that aren't corners, duplicates or among the `others`, in rising order.
+pub fn the_rest(
+  count: Size,
+  triangles: [Triangle],
+  duplicates: [Duplicate],
+  others: [u32],
+) -> List<u32> {
+  claim are_the_rest(result, count, triangles, duplicates, others)
 
   var is_used = List.filled(count, false), left = List<u32>()
   for triangle in triangles {
@@ -91,6 +96,14 @@ pub fn ashore(count: Size, triangles: [Triangle], duplicates: [Duplicate]) -> Li
     is_used[duplicate.index] = true
   }
 
+  for at, other in others {
+    invariant every i in 0..count {
+      is_used[i] == has_role(i, triangles, duplicates, others[..at])
+    }
+
+    is_used[other] = true
+  }
+
   for index in 0..count {
     if not is_used[index] { left.push(u32(index)) }
   }
@@ -103,22 +116,38 @@ pub spec fn are_the_rest(
   count: Int,
   triangles: [[u32; 3]],
   duplicates: [Duplicate],
+  others: [u32],
 ) -> Bool {
-  every k in 1..rest.size { rest[k - 1] < rest[k] }
-    and every i in rest {
-      i < count and not is_corner(i, triangles) and not is_duplicate(i, duplicates)
-    }
+  rise_below(rest, count)
+    and every i in rest { not has_role(i, triangles, duplicates, others) }
     and every i in 0..count {
-      is_corner(i, triangles) or is_duplicate(i, duplicates) or any item in rest { item == i }
+      has_role(i, triangles, duplicates, others) or is_listed(i, rest)
     }
 }
 
-spec fn is_corner(index: Int, triangles: [Triangle]) -> Bool {
+pub spec fn rise_below(indexes: [u32], count: Int) -> Bool {
+  every k in 1..indexes.size { indexes[k - 1] < indexes[k] } and every i in indexes { i < count }
+}
+
+spec fn has_role(
+  index: Int,
+  triangles: [Triangle],
+  duplicates: [Duplicate],
+  others: [u32],
+) -> Bool {
+  is_corner(index, triangles) or is_duplicate(index, duplicates) or is_listed(index, others)
+}
+
+pub spec fn is_corner(index: Int, triangles: [Triangle]) -> Bool {
   any triangle in triangles {
     triangle[0] == index or triangle[1] == index or triangle[2] == index
   }
 }
 
-spec fn is_duplicate(index: Int, duplicates: [Duplicate]) -> Bool {
+pub spec fn is_duplicate(index: Int, duplicates: [Duplicate]) -> Bool {
   any duplicate in duplicates { duplicate.index == index }
+}
+
+pub spec fn is_listed(index: Int, indexes: [u32]) -> Bool {
+  any item in indexes { item == index }
 }

@@ -20,7 +20,11 @@ fn main() -> u8 {
 
   mesh = if Layout.from_name(name.utf8_lossy()) is some(layout) {
     if count < charts.fewest_soundings { return usage() }
-    mesh_chart(charts.make(layout, count), limit, should_audit)
+    chart = charts.make(layout, count)
+    match limit {
+      none => mesh_chart(chart, should_audit)
+      some(length) => mesh_within(chart, length, should_audit)
+    }
   } else {
     if limit is not none { return usage() }
     shape = Shape.from_name(name.utf8_lossy()) else return usage()
@@ -40,23 +44,28 @@ fn mesh_survey(soundings: [estuary.Point], should_audit: Bool) -> estuary.Mesh {
   mesh
 }
 
-fn mesh_chart(chart: charts.Chart, limit: estuary.Limit?, should_audit: Bool) -> estuary.Mesh {
+fn mesh_chart(chart: charts.Chart, should_audit: Bool) -> estuary.Mesh {
+  start = Clock.monotonic()
+  estuary.WaterMesh { triangles, duplicates, ashore } =
+    estuary.triangulate_water(chart.soundings, chart.shores, chart.breaklines)
+  Log.line("meshed in {Clock.monotonic() - start}")
+  if should_audit { audit.check_water(chart, triangles, duplicates, ashore) }
+  Console.print("{ashore.size} ashore")
+  estuary.Mesh { triangles, duplicates }
+}
+
+fn mesh_within(chart: charts.Chart, limit: estuary.Limit, should_audit: Bool) -> estuary.Mesh {
   charts.Chart { soundings, shores, breaklines } = chart
   start = Clock.monotonic()
-  estuary.WaterMesh { triangles, duplicates, ashore } = match limit {
-    none => estuary.triangulate_water(soundings, shores, breaklines)
-    some(length) => estuary.triangulate_water_within(soundings, shores, breaklines, length)
-  }
-
+  mesh = estuary.triangulate_water_within(soundings, shores, breaklines, limit)
   Log.line("meshed in {Clock.monotonic() - start}")
-  if should_audit and limit is some(length) {
-    whole = estuary.triangulate_water(soundings, shores, breaklines).triangles
-    audit.check_limited(soundings, whole, length, triangles, duplicates, ashore)
-  } else if should_audit {
-    audit.check_water(chart, triangles, duplicates, ashore)
+  if should_audit {
+    whole = estuary.triangulate_water(soundings, shores, breaklines)
+    audit.check_limited(soundings, whole, limit, mesh)
   }
 
-  Console.print("{ashore.size} ashore")
+  estuary.LimitedMesh { triangles, duplicates, ashore, stranded } = take mesh
+  Console.print("{ashore.size} ashore, {stranded.size} stranded")
   estuary.Mesh { triangles, duplicates }
 }
 

@@ -6,6 +6,7 @@ part audit_water
 import big { Integer }
 import parallel
 import ../curve { Duplicate }
+import ../estuary { LimitedMesh, WaterMesh }
 import ../geometry { Point }
 import ./charts { Chart }
 
@@ -23,6 +24,7 @@ pub type Fault =
   | land_is_covered
   | piece_is_missing
   | not_the_short_triangles
+  | wrong_stranded
 
 // If every triangle runs counterclockwise, and the edges that aren't shared are just the hull's,
 // then the triangles cover each part of the hull once. In such a mesh, every circumcircle is empty

@@ -91,21 +91,31 @@ test "an island has to be left out, and just its soundings are ashore" {
   expect check_water(lake, moat, [], [6]) fails :wrong_ashore
 }
 
-test "a limited mesh has to have just the short triangles, in order, and lose no sounding" {
-  // The first two have edges of 5, 5 and 6, and the last has one of 16.
+// The first two triangles have edges of 5, 5 and 6, and the last has one of 16.
+fn check_kite(
+  limit: Int,
+  take triangles: List<[u32; 3]>,
+  take stranded: List<u32>,
+  take ashore: List<u32> = [],
+  take duplicates: List<Duplicate> = [],
+) {
   soundings = [at(-4, 0), at(0, -3), at(4, 0), at(0, 3), at(4, 16)]
-  whole = halves + [[3, 2, 4]]
-  expect check_limited(soundings, whole, 6, halves, [], [4]) succeeds
-  expect check_limited(soundings, whole, 6, halves, [], []) fails :lost_sounding
-  expect check_limited(soundings, whole, 5, halves, [], [4]) fails :not_the_short_triangles
-  expect check_limited(soundings, whole, 6, whole, [], []) fails :not_the_short_triangles
-  expect check_limited(soundings, whole, 16, halves, [], [4]) fails :not_the_short_triangles
-  expect check_limited(
-    soundings,
-    whole,
-    6,
-    halves.reversed(),
-    [],
-    [4],
-  ) fails :not_the_short_triangles
+  whole = WaterMesh { triangles: halves + [[3, 2, 4]], duplicates: [], ashore: [] }
+  check_limited(soundings, whole, limit, LimitedMesh { triangles, duplicates, ashore, stranded })
+}
+
+test "a limited mesh has to have just the short triangles, in order" {
+  expect check_kite(6, halves, [4]) succeeds
+  expect check_kite(5, halves, [4]) fails :not_the_short_triangles
+  expect check_kite(6, halves + [[3, 2, 4]], []) fails :not_the_short_triangles
+  expect check_kite(16, halves, [4]) fails :not_the_short_triangles
+  expect check_kite(6, halves.reversed(), [4]) fails :not_the_short_triangles
+}
+
+test "just the soundings that lose their triangles have to be stranded" {
+  expect check_kite(6, halves, []) fails :lost_sounding
+  expect check_kite(6, halves, [3, 4]) fails :wrong_stranded
+  expect check_kite(6, halves[..1], [4, 2]) fails :wrong_stranded
+  expect check_kite(6, halves, [], ashore: [4]) fails :wrong_ashore
+  expect check_kite(6, halves, [], [], [Duplicate { index: 4, first: 0 }]) fails :wrong_duplicate
 }

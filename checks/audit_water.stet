@@ -10,7 +10,7 @@ type Pieces = Map<(u32, u32), Bool>
 pub fn check_water(chart: Chart, triangles: [[u32; 3]], duplicates: [Duplicate], ashore: [u32])
     fails Fault {
   soundings = chart.soundings
-  check_each_has_one_role(soundings.size, triangles, duplicates, ashore)
+  check_each_has_one_role(soundings.size, triangles, duplicates, ashore, stranded: [])
   pieces = pieces_of(chart, checked_sites(soundings, duplicates))
   check_turns(soundings, triangles)
   edges = Edges.new(soundings.size, triangles)
@@ -38,18 +38,16 @@ pub fn check_water(chart: Chart, triangles: [[u32; 3]], duplicates: [Duplicate],
   if count_on_water(ashore.map(a => [a, a, a]), coast, soundings) > 0 { fail :wrong_ashore }
 }
 
-// Checks a mesh that was made with a limit against `whole`, the triangles that it has with none.
-pub fn check_limited(
-  soundings: [Point],
-  whole: [[u32; 3]],
-  limit: Int,
-  triangles: [[u32; 3]],
-  duplicates: [Duplicate],
-  ashore: [u32],
-) fails Fault {
-  check_each_has_one_role(soundings.size, triangles, duplicates, ashore)
+// Checks a mesh that was made with a limit against `whole`, which was made with none. If each
+// sounding has one role, and the others are right, then so are the stranded ones.
+pub fn check_limited(soundings: [Point], whole: WaterMesh, limit: Int, mesh: LimitedMesh)
+    fails Fault {
+  LimitedMesh { triangles, duplicates, ashore, stranded } = mesh
+  if duplicates != whole.duplicates { fail :wrong_duplicate }
+  if ashore != whole.ashore { fail :wrong_ashore }
+  check_each_has_one_role(soundings.size, triangles, duplicates, ashore, stranded)
   var found = 0
-  for triangle in whole {
+  for triangle in whole.triangles {
     corners = [soundings[triangle[0]], soundings[triangle[1]], soundings[triangle[2]]]
     if corners.any(a => corners.any(b => is_further(a, b, limit))) { continue }
     if triangles.get(found) != triangle { fail :not_the_short_triangles }
@@ -69,6 +67,7 @@ fn check_each_has_one_role(
   triangles: [[u32; 3]],
   duplicates: [Duplicate],
   ashore: [u32],
+  stranded: [u32],
 ) fails Fault {
   var has_role = List.filled(count, false)
   for triangle in triangles {
@@ -83,7 +82,12 @@ fn check_each_has_one_role(
     if replace(edit has_role[index], true) { fail :wrong_ashore }
   }
 
+  for index in stranded {
+    if replace(edit has_role[index], true) { fail :wrong_stranded }
+  }
+
   if not ashore.is_sorted() { fail :wrong_ashore }
+  if not stranded.is_sorted() { fail :wrong_stranded }
   if has_role.has(false) { fail :lost_sounding }
 }
 
