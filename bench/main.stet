@@ -65,7 +65,13 @@ fn mesh_within(chart: charts.Chart, limit: estuary.Limit, should_audit: Bool) ->
   }
 
   estuary.LimitedMesh { triangles, duplicates, ashore, stranded } = take mesh
-  Console.print("{ashore.size} ashore, {stranded.size} stranded")
+  range = if stranded.is_empty() {
+    ""
+  } else {
+    ", from {stranded[0]} to {stranded[stranded.size - 1]}"
+  }
+
+  Console.print("{ashore.size} ashore, {stranded.size} stranded{range}")
   estuary.Mesh { triangles, duplicates }
 }
 

@@ -19,6 +19,7 @@ pub type Layout =
   | star      // Breaklines that all pass through one sounding.
   | comb      // A shore with a step for each 50 scattered soundings, and each runs right across.
   | gap       // A grid with no lines, whose halves are 510 apart.
+  | strays    // A grid with no lines, and a sounding far to the south of every tenth column.
   // A breakline that goes to and fro along one row, turning at other soundings each time.
   | retraced
 
@@ -50,6 +51,7 @@ pub fn make(layout: Layout, count: Size) -> Chart {
     :star => star(count / 2)
     :comb => comb(count, count / 50)
     :gap => gap((count / 2).isqrt())
+    :strays => strays((count / 2).isqrt())
     :retraced => {
       length = count / 2
       turns = List.filled_by(length, i => u32(if i % 2 == 0 { i / 2 } else { length - 1 - i / 2 }))
@@ -69,6 +71,13 @@ fn gap(side: Size) -> Chart {
   for edit sounding in soundings {
     if sounding.x >= 10 * side { sounding.x += 500 }
   }
+
+  Chart { soundings }
+}
+
+fn strays(side: Size) -> Chart {
+  var soundings = grid(2 * side, side)
+  for k in 0..side / 5 { soundings.push(at(100 * k, -1000)) }
 
   Chart { soundings }
 }
