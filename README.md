@@ -257,7 +257,7 @@ only tested. "How it works", above, describes tiles, cells and rounds.
 **Only tested,** besides what's named above and what those proofs suppose:
 - The triangles cover the hull once, use every position, have empty circumcircles and follow the
   rule for ties, and duplicates are reported rightly. An audit with its own arithmetic checks all of
-  that, so only one mesh can pass. It runs on generated soundings, on fourteen shapes of survey with
+  that, so only one mesh can pass. It runs on generated soundings, on sixteen shapes of survey with
   400,000 or more each (test/threads.sh), and on the full fifty million (test/full_estuary.sh).
   Three of the shapes are made of ties that are hard to round.
 - The audit and the mesher agree with a brute-force model on small inputs.

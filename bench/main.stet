@@ -10,25 +10,31 @@ fn main() -> u8 {
   [name, count_text, ..] = args else return usage()
   count = Size.of(count_text.to_int() else return usage()) else return usage()
   should_audit = args.size > 2 and args[args.size - 1] == "--audit"
-  limit: estuary.Limit? = match args[2..args.size - Int(should_audit)] {
-    [] => none
-    [flag, text] if flag == "--limit" => {
-      estuary.Limit.of(text.to_int() else return usage()) else return usage()
-    }
-    else => return usage()
-  }
-
+  options = args[2..args.size - Int(should_audit)]
   mesh = if Layout.from_name(name.utf8_lossy()) is some(layout) {
     if count < charts.fewest_soundings { return usage() }
-    chart = charts.make(layout, count)
-    match limit {
-      none => mesh_chart(chart, should_audit)
-      some(length) => mesh_within(chart, length, should_audit)
+    match options {
+      [] => mesh_chart(charts.make(layout, count), should_audit)
+      [flag, text] if flag == "--limit" => {
+        limit = estuary.Limit.of(text.to_int() else return usage()) else return usage()
+        mesh_within(charts.make(layout, count), limit, should_audit)
+      }
+      else => return usage()
     }
   } else {
-    if limit is not none { return usage() }
     shape = Shape.from_name(name.utf8_lossy()) else return usage()
-    mesh_survey(surveys.make(shape, count), should_audit)
+    var soundings = surveys.make(shape, count)
+    match options {
+      [] => {}
+      [flag, index, x, y] if flag == "--move" => {
+        edit moved = soundings.get(index.to_int() else return usage()) else return usage()
+        moved.x = i32.of(x.to_int() else return usage()) else return usage()
+        moved.y = i32.of(y.to_int() else return usage()) else return usage()
+      }
+      else => return usage()
+    }
+
+    mesh_survey(soundings, should_audit)
   }
 
   Console.print("{mesh.triangles.size} triangles, {mesh.duplicates.size} duplicates")
@@ -76,7 +82,8 @@ fn mesh_within(chart: charts.Chart, limit: estuary.Limit, should_audit: Bool) ->
 }
 
 fn usage() -> u8 {
-  Log.line("usage: bench SHAPE COUNT [--audit], or bench LAYOUT COUNT [--limit LENGTH] [--audit]")
+  Log.line("usage: bench SHAPE COUNT [--move INDEX X Y] [--audit]")
+  Log.line("   or: bench LAYOUT COUNT [--limit LENGTH] [--audit]")
   Console.print("The shapes are {Shape.all.map(shape => "{shape.name}").join(", ")}.")
   Console.print(
     "The layouts may have lines, and need a count of {charts.fewest_soundings} or more."

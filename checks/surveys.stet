@@ -19,6 +19,8 @@ pub type Shape =
   | kites     // Ties among three soundings that are close together and one that's very far.
   | hoops     // Exact circles that just touch, miss or cross the lines where tiles meet.
   | ambush    // Two rows, which coins from seed 0 would divide into a coarse one and a fine one.
+  | rows      // Two straight rows that are a million apart, with a sounding at every unit.
+  | map_rows  // The same at map coordinates, with a sounding at every tenth unit.
 
 pub fn make(shape: Shape, count: Size, seed: Int = 1) -> List<Point> {
   var rng = random.new(seed)
@@ -48,7 +50,14 @@ pub fn make(shape: Shape, count: Size, seed: Int = 1) -> List<Point> {
     :kites => in_groups(count, i => kite(i, edit rng))
     :hoops => in_groups(count, i => hoop(i, edit rng))
     :ambush => ambush(count)
+    :rows => two_rows(count, start: at(0, 0), spacing: 1, apart: 1_000_000)
+    :map_rows => two_rows(count, start: at(43_000_000, 570_000_000), spacing: 10, apart: 1_000_000)
   }
+}
+
+pub fn two_rows(count: Size, start: Point, spacing: Int, apart: Int) -> List<Point> {
+  per_row = count.ceil_div(2)
+  List.filled_by(count, i => at(start.x + i % per_row * spacing, start.y + i / per_row * apart))
 }
 
 // The estuary is 30 km long, in centimetres.

@@ -33,3 +33,5 @@ check plaid 400000 e40b3a5719dc6a44
 check kites 400000 feb2017907b1862b
 check hoops 400000 e0aeae7e9ab9c6a6
 check ambush 400000 db0ff42d8992a42a
+check rows 400000 f26331c2d3a12ae7
+check map_rows 400000 f26331c2d3a12ae7
