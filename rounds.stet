@@ -48,12 +48,13 @@ pub fn triangulate(
 
   curve.mix_levels(edit points, edit names)
   var mesh = try Triangulation.seeded(points)
-  insert_all(edit mesh, schedule)
+  _ = insert_all(edit mesh, schedule)
   mesh.into_triangles(names)
 }
 
-// Inserts every site that isn't a seed.
-fn insert_all(edit mesh: Triangulation, schedule: Schedule) {
+// Inserts every site that isn't a seed. Returns the lanes' total work, which tests can put a limit
+// on, since unlike the time it's the same in every run.
+fn insert_all(edit mesh: Triangulation, schedule: Schedule) -> Int {
   var rounds = Rounds.new(schedule, mesh.corners.size)
   for level in reverse 0..(mesh.points.size - 1).bit_width() {
     rounds.begin_level(mesh, 1 << level)
@@ -63,11 +64,20 @@ fn insert_all(edit mesh: Triangulation, schedule: Schedule) {
       rounds.apply(edit mesh)
     }
   }
+
+  rounds.lanes.sum(lane => lane.work)
 }
 
 // A lane has still to insert the sites from `next` up to `end`, `step` apart. `near` is a triangle
 // that's close to the first of them, and `done` counts those that it has passed in this level.
-type Lane { next: Site = 0, end: Site = 0, step: u32 = 0, near: Slot = 0, done: u32 = 0 }
+type Lane {
+  next: Site = 0,
+  end: Site = 0,
+  step: u32 = 0,
+  near: Slot = 0,
+  done: u32 = 0,
+  work: Int = 0,  // How many triangles it has looked at, in all levels.
+}
 
 fn Lane.is_busy(self) -> Bool { @next < @end }
 
@@ -137,7 +147,7 @@ fn Rounds.begin_level(edit self, mesh: Triangulation, gap: Int) {
 
   for i, edit lane in @lanes {
     near = first_slot(bounds[i] - u32(gap))
-    lane = Lane { next: bounds[i], end: bounds[i + 1], step: u32(2 * gap), near }
+    lane = Lane { next: bounds[i], end: bounds[i + 1], step: u32(2 * gap), near, work: lane.work }
     lane.skip_seeds(mesh.seeds)
   }
 }
@@ -164,9 +174,10 @@ fn Rounds.plan(edit self, mesh: Triangulation) {
     }
 
     var cavity = Cavity.new()
-    for i, lane in own_lanes {
+    for i, edit lane in own_lanes {
       if not lane.is_busy() { continue }
       cavity.explore(mesh, lane.next, lane.near)
+      lane.work += cavity.size()
       number = u32(k * lanes_per_owner + i)
       cavity.fill(patch => post(Message { lane: number, patch }, slots_per_owner, edit boxes))
     }

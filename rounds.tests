@@ -1,3 +1,4 @@
+import random
 import ./checks/audit
 import ./checks/model
 import ./checks/surveys
@@ -29,6 +30,51 @@ test "a whole level can compete in one round" {
   soundings = surveys.make(each(surveys.Shape.all), 1500)
   crowded = Schedule { owners: 19, lanes_per_owner: 40, shortest_lane: 1 }
   expect audited_outlines(soundings, crowded) == audited_outlines(soundings, one_at_a_time)
+}
+
+fn work_of(soundings: [Point]) -> Int {
+  var sites = curve.arrange(soundings)
+  curve.mix_levels(edit sites.points, edit sites.sources)
+  var mesh = Triangulation.seeded(sites.points) else panic("surveys have an area")
+  insert_all(edit mesh, Schedule.for_size(soundings.size))
+}
+
+// Each order of magnitude is as likely as the next.
+fn any_distance(bits: Int, edit rng: random.Rng) -> Int { rng.below(1 << rng.between(1, bits)) }
+
+fn any_shift(from: Point, bits: Int, edit rng: random.Rng) -> Point {
+  east = any_distance(bits, edit rng) * (2 * rng.below(2) - 1)
+  north = any_distance(bits, edit rng) * (2 * rng.below(2) - 1)
+  Point { x: i32.wrap(from.x + east), y: i32.wrap(from.y + north) }
+}
+
+// Wasted work grows with the survey, so these small ones get less room than the threefold time that
+// the largest may take.
+fn expect_no_move_doubles_the_work(soundings: [Point], edit rng: random.Rng) {
+  allowed = 2 * work_of(soundings)
+  for _ in 0..4 {
+    var moved = copy soundings
+    index = rng.below(moved.size)
+    moved[index] = any_shift(moved[index], 31, edit rng)
+    expect work_of(moved) <= allowed
+  }
+}
+
+test "moving one sounding of any shape of survey at most doubles the work" (
+  shape: surveys.Shape,
+  seed: u32,
+) {
+  set_time_limit(120s)
+  var rng = random.new(seed)
+  expect_no_move_doubles_the_work(surveys.make(shape, 20_000, seed), edit rng)
+}
+
+test "moving one sounding of any two rows at most doubles the work" (seed: u32) {
+  set_time_limit(120s)
+  var rng = random.new(seed)
+  start = any_shift(Point { x: 0, y: 0 }, 30, edit rng)
+  (spacing, apart) = (rng.between(1, 10), 1 + any_distance(24, edit rng))
+  expect_no_move_doubles_the_work(surveys.two_rows(20_000, start, spacing, apart), edit rng)
 }
 
 // Lane `lane` wants to write `slot`, and to link `neighbour` to it.

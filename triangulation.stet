@@ -141,6 +141,9 @@ pub type Cavity { site: Site, borders: List<Border>, unexplored: List<Border> }
 
 pub fn Cavity.new() -> Cavity { Cavity { site: 0, borders: [], unexplored: [] } }
 
+// The number of its borders that have been found.
+pub fn Cavity.size(self) -> Int { @borders.size + @unexplored.size }
+
 // Finds the site's cavity, given one triangle of it, and lists its borders counterclockwise.
 //
 // No site is inside a cavity, so its triangles form a tree, and the search needs no marks. It has
