@@ -12,6 +12,10 @@
 // 2. Judge: each owner gives each of its slots to the insertion of lowest rank that wants it.
 // 3. Apply: each owner applies the patches of the lanes that lost nowhere. The others try again.
 //
+// A loser's plan is wasted, and it may lose for many rounds in a row. One sounding beside a long
+// line can replace millions of triangles, so a lane whose cavity is large posts nothing. It's *set
+// aside*, and gets a round to itself straight afterward, which it can't lose.
+//
 // No step writes what another owner reads in that step, and nothing depends on the number of
 // threads, so every run does exactly the same work. The lowest rank always wins, so rounds end.
 
@@ -28,7 +32,8 @@ type Count = Int where it >= 1
 pub data Schedule {
   owners: Count,
   lanes_per_owner: Count,
-  shortest_lane: Count,  // A level that's small uses fewer lanes, to keep them apart.
+  shortest_lane: Count,         // A level that's small uses fewer lanes, to keep them apart.
+  largest_cavity: Count = 256,  // A lane that would replace more triangles is set aside.
 }
 
 // About a thousand lanes make a round worth sharing out, while their triangles still fit in cache.
@@ -62,6 +67,9 @@ fn insert_all(edit mesh: Triangulation, schedule: Schedule) -> Int {
       rounds.plan(mesh)
       rounds.judge()
       rounds.apply(edit mesh)
+      for edit lane in rounds.lanes {
+        if lane.is_set_aside { lane.insert_alone(edit mesh) }
+      }
     }
   }
 
@@ -76,6 +84,7 @@ type Lane {
   step: u32 = 0,
   near: Slot = 0,
   done: u32 = 0,
+  is_set_aside: Bool = false,
   work: Int = 0,  // How many triangles it has looked at, in all levels.
 }
 
@@ -90,9 +99,21 @@ fn Lane.skip_seeds(edit self, seeds: [Site; 3]) {
   while @is_busy() and seeds.has(@next) { @advance() }
 }
 
+// Other insertions have gone in since it was set aside, so it has to plan afresh.
+fn Lane.insert_alone(edit self, edit mesh: Triangulation) {
+  var cavity = Cavity.new()
+  @near = mesh.locate(@next, @near)
+  _ = cavity.explore(mesh, @next, @near, most: mesh.corners.size)
+  @work += cavity.size()
+  cavity.fill(patch => patch.apply(0, edit mesh.corners, edit mesh.twins))
+  @is_set_aside = false
+  @advance()
+  @skip_seeds(mesh.seeds)
+}
+
 // An insertion's priority is fixed: every lane's first site comes before any lane's second. If it
-// went by lane alone, a huge cavity would be planned and lost again for as long as a lower lane
-// had work inside it.
+// went by lane alone, a cavity would be planned and lost again for as long as a lower lane had work
+// inside it.
 fn rank(lanes: [Lane], lane: u32) -> Int { Int(lanes[lane].done) * lanes.size + lane }
 
 // A patch is also its lane's claim on the two triangles that it writes. Together, a lane's patches
@@ -153,7 +174,7 @@ fn Rounds.begin_level(edit self, mesh: Triangulation, gap: Int) {
 }
 
 fn Rounds.plan(edit self, mesh: Triangulation) {
-  Schedule { owners, lanes_per_owner, .. } = @schedule
+  Schedule { owners, lanes_per_owner, largest_cavity, .. } = @schedule
   slots_per_owner = @slots_per_owner
   edit lanes = @lanes[..]
   edit mail = @mail[..]
@@ -176,8 +197,9 @@ fn Rounds.plan(edit self, mesh: Triangulation) {
     var cavity = Cavity.new()
     for i, edit lane in own_lanes {
       if not lane.is_busy() { continue }
-      cavity.explore(mesh, lane.next, lane.near)
+      lane.is_set_aside = not cavity.explore(mesh, lane.next, lane.near, most: largest_cavity)
       lane.work += cavity.size()
+      if lane.is_set_aside { continue }
       number = u32(k * lanes_per_owner + i)
       cavity.fill(patch => post(Message { lane: number, patch }, slots_per_owner, edit boxes))
     }
@@ -388,7 +410,7 @@ fn Rounds.apply(edit self, edit mesh: Triangulation) {
     }
 
     for i, edit lane in lanes.chunk(k, lanes_per_owner) {
-      if not lane.is_busy() or has_lost[k * lanes_per_owner + i] { continue }
+      if not lane.is_busy() or lane.is_set_aside or has_lost[k * lanes_per_owner + i] { continue }
       lane.advance()
       lane.skip_seeds(seeds)
     }

@@ -20,15 +20,18 @@ test "any schedule gives the same triangles as inserting one at a time" (
   owners: Few,
   lanes_per_owner: Few,
   shortest_lane: Few,
+  few_triangles: Few?,
 ) {
   soundings = surveys.make(shape, 40 + Int(seed), seed)
-  schedule = Schedule { owners, lanes_per_owner, shortest_lane }
+  largest_cavity = few_triangles else 1000
+  schedule = Schedule { owners, lanes_per_owner, shortest_lane, largest_cavity }
   expect audited_outlines(soundings, schedule) == audited_outlines(soundings, one_at_a_time)
 }
 
 test "a whole level can compete in one round" {
   soundings = surveys.make(each(surveys.Shape.all), 1500)
-  crowded = Schedule { owners: 19, lanes_per_owner: 40, shortest_lane: 1 }
+  largest_cavity = each(3, 3000)
+  crowded = Schedule { owners: 19, lanes_per_owner: 40, shortest_lane: 1, largest_cavity }
   expect audited_outlines(soundings, crowded) == audited_outlines(soundings, one_at_a_time)
 }
 

@@ -144,15 +144,17 @@ pub fn Cavity.new() -> Cavity { Cavity { site: 0, borders: [], unexplored: [] } 
 // The number of its borders that have been found.
 pub fn Cavity.size(self) -> Int { @borders.size + @unexplored.size }
 
-// Finds the site's cavity, given one triangle of it, and lists its borders counterclockwise.
+// Finds the site's cavity, given one triangle of it, and lists its borders counterclockwise. Gives
+// up and returns false if it has more than `most` triangles.
 //
 // No site is inside a cavity, so its triangles form a tree, and the search needs no marks. It has
 // two more borders than triangles, and those get the site's own slots.
-pub fn Cavity.explore(edit self, mesh: Triangulation, site: Site, root: Slot) {
+pub fn Cavity.explore(edit self, mesh: Triangulation, site: Site, root: Slot, most: Int) -> Bool {
   point = mesh.points[site]
   (corners, twins) = (mesh.corners[root], mesh.twins[root])
   @site = site
   @borders.clear()
+  @unexplored.clear()
   @unexplored.push(Border {
     from: corners[2],
     to: corners[0],
@@ -174,12 +176,13 @@ pub fn Cavity.explore(edit self, mesh: Triangulation, site: Site, root: Slot) {
     mesh.twins.prefetch(slot)
     apex = mesh.corners[slot][third]
     if mesh.is_replaced(border.to, border.from, apex, point) {
+      if @size() > most { return false }
       mesh.prefetch(slot_of(mesh.twins[slot][third]))
       @unexplored.push(Border { from: apex, to: border.to, outside: mesh.twins[slot][third], slot })
       border = Border { ..border, to: apex, outside: mesh.twins[slot][second] }
     } else {
       @borders.push(border)
-      border = @unexplored.pop() else return
+      border = @unexplored.pop() else return true
     }
   }
 }
