@@ -41,3 +41,7 @@ moved 400000 400000 -1 5999995 67af8de10f5e4ff2
 
 unmoved map_rows 4000000 3999998 c20f396d3882b0eb
 moved 600000 49000000 569999999 5999995 4a32ccf865b8d175
+
+# The moved sounding is a corner of a fan of thin triangles, all along one side of the rows.
+unmoved ambush 400000 399998 db0ff42d8992a42a
+moved 1 -90000000 14 599997 98eb92518395c22b
