@@ -99,10 +99,12 @@ fn Lane.skip_seeds(edit self, seeds: [Site; 3]) {
   while @is_busy() and seeds.has(@next) { @advance() }
 }
 
+fn Lane.locate(edit self, mesh: Triangulation) { @near = mesh.locate(@next, @near, edit @work) }
+
 // Other insertions have gone in since it was set aside, so it has to plan afresh.
 fn Lane.insert_alone(edit self, edit mesh: Triangulation) {
   var cavity = Cavity.new()
-  @near = mesh.locate(@next, @near)
+  @locate(mesh)
   _ = cavity.explore(mesh, @next, @near, most: mesh.corners.size)
   @work += cavity.size()
   cavity.fill(patch => patch.apply(0, edit mesh.corners, edit mesh.twins))
@@ -189,7 +191,7 @@ fn Rounds.plan(edit self, mesh: Triangulation) {
     edit own_lanes = lanes.chunk(k, lanes_per_owner)
     for edit lane in own_lanes {
       if not lane.is_busy() { continue }
-      lane.near = mesh.locate(lane.next, lane.near)
+      lane.locate(mesh)
       mesh.prefetch_neighbours(lane.near)
       mesh.prefetch_site(lane.next + 2 * lane.step)
     }

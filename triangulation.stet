@@ -109,12 +109,13 @@ pub fn Triangulation.prefetch_site(self, site: Int) {
 // Walks from `start` to a triangle that inserting the site would replace. That's a real one that
 // holds it, or a ghost whose edge of the hull faces it. The walk crosses any edge that has the site
 // beyond it, which in a Delaunay triangulation can't lead in a circle.
-pub fn Triangulation.locate(self, site: Site, start: Slot) -> Slot {
+pub fn Triangulation.locate(self, site: Site, start: Slot, edit steps: Int) -> Slot {
   point = @points[site]
   var slot = start
   if @corners[slot].find(infinity) is some(k) { slot = slot_of(@twins[slot][(k + 1) % 3]) }
 
   loop {
+    steps += 1
     @twins.prefetch(slot)
     corners = @corners[slot]
     if is_ghost(corners) { return slot }
