@@ -99,7 +99,24 @@ fn Lane.skip_seeds(edit self, seeds: [Site; 3]) {
   while @is_busy() and seeds.has(@next) { @advance() }
 }
 
-fn Lane.locate(edit self, mesh: Triangulation) { @near = mesh.locate(@next, @near, edit @work) }
+const short_walk = 32
+
+// Moves `near` to a triangle that the next site would replace. A start can be far away, if the
+// curve has jumped or a large cavity has reused its slot. So a long walk starts again from the next
+// site along the curve that's already in, and may go twice as far each time.
+fn Lane.locate(edit self, mesh: Triangulation) {
+  var most = short_walk, ahead = Int(@next) + @step / 2
+  loop {
+    if mesh.locate(@next, @near, most, edit @work) is some(slot) {
+      @near = slot
+      return
+    }
+
+    if ahead < mesh.points.size { @near = first_slot(Site(ahead)) }
+    ahead += @step
+    most *= 2
+  }
+}
 
 // Other insertions have gone in since it was set aside, so it has to plan afresh.
 fn Lane.insert_alone(edit self, edit mesh: Triangulation) {

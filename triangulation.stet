@@ -108,30 +108,40 @@ pub fn Triangulation.prefetch_site(self, site: Int) {
 
 // Walks from `start` to a triangle that inserting the site would replace. That's a real one that
 // holds it, or a ghost whose edge of the hull faces it. The walk crosses any edge that has the site
-// beyond it, which in a Delaunay triangulation can't lead in a circle.
-pub fn Triangulation.locate(self, site: Site, start: Slot, edit steps: Int) -> Slot {
+// beyond it, which in a Delaunay triangulation can't lead in a circle. Returns that triangle, or
+// none if it takes more than `most` steps, and adds its steps to `work`.
+pub fn Triangulation.locate(self, site: Site, start: Slot, most: Int, edit work: Int) -> Slot? {
   point = @points[site]
   var slot = start
   if @corners[slot].find(infinity) is some(k) { slot = slot_of(@twins[slot][(k + 1) % 3]) }
 
-  loop {
-    steps += 1
+  for step in 0..most {
+    work += 1
     @twins.prefetch(slot)
     corners = @corners[slot]
     if is_ghost(corners) { return slot }
-    (a, b, c) = (@points[corners[0]], @points[corners[1]], @points[corners[2]])
-    side = if orientation(a, b, point) < 0 {
-      0
-    } else if orientation(b, c, point) < 0 {
+
+    // The sides are tried forward and backward by turns. In one fixed order, a walk could follow a
+    // fan of thin triangles to its end, passing a way out in each of them.
+    (first, last) = if step % 2 == 0 { (0, 2) } else { (2, 0) }
+    side = if @is_beyond(corners, first, point) {
+      first
+    } else if @is_beyond(corners, 1, point) {
       1
-    } else if orientation(c, a, point) < 0 {
-      2
+    } else if @is_beyond(corners, last, point) {
+      last
     } else {
       return slot
     }
 
     slot = slot_of(@twins[slot][side])
   }
+
+  none
+}
+
+inline fn Triangulation.is_beyond(self, corners: [Site; 3], side: Int, point: Point) -> Bool {
+  orientation(@points[corners[side]], @points[corners[next_side(side)]], point) < 0
 }
 
 // An edge on the border of a cavity, and the slot for the triangle that will join it to the site.
