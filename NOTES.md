@@ -17,7 +17,8 @@ None.
 5. Rounding never changes a decision about a line, a circle or a length, and ties always go the
    same way.
 6. Two million soundings mesh in seconds, and fifty million in minutes and several gigabytes, even
-   with a million steps, thousands of islands and steps that run the survey's whole length.
+   with a million steps, thousands of islands and steps that run the survey's whole length, and
+   wherever one sounding is moved.
 7. A limit only takes triangles away, and just those with an edge that's longer than it. It never
    adds, reshapes or reorders one.
 8. A limit that no edge exceeds changes nothing.
@@ -26,6 +27,7 @@ None.
 ## Other rules
 - A sounding that lies on an edge of the hull is a corner too, unless there's no water beside it or
   a limit took its triangles.
+- Two long rows take at most three times as long when one of their soundings is moved by a unit.
 - Reordering the soundings changes only their indexes: the triangles come in the same order, and
   start at the same corners.
 - That order has no other meaning. It changes if a sounding or a line is added or the origin moves,

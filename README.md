@@ -140,37 +140,49 @@ also prints as a sentence.
 
 Set `STET_CORES` to limit the threads. The demo charts a small survey with a bending shore, an
 island and a breakline. The benchmark meshes a large one, of a shape from checks/surveys.stet or a
-layout of lines from checks/charts.stet. A layout can have a limit, as in `--limit 15`. With
-`--audit` it also checks the mesh.
+layout of lines from checks/charts.stet. A layout can have a limit, as in `--limit 15`, and a shape
+can have one sounding moved, as in `--move INDEX X Y`. With `--audit` it also checks the mesh.
 
     stet build demo/main.stet -o tmp/demo && tmp/demo > tmp/chart.svg
     stet build bench/main.stet -o tmp/bench && tmp/bench campaign 2000000 --audit
 
 | Made-up survey of swaths, flats and lines | One thread | Four threads | Peak memory, with the input |
 |-|-|-|-|
-| 2 million soundings | 0.3 s | 0.11 s | 0.08 GB |
-| 50 million | 6.8 s | 1.8 to 2.2 s | 1.65 GB |
+| 2 million soundings | 0.2 to 0.4 s | 0.08 s | 0.08 GB |
+| 50 million | 6.2 s | 1.5 to 1.7 s | 1.65 GB |
 
 The input and the result are 1.6 GB of that. The times are from a shared virtual machine with
-AVX-512, and are about 1.6 times as long with only AVX2. Fifty million in a random order take 3.4 s
-and 2.5 GB. Soundings that tiles can't help with, such as a few long lines or a thin scatter over
-the whole grid, take 6 to 25 times as long as a survey, and 2 to 4 times the memory.
+AVX-512. They can be nearly twice as long when it's busy, and are about 1.6 times as long with only
+AVX2. Fifty million in a random order take 3.1 s and 2.5 GB.
+
+Soundings that tiles can't help with, such as a few long lines or a thin scatter over the whole
+grid, take 4 to 25 times as long as a survey, and 2 to 3 times the memory. Moving one sounding makes
+little difference, even if it becomes a corner of millions of triangles. In some 500 random moves
+among two million soundings of many shapes, none doubled the time.
+
+| Made-up soundings, on four threads | 2 million | 50 million |
+|-|-|-|
+| `rows`, which is two straight rows a million apart | 0.75 s, 0.15 GB | 17 s, 3.6 GB |
+| The same, with sounding 200,000 moved a unit south | 0.8 s | 18 s, 4.0 GB |
+| `scatter`, over the whole grid | 0.6 s, 0.17 GB | 22 s, 3.6 GB |
+| `tracks`, which is three long lines | 0.9 s, 0.17 GB | 34 s, 3.6 GB |
 
 With lines, the extra work is nearly all on one thread, and needs about twice the memory.
 
 | Made-up chart, on four threads | 2 million soundings | 50 million |
 |-|-|-|
-| `islands`, which at 50 million has a million steps and 5,041 islands | 0.8 s, 0.15 GB | 18 s, 3.5 GB |
-| `canal`, whose one breakline cuts every triangle | 1.9 s, 0.18 GB | 43 s, 4.1 GB |
-| `furrows`, with a breakline between each row and the next | 1.3 s, 0.15 GB | 48 s, 3.3 GB |
-| `comb`, whose steps all run right across the survey, a million of them at 50 million | 8.7 s, 0.17 GB | 290 s, 3.6 GB |
+| `islands`, which at 50 million has a million steps and 5,041 islands | 0.55 s, 0.15 GB | 17 s, 3.5 GB |
+| `canal`, whose one breakline cuts every triangle | 1.0 s, 0.18 GB | 30 s, 4.1 GB |
+| `furrows`, with a breakline between each row and the next | 1.0 s, 0.15 GB | 34 s, 3.3 GB |
+| `comb`, whose steps all run right across the survey, a million of them at 50 million | 5.6 s, 0.17 GB | 240 s, 3.6 GB |
 
 Many long steps side by side are the slowest case that we know of, since the triangles between them
-are replaced several times. A million of them through two million soundings take about 20 s.
+are replaced several times. A million of them through two million soundings take about 12 s.
 
-A limit adds about 0.7 s and at most 0.05 GB to fifty million soundings, or 1.5 s if they're in a
-random order. With the limit 15, the `gap` layout goes from 2.9 to 3.5 s, and from 1.62 to 1.66 GB.
-The list of triangles keeps the room of those that were left out, since freeing it takes a copy.
+A limit adds about 0.4 s and 0.05 GB to fifty million soundings, or 1.1 s if they're in a random
+order. With the limit 15, the `gap` layout goes from 1.7 to 2.1 s, and from 1.62 to 1.67 GB. With
+shores it takes one more pass over the triangles, and each stranded sounding takes four bytes. The
+list of triangles keeps the room of those that were left out, since freeing it takes a copy.
 
 ## How it works
 
@@ -185,7 +197,8 @@ that win everywhere are applied, and the rest try again. The rounds come in two 
   sounding in fourteen, are meshed again with those of the neighbouring cells.
 - **Shared rounds.** What's left, about one in five hundred, goes into one triangulation that all
   threads share (rounds.stet). Each insertion posts its claims and edits to the owners of the
-  triangles.
+  triangles. One that would replace more than 256 gets a round to itself, so that a large plan is
+  never lost and made again.
 
 Both insert from coarse to fine along a Hilbert curve (curve.stet). The shared rounds pick their
 coarse soundings by a hash of all of their positions, so a slow order is very unlikely for any
@@ -268,6 +281,9 @@ only tested. "How it works", above, describes tiles, cells and rounds.
 - The output is identical on one to four threads (test/threads.sh). Many simultaneous insertions
   give the same triangles as one at a time, and the soundings' order and origin don't change them.
 - Soundings that are moved to fall in step with the shared rounds' order get another order.
+- Moving one sounding of a generated survey of 20,000 at most doubles the triangles that the shared
+  rounds look at. For some chosen moves it at most triples the time, on up to four million
+  (test/moved.sh) and fifty million (slow/moved_sizes.sh, which is run by hand).
 - `:no_area` is given just when there's no area or no water, and the rounds and flips end.
 - With lines, the triangles cover the water once and no land, have each piece beside water as an
   edge, and follow the rules for circles and ties. The audit checks that on generated charts, on
@@ -291,4 +307,4 @@ only tested. "How it works", above, describes tiles, cells and rounds.
 - The indexes and sums that the compiler couldn't prove. Given their callers' conditions, there are
   none in geometry.stet or cell.stet. There are many elsewhere (`stet review --guards`).
 
-Time and memory are only measured.
+No limit on time or memory is proved.

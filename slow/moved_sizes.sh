@@ -1,7 +1,7 @@
 #!/bin/sh
 # Times the two rows on four threads, as they are and with one sounding moved a unit south, which
 # may take at most three times as long. Run it from the project's top, on an idle machine. It takes
-# about three minutes and 4 GB.
+# about a minute and 4 GB.
 set -e
 
 stet build bench/main.stet -o tmp/sizes-bench
