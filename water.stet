@@ -88,13 +88,7 @@ pub fn the_rest(
     for corner in triangle { is_used[corner] = true }
   }
 
-  for at, duplicate in duplicates {
-    invariant every i in 0..count {
-      is_used[i] == (is_corner(i, triangles) or is_duplicate(i, duplicates[..at]))
-    }
-
-    is_used[duplicate.index] = true
-  }
+  for duplicate in duplicates { is_used[duplicate.index] = true }
 
   for at, other in others {
     invariant every i in 0..count {
