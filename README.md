@@ -300,7 +300,9 @@ only tested. "How it works", above, describes tiles, cells and rounds.
 - The tiles finish as many triangles as Euler's formula calls for. That catches a seam's triangle
   that's lost or doubled, unless two such faults cancel. It takes the shared rounds' mesh on trust
   and comes before any lines, so it isn't a check of the finished mesh.
-- With no shores, `triangulate_water` finds no sounding ashore.
+- With no shores, `triangulate_water` finds no sounding ashore. A call with a limit skips that
+  check, and the proofs that compare the two suppose that it would pass. So with no shores, it's
+  only tested that a stranded sounding wasn't lost by the mesher itself.
 - As the hole beside a piece of a line is meshed, each corner that's added leaves only
   counterclockwise triangles.
 - Of the two steps that a `:crossing` names, one has a piece that the other crosses.
