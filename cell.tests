@@ -1,8 +1,6 @@
 import big { Integer }
 import random
-import ./checks/surveys
-
-fn at(x: Int, y: Int) -> Point { Point { x: i32(x), y: i32(y) } }
+import ./checks/surveys { at }
 
 test "a position is in just one half of its cell, and its rank says which" (
   point: Point,

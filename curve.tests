@@ -1,6 +1,4 @@
-import ./checks/surveys
-
-fn at(x: Int, y: Int) -> Point { Point { x: i32(x), y: i32(y) } }
+import ./checks/surveys { at }
 
 test "the curve crosses a block of the grid one step at a time" {
   left = each(0, -64, 1 << 20, Int(i32.min_value()), Int(i32.max_value()) - 63)

@@ -1,9 +1,7 @@
 import random
 import ./checks/audit
 import ./checks/model
-import ./checks/surveys
-
-fn at(x: Int, y: Int) -> Point { Point { x: i32(x), y: i32(y) } }
+import ./checks/surveys { at }
 
 fn has_area(soundings: [Point]) -> Bool {
   soundings.any(b => soundings.any(c => audit.turn(soundings[0], b, c) != 0))

@@ -1,35 +1,17 @@
 import random
 import ./checks/charts { Chart }
-import ./checks/surveys
+import ./checks/helpers { as_limited, expect_mesh, points, random_chart, tidy }
+import ./checks/surveys { at }
 import ./checks/water_model
 import ./curve { Duplicate }
 import ./estuary { Crossing, Limit, LimitError, LimitedMesh, Line, Step, WaterError, WaterMesh }
 import ./estuary { triangulate_water, triangulate_water_within }
-import ./water { at, points, random_chart, tidy }
 
 const patches = points([(0, 0), (10, 0), (0, 30), (10, 30), (50, 0), (60, 0), (50, 30), (60, 30)])
 const both_patches: List<Triangle> = [[0, 1, 2], [1, 3, 2], [4, 5, 6], [5, 7, 6]]
 
 fn grid(side: Size) -> List<Point> {
   List.filled_by(side * side, i => at(i % side * 10, i / side * 10))
-}
-
-fn expect_mesh(
-  mesh: LimitedMesh,
-  triangles: [Triangle],
-  ashore: [u32] = [],
-  duplicates: [Duplicate] = [],
-  stranded: [u32] = [],
-) {
-  expect tidy(mesh.triangles) == triangles
-  expect mesh.ashore == ashore
-  expect mesh.duplicates == duplicates
-  expect mesh.stranded == stranded
-}
-
-fn unchanged(take whole: WaterMesh) -> LimitedMesh {
-  WaterMesh { triangles, duplicates, ashore } = take whole
-  LimitedMesh { triangles, duplicates, ashore, stranded: [] }
 }
 
 // Checks that the limit takes away just these triangles, and returns how many stay.
@@ -47,8 +29,8 @@ test "a gap that's wider than the limit stays unmeshed" {
 
 test "an edge of exactly the limit is allowed" {
   mesh = triangulate_water_within(patches, [], [], 50)
-  expect_mesh(mesh, tidy(both_patches + [[1, 4, 3], [3, 4, 6]]))
-  expect mesh == unchanged(triangulate_water(patches, [], []))
+  expect_mesh(mesh, both_patches + [[1, 4, 3], [3, 4, 6]])
+  expect mesh == as_limited(triangulate_water(patches, [], []))
 }
 
 test "a missing sounding leaves a hole" {
@@ -135,7 +117,7 @@ test "only the sounding on land is ashore, whatever the limit" {
 
   whole = triangulate_water(soundings, shores, [])
   expect whole.triangles.size == 8 and whole.ashore == [8]
-  expect triangulate_water_within(soundings, shores, [], 1000) == unchanged(whole)
+  expect triangulate_water_within(soundings, shores, [], 1000) == as_limited(whole)
 }
 
 test "the same strays are stranded on a shore, on a breakline or on neither" {
@@ -163,7 +145,7 @@ fn expect_the_models_answers(chart: Chart, edit rng: random.Rng) {
 
   needs = whole.triangles.map(t => water_model.least_limit(t.map(i => soundings[i])))
   longest = needs.max() else panic("a mesh has triangles")
-  expect triangulate_water_within(soundings, shores, breaklines, longest) == unchanged(whole)
+  expect triangulate_water_within(soundings, shores, breaklines, longest) == as_limited(whole)
 
   picked = List.filled_by(3, _ => needs[rng.below(needs.size)]) + [longest]
   for limit in picked.flat_map(need => [need - 1, need]) + [0, Int.max_value()] {
@@ -182,7 +164,7 @@ fn expect_only(triangles: [Triangle], whole: WaterMesh, chart: Chart, limit: Lim
   mesh = triangulate_water_within(soundings, shores, breaklines, limit)
   corners = Set.of(triangles.flat_map(t => t))
   stranded = Set.of(whole.triangles.flat_map(t => t)).difference(corners).keys().sorted()
-  expect mesh == LimitedMesh { ..unchanged(whole), triangles: copy triangles, stranded }
+  expect mesh == LimitedMesh { ..as_limited(whole), triangles: copy triangles, stranded }
   counted = corners.keys() + mesh.duplicates.map(d => d.index) + mesh.ashore + mesh.stranded
   expect counted.sorted() == List.filled_by(soundings.size, i => u32(i))
 }

@@ -1,9 +1,8 @@
 import big { Integer }
+import ./checks/surveys { at }
 
 const low = i32.min_value()
 const high = i32.max_value()
-
-fn at(x: Int, y: Int) -> Point { Point { x: i32(x), y: i32(y) } }
 
 // Expands a determinant along its first row, in integers of any size.
 fn determinant(rows: [List<Integer>]) -> Integer {

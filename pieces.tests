@@ -1,10 +1,9 @@
+import ./checks/surveys { at }
 import ./estuary
 
 fn mesh_of(points: [Point]) -> LinkedMesh {
   LinkedMesh.new(points, estuary.triangulate(points).triangles)
 }
-
-fn at(x: Int, y: Int) -> Point { Point { x: i32(x), y: i32(y) } }
 
 // Returns each marked edge once, by its ends, and checks that every edge agrees with its twin.
 fn marked(mesh: LinkedMesh) -> Map<(Site, Site), Mark> {

@@ -1,6 +1,5 @@
 import ./checks/audit { turn }
-
-fn at(x: Int, y: Int) -> Point { Point { x: i32(x), y: i32(y) } }
+import ./checks/surveys { at }
 
 // Checks the triangles on the side from `low` to `high`, whose other side has the corner `across`.
 fn expect_meshed(

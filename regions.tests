@@ -1,9 +1,7 @@
 import random
-import ./checks/surveys
+import ./checks/surveys { at }
 
 type Few = Int where 1 <= it <= 40
-
-fn at(x: Int, y: Int) -> Point { Point { x: i32(x), y: i32(y) } }
 
 // The plain version puts every sounding through the shared rounds, with no cells, tiles or floats.
 fn plain_triangulate(soundings: [Point]) -> (List<Triangle>, List<Duplicate>)? {

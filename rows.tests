@@ -1,12 +1,11 @@
 import math { tau }
 import random
 import ./cell { Cell }
-import ./checks/surveys
+import ./checks/surveys { at }
 import ./geometry { Point }
 
 type Exact = Int where -(1 << 24) <= it <= 1 << 24
 
-fn at(x: Int, y: Int) -> Point { Point { x: i32(x), y: i32(y) } }
 fn offset(point: Point) -> Offset { Offset { x: F32(point.x), y: F32(point.y) } }
 
 fn expect_exact_turn(u: Point, v: Point) {

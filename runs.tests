@@ -1,6 +1,4 @@
-import ./checks/surveys
-
-fn at(x: Int, y: Int) -> Point { Point { x: i32(x), y: i32(y) } }
+import ./checks/surveys { at }
 
 fn cut_all(soundings: [Point], level: Level) -> List<Run> {
   cut(soundings, covering(soundings.size).map(batch => batch[..]), level).flatten()

@@ -1,9 +1,7 @@
 import ./checks/model
-import ./checks/surveys
+import ./checks/surveys { at }
 import ./curve
 import ./rounds
-
-fn at(x: Int, y: Int) -> Point { Point { x: i32(x), y: i32(y) } }
 
 type Meshed { closed: List<[u32; 3]>, open: OpenSites }
 

@@ -1,42 +1,22 @@
 import random
+import ./checks/audit
 import ./checks/charts { Chart }
+import ./checks/helpers { as_limited, expect_mesh, points, random_chart, tidy }
 import ./checks/model
-import ./checks/surveys
+import ./checks/surveys { at }
 import ./checks/water_model
 import ./estuary { BadLine, Line, Step, WaterError, triangulate_water }
-import ./checks/audit
 
-pub fn at(x: Int, y: Int) -> Point { Point { x: i32(x), y: i32(y) } }
-
-pub fn points(pairs: [(Int, Int)]) -> List<Point> { pairs.map(((x, y)) => at(x, y)) }
-
-// Starts each triangle at its least corner, and sorts them.
-pub fn tidy(triangles: [Triangle]) -> List<Triangle> {
-  turned = triangles.map(t => {
-    k = t.find_min_by(corner => corner) else panic("a triangle has corners")
-    [t[k], t[(k + 1) % 3], t[(k + 2) % 3]]
-  })
-
-  turned.sorted_by(t => (t[0], t[1], t[2]))
-}
-
-pub fn expect_mesh(
-  mesh: estuary.WaterMesh,
-  triangles: [Triangle],
-  ashore: [u32] = [],
-  duplicates: [Duplicate] = [],
-) {
-  expect tidy(mesh.triangles) == triangles
-  expect mesh.ashore == ashore
-  expect mesh.duplicates == duplicates
+fn mesh_of(soundings: [Point], shores: [Line], breaklines: [Line]) -> estuary.LimitedMesh {
+  as_limited(triangulate_water(soundings, shores, breaklines))
 }
 
 const grid = List.filled_by(9, i => at(i % 3 * 10, i / 3 * 10))
 
 test "a breakline replaces the shorter diagonal" {
   diamond = points([(0, 0), (10, -3), (20, 0), (10, 3)])
-  expect_mesh(triangulate_water(diamond, [], []), [[0, 1, 3], [1, 2, 3]])
-  expect_mesh(triangulate_water(diamond, [], [[0, 2]]), [[0, 1, 2], [0, 2, 3]])
+  expect_mesh(mesh_of(diamond, [], []), [[0, 1, 3], [1, 2, 3]])
+  expect_mesh(mesh_of(diamond, [], [[0, 2]]), [[0, 1, 2], [0, 2, 3]])
 }
 
 test "the land inside a bend is left out, however the shore is given" {
@@ -45,7 +25,7 @@ test "the land inside a bend is left out, however the shore is given" {
   shores: List<Line> = [[0, 1, 2, 8, 4, 5], [3, 2, 1, 0, 5, 4, 3]]
   breaklines: List<Line> = if each(false, true) { [[0, 6]] } else { [] }
   expect_mesh(
-    triangulate_water(bend, [shores[each(0, 1)]], breaklines),
+    mesh_of(bend, [shores[each(0, 1)]], breaklines),
     [[0, 1, 3], [0, 3, 5], [1, 2, 3], [3, 4, 5]],
     ashore: [6],
     duplicates: [Duplicate { index: 7, first: 6 }, Duplicate { index: 8, first: 3 }],
@@ -56,8 +36,8 @@ test "a shore inside another is an island, and one inside that is a pond" {
   nested =
     points([(0, 0), (60, 0), (30, 60), (15, 10), (45, 10), (30, 40), (25, 15), (35, 15), (30, 25)])
   moat: List<Triangle> = [[0, 1, 4], [0, 3, 5], [0, 4, 3], [0, 5, 2], [1, 2, 5], [1, 5, 4]]
-  expect_mesh(triangulate_water(nested, [[0, 1, 2], [3, 4, 5]], []), moat, ashore: [6, 7, 8])
-  expect_mesh(triangulate_water(nested, [[0, 1, 2], [3, 4, 5], [6, 7, 8]], []), moat + [[6, 7, 8]])
+  expect_mesh(mesh_of(nested, [[0, 1, 2], [3, 4, 5]], []), moat, ashore: [6, 7, 8])
+  expect_mesh(mesh_of(nested, [[0, 1, 2], [3, 4, 5], [6, 7, 8]], []), moat + [[6, 7, 8]])
 }
 
 test "breaklines may pass through a sounding, cross there and share pieces" {
@@ -71,12 +51,12 @@ test "breaklines may pass through a sounding, cross there and share pieces" {
     [4, 7, 6],
     [4, 8, 7],
   ]
-  expect_mesh(triangulate_water(grid, [], [[0, 8]]), star)
-  expect_mesh(triangulate_water(grid, [], [[0, 8], [2, 6], [4, 0]]), star)
+  expect_mesh(mesh_of(grid, [], [[0, 8]]), star)
+  expect_mesh(mesh_of(grid, [], [[0, 8], [2, 6], [4, 0]]), star)
 }
 
 test "shores may share a piece, or cross at a sounding" {
-  expect_mesh(triangulate_water(grid, [[0, 2, 5], [0, 5, 8, 6]], []), [
+  expect_mesh(mesh_of(grid, [[0, 2, 5], [0, 5, 8, 6]], []), [
     [0, 1, 5],
     [0, 4, 3],
     [0, 5, 4],
@@ -87,13 +67,13 @@ test "shores may share a piece, or cross at a sounding" {
     [5, 8, 7],
   ])
 
-  bow_tie = triangulate_water(grid, [[0, 2, 6, 8]], [])
+  bow_tie = mesh_of(grid, [[0, 2, 6, 8]], [])
   expect_mesh(bow_tie, [[0, 1, 4], [1, 2, 4], [4, 7, 6], [4, 8, 7]], ashore: [3, 5])
 }
 
 test "ties beside a line cut off the greatest corner" {
   ring = points([(5, 0), (3, 4), (-3, 4), (-5, 0), (-3, -4), (3, -4)])
-  expect_mesh(triangulate_water(ring, [], [[0, 3]]), [[0, 1, 3], [0, 3, 5], [1, 2, 3], [3, 4, 5]])
+  expect_mesh(mesh_of(ring, [], [[0, 3]]), [[0, 1, 3], [0, 3, 5], [1, 2, 3], [3, 4, 5]])
 }
 
 test "a bad line is refused, and a shore is named before a breakline" {
@@ -147,24 +127,6 @@ fn Chart.mesh(self) -> estuary.WaterMesh { triangulate_water(@soundings, @shores
 
 fn Chart.pieces(self) -> List<water_model.Piece> {
   water_model.pieces(@soundings, @shores, @breaklines)
-}
-
-// Crowds soundings on a small grid, and draws lines among them. Most that would cross are left out.
-pub fn random_chart(edit rng: random.Rng) -> Chart {
-  (width, height) = (rng.between(2, [5, 60][rng.below(2)]), rng.between(2, 6))
-  soundings = List.filled_by(rng.between(3, 18), _ => at(rng.below(width), rng.below(height)))
-  var chart = Chart { soundings }
-  for _ in 0..rng.below(14) {
-    is_shore = rng.chance(0.4)
-    fewest = if is_shore { 3 } else { 2 }
-    line = List.filled_by(fewest + rng.below(3), _ => u32(rng.below(soundings.size)))
-    if Set.of(line.map(i => soundings[i])).size < fewest { continue }
-    var drawn = copy chart
-    if is_shore { drawn.shores.push(line) } else { drawn.breaklines.push(line) }
-    if water_model.crossings(drawn.pieces()).is_empty() or rng.chance(0.05) { chart = drawn }
-  }
-
-  chart
 }
 
 fn expect_the_models_answer(chart: Chart) {

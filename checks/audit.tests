@@ -1,6 +1,5 @@
 import ./model
-
-fn at(x: Int, y: Int) -> Point { Point { x: i32(x), y: i32(y) } }
+import ./surveys { at }
 
 // A wide diamond, whose short diagonal joins 1 and 3.
 fn diamond(scale: Int = 1) -> List<Point> {

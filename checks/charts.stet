@@ -5,6 +5,7 @@ import math { tau }
 import random
 import ../geometry { Point }
 import ../lines { Line }
+import ./surveys { at }
 
 pub data Chart { soundings: List<Point>, shores: List<Line> = [], breaklines: List<Line> = [] }
 
@@ -59,8 +60,6 @@ pub fn make(layout: Layout, count: Size) -> Chart {
     }
   }
 }
-
-fn at(x: Int, y: Int) -> Point { Point { x: i32(x), y: i32(y) } }
 
 fn grid(columns: Size, rows: Size) -> List<Point> {
   List.filled_by(columns * rows, i => at(10 * (i % columns), 10 * (i / columns)))

@@ -4,6 +4,8 @@ import math { tau }
 import random
 import ../geometry { Point }
 
+pub fn at(x: Int, y: Int) -> Point { Point { x: i32(x), y: i32(y) } }
+
 pub type Shape =
   | campaign  // Multibeam swaths, a grid over the flats and single-beam lines, with repeats.
   | estuary   // A boat's tracks across a winding channel that widens toward the sea.
@@ -72,8 +74,6 @@ fn on_track(i: Int, count: Size, edit rng: random.Rng) -> Point {
   width = 0.06 + 0.42 * seaward.powi(3)
   rounded(length * seaward, length * (middle + width * across))
 }
-
-fn at(x: Int, y: Int) -> Point { Point { x: i32(x), y: i32(y) } }
 
 fn rounded(x: F64, y: F64) -> Point {
   at(x.round().to_int() else panic("x is finite"), y.round().to_int() else panic("y is finite"))
