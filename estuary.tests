@@ -1,5 +1,6 @@
 import random
 import ./checks/audit
+import ./checks/helpers { positions, tidy }
 import ./checks/model
 import ./checks/surveys { at }
 
@@ -44,14 +45,9 @@ test "the grid's corners and edges can be used" {
   expect_valid_or_refused(List.filled_by(25, i => at(ends[i % 5], ends[i / 5])))
 }
 
-fn outlines(soundings: [Point]) -> List<model.Outline> {
-  triangulate(soundings).triangles.map(corners => model.outline(corners.map(i => soundings[i])))
-}
-
 fn expect_the_models_mesh(soundings: [Point]) {
   if not has_area(soundings) { return }
-  (found, expected) = (outlines(soundings), model.triangles(soundings))
-  expect found.size == expected.size and Set.of(found) == expected
+  expect tidy(triangulate(soundings).triangles) == tidy(model.triangles(soundings))
 }
 
 test "every subset of a 4 by 3 grid gives the model's mesh" {
@@ -76,16 +72,15 @@ test "each shape of survey gives a valid mesh" {
 
 test "the order of the soundings doesn't change the triangles, or their order" (seed: u8) {
   var soundings = surveys.make(each(surveys.Shape.all), 100, seed), rng = random.new(seed)
-  before = outlines(soundings)
+  before = positions(triangulate(soundings).triangles, soundings)
   rng.shuffle(edit soundings)
-  expect outlines(soundings) == before
+  expect positions(triangulate(soundings).triangles, soundings) == before
 }
 
 test "moving the origin doesn't change the triangles" (east: i16, north: i16) {
   soundings = surveys.make(:crowd, 150)
   moved = soundings.map(p => at(Int(p.x) + east, Int(p.y) + north))
-  moved_back = triangulate(moved).triangles.map(t => model.outline(t.map(i => soundings[i])))
-  expect moved_back.sorted() == outlines(soundings).sorted()
+  expect tidy(triangulate(moved).triangles) == tidy(triangulate(soundings).triangles)
 }
 
 // It takes 256 soundings to get a tile. test/threads.sh has enough of these shapes for seams.

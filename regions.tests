@@ -1,19 +1,8 @@
 import random
+import ./checks/helpers { plain_triangulate, positions, tidy }
 import ./checks/surveys { at }
 
 type Few = Int where 1 <= it <= 40
-
-// The plain version puts every sounding through the shared rounds, with no cells, tiles or floats.
-fn plain_triangulate(soundings: [Point]) -> (List<Triangle>, List<Duplicate>)? {
-  sites = curve.arrange(soundings)
-  schedule = rounds.Schedule.for_size(sites.points.size)
-  (try rounds.triangulate(sites.points, sites.sources, schedule), sites.duplicates)
-}
-
-fn from_least(corners: Triangle) -> Triangle {
-  first = corners.find_min_by(corner => corner) else panic("a triangle has corners")
-  [corners[first], corners[(first + 1) % 3], corners[(first + 2) % 3]]
-}
 
 fn expect_the_plain_mesh(soundings: [Point], sizes: TileSizes) {
   (expected, expected_duplicates) = plain_triangulate(soundings) else {
@@ -22,7 +11,7 @@ fn expect_the_plain_mesh(soundings: [Point], sizes: TileSizes) {
   }
 
   (triangles, duplicates) = triangulate(soundings, sizes) else panic("they have an area")
-  expect triangles.map(t => from_least(t)).sorted() == expected.map(t => from_least(t)).sorted()
+  expect tidy(triangles) == tidy(expected)
   expect duplicates == expected_duplicates
 }
 
@@ -71,14 +60,14 @@ test "the order of the soundings doesn't change the order of the tiles' triangle
 ) {
   sizes = TileSizes { fewest: 3, most: 3 * most }
   var soundings = surveys.make(shape, 300, seed), rng = random.new(seed)
-  before = positions(soundings, sizes)
+  before = tiled_positions(soundings, sizes)
   rng.shuffle(edit soundings)
-  expect positions(soundings, sizes) == before
+  expect tiled_positions(soundings, sizes) == before
 }
 
-fn positions(soundings: [Point], sizes: TileSizes) -> List<List<Point>> {
+fn tiled_positions(soundings: [Point], sizes: TileSizes) -> List<List<Point>> {
   (triangles, _) = triangulate(soundings, sizes) else panic("surveys have an area")
-  triangles.map(corners => corners.map(i => soundings[i]))
+  positions(triangles, soundings)
 }
 
 test "tiles close nearly all of a survey's sites" {

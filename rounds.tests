@@ -1,17 +1,20 @@
 import random
 import ./checks/audit
-import ./checks/model
+import ./checks/helpers { plain_triangulate, tidy }
 import ./checks/surveys
 
 type Few = Int where 1 <= it <= 6
 
 const one_at_a_time = Schedule { owners: 1, lanes_per_owner: 1, shortest_lane: 1 }
 
-fn audited_outlines(soundings: [Point], schedule: Schedule) -> List<model.Outline> {
-  sites = curve.arrange(soundings)
-  triangles = triangulate(sites.points, sites.sources, schedule) else panic("surveys have an area")
-  expect audit.check(soundings, triangles, sites.duplicates) succeeds
-  triangles.map(corners => model.outline(corners.map(i => soundings[i]))).sorted()
+fn expect_the_same_as_one_at_a_time(soundings: [Point], schedule: Schedule) {
+  meshes = [schedule, one_at_a_time].map(chosen => {
+    (triangles, duplicates) = plain_triangulate(soundings, chosen) else panic("they have an area")
+    expect audit.check(soundings, triangles, duplicates) succeeds
+    tidy(triangles)
+  })
+
+  expect meshes[0] == meshes[1]
 }
 
 test "any schedule gives the same triangles as inserting one at a time" (
@@ -25,14 +28,14 @@ test "any schedule gives the same triangles as inserting one at a time" (
   soundings = surveys.make(shape, 40 + Int(seed), seed)
   largest_cavity = few_triangles else 1000
   schedule = Schedule { owners, lanes_per_owner, shortest_lane, largest_cavity }
-  expect audited_outlines(soundings, schedule) == audited_outlines(soundings, one_at_a_time)
+  expect_the_same_as_one_at_a_time(soundings, schedule)
 }
 
 test "a whole level can compete in one round" {
   soundings = surveys.make(each(surveys.Shape.all), 1500)
   largest_cavity = each(3, 3000)
   crowded = Schedule { owners: 19, lanes_per_owner: 40, shortest_lane: 1, largest_cavity }
-  expect audited_outlines(soundings, crowded) == audited_outlines(soundings, one_at_a_time)
+  expect_the_same_as_one_at_a_time(soundings, crowded)
 }
 
 fn work_of(soundings: [Point]) -> Int {

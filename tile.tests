@@ -1,7 +1,6 @@
-import ./checks/model
+import ./checks/helpers { plain_triangulate, tidy }
 import ./checks/surveys { at }
 import ./curve
-import ./rounds
 
 type Meshed { closed: List<[u32; 3]>, open: OpenSites }
 
@@ -19,16 +18,6 @@ fn run(edit tiles: Tiles, cell: Cell, sites: OpenSites) -> Meshed? {
   Meshed { closed, open: closing.open }
 }
 
-// The plain version is the triangulation that threads share, which uses no floats and no frame.
-fn plain_triangles(points: [Point]) -> List<[u32; 3]> {
-  sites = curve.arrange(points)
-  rounds.triangulate(sites.points, sites.sources, rounds.Schedule.for_size(points.size)) else []
-}
-
-fn outlines(triangles: [[u32; 3]], points: [Point]) -> List<model.Outline> {
-  triangles.map(corners => model.outline(corners.map(i => points[i]))).sorted()
-}
-
 // The closed triangles have to be just those of the plain mesh whose circles the cell holds, and
 // the corners of all the others have to be open.
 fn expect_the_plain_mesh(cell: Cell, points: [Point]) {
@@ -36,8 +25,9 @@ fn expect_the_plain_mesh(cell: Cell, points: [Point]) {
   Meshed { closed, open } =
     run(edit tiles, cell, fresh(points)) else panic("these points aren't awkward")
   open_sources = Set.of(open.sources)
+  (plain, _) = plain_triangulate(points) else ([], [])
   var expected = List<[u32; 3]>()
-  for corners in plain_triangles(points) {
+  for corners in plain {
     if cell.holds_circle(points[corners[0]], points[corners[1]], points[corners[2]]) {
       expected.push(corners)
     } else {
@@ -45,7 +35,7 @@ fn expect_the_plain_mesh(cell: Cell, points: [Point]) {
     }
   }
 
-  expect outlines(closed, points) == outlines(expected, points)
+  expect tidy(closed) == tidy(expected)
 
   // Meshing the open sites again finds only ground that's covered, and closes nothing more.
   again = run(edit tiles, cell, open) else panic("nor are these")

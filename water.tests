@@ -1,8 +1,7 @@
 import random
 import ./checks/audit
 import ./checks/charts { Chart }
-import ./checks/helpers { as_limited, expect_mesh, points, random_chart, tidy }
-import ./checks/model
+import ./checks/helpers { as_limited, expect_mesh, points, positions, random_chart, tidy }
 import ./checks/surveys { at }
 import ./checks/water_model
 import ./estuary { BadLine, Line, Step, WaterError, triangulate_water }
@@ -145,7 +144,7 @@ fn expect_the_models_answer(chart: Chart) {
   }
 
   mesh = chart.mesh()
-  expect mesh.triangles.size == expected.size and Set.of(outlines(mesh, soundings)) == expected
+  expect tidy(mesh.triangles) == tidy(expected)
   expect mesh.duplicates == estuary.triangulate(soundings).duplicates
   corners = Set.of(mesh.triangles.flat_map(triangle => triangle)).keys()
   counted = corners + mesh.duplicates.map(duplicate => duplicate.index) + mesh.ashore
@@ -156,10 +155,6 @@ fn expect_the_models_answer(chart: Chart) {
 fn expect_audited(chart: Chart) {
   mesh = chart.mesh()
   expect audit.check_water(chart, mesh.triangles, mesh.duplicates, mesh.ashore) succeeds
-}
-
-fn outlines(mesh: estuary.WaterMesh, soundings: [Point]) -> List<model.Outline> {
-  mesh.triangles.map(corners => model.outline(corners.map(i => soundings[i])))
 }
 
 test "any lines give the model's mesh or refusal" (seed: u32) {
@@ -200,7 +195,7 @@ test "moving the origin, or stretching to the grid's ends, doesn't change the tr
 // Returns the refusal, or else each triangle's positions in the order that they're given.
 fn Chart.described(self) -> Text {
   mesh = @mesh() catch error { return "{error}" }
-  "{mesh.triangles.map(corners => corners.map(i => @soundings[i]))}"
+  "{positions(mesh.triangles, @soundings)}"
 }
 
 test "reordering the soundings changes only indexes" (seed: u32) {

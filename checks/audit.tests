@@ -1,3 +1,4 @@
+import ./helpers { points, tidy }
 import ./model
 import ./surveys { at }
 
@@ -55,9 +56,9 @@ test "of the ways to cut up a polygon on a circle, only the model's passes" {
   (subset, scale) = (each(0b1111_1111, 0b0011_0011, 0b1101_0110, 0b0111_1001), each(1, 400_000_000))
   chosen = List.filled_by(ring.size, i => i).filter(i => ((subset >> i) & 1) == 1)
   polygon = chosen.map(i => at(scale * ring[i].x, scale * ring[i].y))
-  expected = model.triangles(polygon)
+  expected = tidy(model.triangles(polygon))
   for triangles in cuttings(0, u32(polygon.size - 1)) {
-    if Set.of(triangles.map(t => model.outline(t.map(i => polygon[i])))) == expected {
+    if tidy(triangles) == expected {
       expect check(polygon, triangles, []) succeeds
     } else {
       expect check(polygon, triangles, []) fails :tie_goes_the_wrong_way
@@ -76,7 +77,7 @@ test "a breakline has to be an edge, and then needn't be the short diagonal" {
 test "an island has to be left out, and just its soundings are ashore" {
   // A lake, an island in it, and a sounding on the island.
   corners = [(0, 0), (60, 0), (30, 60), (15, 10), (45, 10), (30, 40), (30, 20)]
-  var lake = Chart { soundings: corners.map(((x, y)) => at(x, y)), shores: [[0, 1, 2], [3, 4, 5]] }
+  var lake = Chart { soundings: points(corners), shores: [[0, 1, 2], [3, 4, 5]] }
   moat: List<[u32; 3]> = [[0, 1, 4], [0, 3, 5], [0, 4, 3], [0, 5, 2], [1, 2, 5], [1, 5, 4]]
   expect check_water(lake, moat, [], [6]) succeeds
   expect check_water(lake, moat, [], []) fails :lost_sounding

@@ -4,6 +4,7 @@ import random
 import ../curve { Duplicate }
 import ../estuary { LimitedMesh, Triangle, WaterMesh }
 import ../geometry { Point }
+import ../rounds { Schedule }
 import ./charts { Chart }
 import ./surveys { at }
 import ./water_model
@@ -39,6 +40,11 @@ pub fn tidy(triangles: [Triangle]) -> List<Triangle> {
   turned.sorted_by(t => (t[0], t[1], t[2]))
 }
 
+// Keeps the triangles' order and first corners. Compare these where only the indexes may differ.
+pub fn positions(triangles: [Triangle], soundings: [Point]) -> List<List<Point>> {
+  triangles.map(corners => corners.map(i => soundings[i]))
+}
+
 // The same mesh, with nothing stranded.
 pub fn as_limited(take whole: WaterMesh) -> LimitedMesh {
   WaterMesh { triangles, duplicates, ashore } = take whole
@@ -57,4 +63,14 @@ pub fn expect_mesh(
   expect mesh.ashore == ashore
   expect mesh.duplicates == duplicates
   expect mesh.stranded == stranded
+}
+
+// The plain version puts every sounding through the shared rounds, with no cells, tiles or floats.
+pub fn plain_triangulate(
+  soundings: [Point],
+  schedule: Schedule? = none,
+) -> (List<Triangle>, List<Duplicate>)? {
+  sites = curve.arrange(soundings)
+  chosen = schedule else Schedule.for_size(sites.points.size)
+  (try rounds.triangulate(sites.points, sites.sources, chosen), sites.duplicates)
 }

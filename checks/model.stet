@@ -1,21 +1,19 @@
 // The mesh that the README describes, found the slow and obvious way, for a few small soundings.
 
+import arrays
+import ../estuary { Triangle }
 import ../geometry { Point }
 import ./audit { depth_in_circle, turn }
 
-// A triangle's positions, counterclockwise from the least.
-pub type Outline = List<(i32, i32)>
-
-pub fn outline(corners: [Point]) -> Outline {
-  var pairs = corners.map(point => (point.x, point.y))
-  pairs.rotate_left(pairs.find_min_by(pair => pair) else panic("a triangle has corners"))
-  pairs
+// Each corner is the first sounding at its position.
+pub fn triangle_at(corners: [Point; 3], soundings: [Point]) -> Triangle {
+  arrays.map(corners, corner => u32(soundings.find(corner) else panic("it's a sounding")))
 }
 
 // Finds each empty circle through three or more soundings, and cuts up the polygon on it.
-pub fn triangles(soundings: [Point]) -> Set<Outline> {
+pub fn triangles(soundings: [Point]) -> List<Triangle> {
   points = Set.of(soundings).keys()
-  var found = Set<Outline>()
+  var found = Set<[Point; 3]>()
   for a in points {
     for b in points {
       for c in points {
@@ -28,15 +26,15 @@ pub fn triangles(soundings: [Point]) -> Set<Outline> {
     }
   }
 
-  found
+  found.map(corners => triangle_at(corners, soundings))
 }
 
 // Cuts off the corner with the greatest x, and then the greatest y, until nothing is left.
-fn cut_up(take polygon: List<Point>) -> List<Outline> {
-  var pieces = List<Outline>()
+fn cut_up(take polygon: List<Point>) -> List<[Point; 3]> {
+  var pieces = List<[Point; 3]>()
   while polygon.size >= 3 {
     polygon.rotate_left(polygon.find_max_by(p => (p.x, p.y)) else panic("it has corners"))
-    pieces.push(outline([polygon[polygon.size - 1], polygon[0], polygon[1]]))
+    pieces.push([polygon[polygon.size - 1], polygon[0], polygon[1]])
     polygon.remove(0)
   }
 

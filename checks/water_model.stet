@@ -2,10 +2,11 @@
 // the slow and obvious way, for a few small soundings.
 
 import big { Integer }
+import ../estuary { Triangle }
 import ../geometry { Point }
 import ../lines { Line, LineId, Step }
 import ./audit { depth_in_circle, turn }
-import ./model { Outline }
+import ./model
 
 pub data Piece { step: Step, from: Point, to: Point }
 
@@ -56,10 +57,10 @@ pub fn crossings(all: [Piece]) -> List<(Step, Step)> {
 
 // Tries every triangle. One is in the mesh if no piece crosses it, it's on water, and its circle
 // holds no sounding that can be seen from its middle without meeting a piece.
-pub fn triangles(soundings: [Point], all: [Piece]) -> Set<Outline> {
+pub fn triangles(soundings: [Point], all: [Piece]) -> List<Triangle> {
   points = Set.of(soundings).keys()
   walls = all.map(piece => Piece { ..piece, from: tripled(piece.from), to: tripled(piece.to) })
-  var found = Set<Outline>()
+  var found = List<Triangle>()
   for i, a in points {
     for b in points[i..] {
       for c in points[i..] {
@@ -78,7 +79,7 @@ pub fn triangles(soundings: [Point], all: [Piece]) -> Set<Outline> {
           continue
         }
 
-        if is_water(middle, walls) { found.add(model.outline([a, b, c])) }
+        if is_water(middle, walls) { found.push(model.triangle_at([a, b, c], soundings)) }
       }
     }
   }
