@@ -133,6 +133,39 @@ test "the same strays are stranded on a shore, on a breakline or on neither" {
   )
 }
 
+test "one survey can have all four roles, and a repeat of each kind" {
+  others = points([(100, 50), (200, 0), (200, 200), (0, 200), (300, 300)])
+  repeats = points([(300, 300), (100, 50), (10, 0)])
+  expect_mesh(
+    triangulate_water_within(square + others + repeats, [[0, 5, 6, 7]], [], 15),
+    halves,
+    ashore: [8],
+    duplicates: [
+      Duplicate { index: 9, first: 8 },
+      Duplicate { index: 10, first: 4 },
+      Duplicate { index: 11, first: 1 },
+    ],
+    stranded: [4, 5, 6, 7],
+  )
+}
+
+test "a limit can leave only the pond" {
+  nested =
+    points([(0, 0), (60, 0), (30, 60), (15, 10), (45, 10), (30, 40), (25, 15), (35, 15), (30, 25)])
+  soundings = nested + [at(30, 12)]
+  shores: List<Line> = [[0, 1, 2], [3, 4, 5], [6, 7, 8]]
+  mesh = triangulate_water_within(soundings, shores, [], 12)
+  expect_mesh(mesh, [[6, 7, 8]], ashore: [9], stranded: [0, 1, 2, 3, 4, 5])
+  expect triangulate_water_within(soundings, shores, [], 11) fails :no_short_triangle
+}
+
+test "a limit is exact across the whole grid" {
+  (low, high) = (i32.min_value(), i32.max_value())
+  corners = [at(low, low), at(high, low), at(low, high), at(high, high)]
+  expect_mesh(triangulate_water_within(corners, [], [], 6_074_000_999), halves)
+  expect triangulate_water_within(corners, [], [], 6_074_000_998) fails :no_short_triangle
+}
+
 // Tries no length at all, the greatest, and limits at and just under some of the triangles' own.
 fn expect_the_models_answers(chart: Chart, edit rng: random.Rng) {
   Chart { soundings, shores, breaklines } = chart

@@ -70,6 +70,17 @@ test "shores may share a piece, or cross at a sounding" {
   expect_mesh(bow_tie, [[0, 1, 4], [1, 2, 4], [4, 7, 6], [4, 8, 7]], ashore: [3, 5])
 }
 
+test "where two shores overlap, it's land" {
+  south_west = points([(0, 0), (20, 0), (20, 20), (0, 20)])
+  north_east = points([(10, 10), (30, 10), (30, 30), (10, 30)])
+  soundings = south_west + north_east + points([(20, 10), (10, 20), (15, 15)])
+  expect_mesh(
+    mesh_of(soundings, [[0, 1, 2, 3], [4, 5, 6, 7]], []),
+    [[0, 1, 4], [0, 4, 3], [1, 8, 4], [3, 4, 9], [2, 8, 5], [2, 5, 6], [2, 6, 7], [2, 7, 9]],
+    ashore: [10],
+  )
+}
+
 test "ties beside a line cut off the greatest corner" {
   ring = points([(5, 0), (3, 4), (-3, 4), (-5, 0), (-3, -4), (3, -4)])
   expect_mesh(mesh_of(ring, [], [[0, 3]]), [[0, 1, 3], [0, 3, 5], [1, 2, 3], [3, 4, 5]])
@@ -96,6 +107,22 @@ test "a crossing names both steps, counting those of no length" {
     == "step 1 of shore 0 crosses step 3 of shore 0 between soundings"
   expect "{refusal(grid, [[0, 1, 3]], [[4, 4, 8], [5, 5, 5, 7]])}"
     == "step 1 of breakline 0 crosses step 2 of breakline 1 between soundings"
+}
+
+test "a crossing on land is refused too, unless it's at a sounding" {
+  soundings = points([(0, 0), (10, 0), (0, 10), (20, 20), (30, 20), (20, 30), (30, 30)])
+  shores: List<Line> = [[0, 1, 2]]
+  breaklines: List<Line> = [[3, 6], [4, 5]]
+  expect "{refusal(soundings, shores, breaklines)}"
+    == "step 0 of breakline 0 crosses step 0 of breakline 1 between soundings"
+
+  mesh = mesh_of(soundings + [at(25, 25)], shores, breaklines)
+  expect_mesh(mesh, [[0, 1, 2]], ashore: [3, 4, 5, 6, 7])
+}
+
+test "a line with no soundings is refused for its index, and not for having no area" {
+  expect "{refusal([], [], [[0, 1]])}"
+    == "breakline 0 has the index 0, which is past the last sounding"
 }
 
 test "shores that enclose no water have no area" {
