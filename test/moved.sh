@@ -3,45 +3,33 @@
 # this one, so it compares the processor time of one thread. slow/moved_sizes.sh compares the real
 # time on four, up to fifty million. Each mesh has to have the triangles that earlier versions gave.
 set -e
+source checks/bench.sh
 
-stet build bench/main.stet -o tmp/moved-bench
+processor_ms() { time_mesh processor "$@" threads=1 seconds=300; }
 
-# Takes the number of triangles, their fingerprint and the benchmark's arguments, and sets `ms`.
-measure() {
-  local TIMEFORMAT='%3U %3S' LC_ALL=C user system
-  { time STET_CORES=1 timeout 300 tmp/moved-bench "${@:3}" &> tmp/moved-mesh; } 2> tmp/moved-time
-  read -r user system < tmp/moved-time
-  ms=$((10#${user/./} + 10#${system/./}))
-  echo "${*:3}: $ms ms"
-  grep "^$1 triangles" tmp/moved-mesh
-  grep "as a set $2" tmp/moved-mesh
-}
+unmoved=$(processor_ms "rows 2000000" triangles=1999998 fingerprint=e65cf09ec1b78956)
+moved=$(processor_ms "rows 2000000 --move 200000 200000 -1" \
+  triangles=2999995 fingerprint=24b8e9dad63e1d97)
+check_at_most_triple "$moved" "$unmoved"
 
-unmoved() {
-  survey=("$1" "$2")
-  measure "$3" "$4" "${survey[@]}"
-  allowed=$((3 * ms))
-}
+unmoved=$(processor_ms "rows 4000000" triangles=3999998 fingerprint=c20f396d3882b0eb)
+moved=$(processor_ms "rows 4000000 --move 100000 100000 -1" \
+  triangles=5999995 fingerprint=2d4bfa7e21f672ab)
+check_at_most_triple "$moved" "$unmoved"
+moved=$(processor_ms "rows 4000000 --move 300000 300000 -1" \
+  triangles=5999995 fingerprint=3eef5aada320b14c)
+check_at_most_triple "$moved" "$unmoved"
+moved=$(processor_ms "rows 4000000 --move 400000 400000 -1" \
+  triangles=5999995 fingerprint=67af8de10f5e4ff2)
+check_at_most_triple "$moved" "$unmoved"
 
-moved() {
-  measure "$4" "$5" "${survey[@]}" --move "$1" "$2" "$3"
-  if ((ms > allowed)); then
-    echo "that's over $allowed ms" >&2
-    exit 1
-  fi
-}
-
-unmoved rows 2000000 1999998 e65cf09ec1b78956
-moved 200000 200000 -1 2999995 24b8e9dad63e1d97
-
-unmoved rows 4000000 3999998 c20f396d3882b0eb
-moved 100000 100000 -1 5999995 2d4bfa7e21f672ab
-moved 300000 300000 -1 5999995 3eef5aada320b14c
-moved 400000 400000 -1 5999995 67af8de10f5e4ff2
-
-unmoved map_rows 4000000 3999998 c20f396d3882b0eb
-moved 600000 49000000 569999999 5999995 4a32ccf865b8d175
+unmoved=$(processor_ms "map_rows 4000000" triangles=3999998 fingerprint=c20f396d3882b0eb)
+moved=$(processor_ms "map_rows 4000000 --move 600000 49000000 569999999" \
+  triangles=5999995 fingerprint=4a32ccf865b8d175)
+check_at_most_triple "$moved" "$unmoved"
 
 # The moved sounding is a corner of a fan of thin triangles, all along one side of the rows.
-unmoved ambush 400000 399998 db0ff42d8992a42a
-moved 1 -90000000 14 599997 98eb92518395c22b
+unmoved=$(processor_ms "ambush 400000" triangles=399998 fingerprint=db0ff42d8992a42a)
+moved=$(processor_ms "ambush 400000 --move 1 -90000000 14" \
+  triangles=599997 fingerprint=98eb92518395c22b)
+check_at_most_triple "$moved" "$unmoved"

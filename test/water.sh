@@ -1,36 +1,20 @@
-#!/bin/sh
+#!/bin/bash
 # Meshes each layout of shores and breaklines on real threads. Each mesh has to have the triangles
-# that earlier versions gave, and be the same on any number of threads. The time limit catches work
-# that has become quadratic.
+# that earlier versions gave, and be the same on any number of threads.
 set -e
-
-stet build bench/main.stet -o tmp/water-bench
-
-check() {
-  expected=$(STET_CORES=4 timeout 60 tmp/water-bench "$1" "$2" $5)
-  echo "$1: $expected"
-  echo "$expected" | grep -q "^$3 triangles"
-  echo "$expected" | grep -q "as a set $4"
-  for threads in 1 2 3; do
-    found=$(STET_CORES=$threads timeout 60 tmp/water-bench "$1" "$2")
-    if [ "$found" != "$expected" ]; then
-      echo "with STET_CORES=$threads: $found" >&2
-      exit 1
-    fi
-  done
-}
+source checks/bench.sh
 
 # No triangle on the zigzag's grid has an area under 50, so this many cover it only if each has 50.
-check zigzag 2000000 3959802 6c124c75d77506be --audit
-check diagonal 2000000 3994002 de67e2a4bdaaeffd --audit
-check islands 1000000 1662045 5c81a1ad2c858453 --audit
-check canal 400000 400000 1fb87c96728836cd --audit
-check basin 400000 755165 13ea3afb7f0bfdd8 --audit
-check furrows 400000 796322 e68c05d0c3a4cee2 --audit
-check star 400000 400000 d1af2f2402e589bf --audit
-check gap 2000000 3994002 6fce181ad8def5cb --audit
+check_mesh "zigzag 2000000" triangles=3959802 fingerprint=6c124c75d77506be
+check_mesh "diagonal 2000000" triangles=3994002 fingerprint=de67e2a4bdaaeffd
+check_mesh "islands 1000000" triangles=1662045 fingerprint=5c81a1ad2c858453
+check_mesh "canal 400000" triangles=400000 fingerprint=1fb87c96728836cd
+check_mesh "basin 400000" triangles=755165 fingerprint=13ea3afb7f0bfdd8
+check_mesh "furrows 400000" triangles=796322 fingerprint=e68c05d0c3a4cee2
+check_mesh "star 400000" triangles=400000 fingerprint=d1af2f2402e589bf
+check_mesh "gap 2000000" triangles=3994002 fingerprint=6fce181ad8def5cb
 
 # The audit itself is quadratic on these, so water.tests audits smaller ones.
-check lanes 400000 399998 85288bfe4c9fde57
-check retraced 400000 399998 f26331c2d3a12ae7
-check comb 400000 408152 91fca22a536df893
+check_mesh "lanes 400000" triangles=399998 fingerprint=85288bfe4c9fde57 audit=no
+check_mesh "retraced 400000" triangles=399998 fingerprint=f26331c2d3a12ae7 audit=no
+check_mesh "comb 400000" triangles=408152 fingerprint=91fca22a536df893 audit=no
