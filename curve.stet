@@ -11,18 +11,16 @@ import cpu/simd512
 import sorted/numbers
 import ./cell { Cell, max_float_level }
 import ./geometry { Point }
+import ./mesh { Duplicate, Index }
 import ./rows
-
-// The sounding at `index` has the same position as the one at `first`, which is the earliest there.
-pub data Duplicate { index: u32, first: u32 }
 
 pub data Sites {
   points: List<Point>,          // Each distinct position, in the curve's order.
-  sources: List<u32>,           // For each of those, the index of the first sounding there.
+  sources: List<Index>,         // For each of those, the index of the first sounding there.
   duplicates: List<Duplicate>,  // The other soundings, by rising index.
 }
 
-type Stop { distance: Int, source: u32 }
+type Stop { distance: Int, source: Index }
 
 pub fn arrange(soundings: [Point]) -> Sites {
   require soundings.size <= 1 << 32
@@ -39,7 +37,7 @@ pub fn arrange(soundings: [Point]) -> Sites {
 
   proof stops_are_in_order(soundings, stops)
 
-  var sources = List<u32>(), duplicates = List<Duplicate>()
+  var sources = List<Index>(), duplicates = List<Duplicate>()
   sources.reserve_exact(stops.size)
   for i, stop in stops {
     invariant has_divided(soundings, stops, i, sources, duplicates)
@@ -178,20 +176,20 @@ inline fn next_step(step: u32, x: u32, y: u32) -> u32 {
 }
 
 // Moves a random point of each block of 2, 4, 8… to the block's start, so that each level is a fair
-// sample, though still close to the curve's order. Each name moves with its point.
+// sample, though still close to the curve's order. Each source moves with its point.
 //
 // Without this, regular soundings can fall in step with the levels. If the coarse ones are all on
 // one line, every later cavity spans the whole survey, and time and memory are at least quadratic.
 // Soundings can be in step with any fixed coins too, so the coins come from the points themselves.
-pub fn mix_levels(edit points: [Point], edit names: [u32]) {
-  require names.size == points.size
+pub fn mix_levels(edit points: [Point], edit sources: [Index]) {
+  require sources.size == points.size
 
   var rng = random.new(hash_of(points)), gap = 1
   while gap < points.size {
     for start in 0..points.size - gap by 2 * gap {
       chosen = start + gap * Int(rng.next() >> 63)
       points.swap(start, chosen)
-      names.swap(start, chosen)
+      sources.swap(start, chosen)
     }
 
     gap *= 2

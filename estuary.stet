@@ -3,10 +3,10 @@
 
 pub module
 
-import ./curve
 import ./gaps
 import ./geometry
 import ./lines { Lines }
+import ./mesh
 import ./regions
 import ./triangulation
 import ./water { is_corner, is_duplicate, is_listed }
@@ -15,10 +15,10 @@ import ./water { is_corner, is_duplicate, is_listed }
 pub type Point = geometry.Point
 
 // The indexes of three soundings, counterclockwise when x points east and y north.
-pub type Triangle = [u32; 3]
+pub type Triangle = mesh.Triangle
 
 // The sounding at `index` isn't in the mesh, since the one at `first` has the same position.
-pub type Duplicate = curve.Duplicate
+pub type Duplicate = mesh.Duplicate
 
 pub data Mesh {
   triangles: List<Triangle>,

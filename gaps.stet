@@ -2,8 +2,7 @@
 
 import parallel
 import ./geometry { Length, Point, is_within, squared_distance }
-
-type Triangle = [u32; 3]
+import ./mesh { Triangle }
 
 // Keeps the triangles that have no edge longer than the limit, in their order.
 pub fn keep_short(edit triangles: List<Triangle>, soundings: [Point], limit: Length) {

@@ -3,9 +3,9 @@ import ./checks/charts { Chart }
 import ./checks/helpers { as_limited, expect_mesh, points, random_chart, tidy }
 import ./checks/surveys { at }
 import ./checks/water_model
-import ./curve { Duplicate }
 import ./estuary { Crossing, Limit, LimitError, LimitedMesh, Line, Step, WaterError, WaterMesh }
 import ./estuary { triangulate_water, triangulate_water_within }
+import ./mesh { Duplicate }
 
 const patches = points([(0, 0), (10, 0), (0, 30), (10, 30), (50, 0), (60, 0), (50, 30), (60, 30)])
 const both_patches: List<Triangle> = [[0, 1, 2], [1, 3, 2], [4, 5, 6], [5, 7, 6]]

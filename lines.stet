@@ -1,8 +1,9 @@
 // Shores and breaklines as a caller gives them: their steps, and what can be wrong with them.
 
 import ./geometry { Point, is_on_segment, segments_cross }
+import ./mesh { Index }
 
-pub type Line = List<u32>  // Indexes into the soundings.
+pub type Line = List<Index>
 
 pub data Lines { shores: [Line], breaklines: [Line] }
 
@@ -18,7 +19,7 @@ LineId is Shown {
   }
 }
 
-pub type Flaw = index_past_end(u32) | too_few_positions
+pub type Flaw = index_past_end(Index) | too_few_positions
 
 pub data BadLine { line: LineId, flaw: Flaw }
 
@@ -59,7 +60,7 @@ pub fn Lines.first_bad(self, soundings: [Point]) -> BadLine? {
   none
 }
 
-fn flaw_of(line: [u32], fewest_positions: Int, soundings: [Point]) -> Flaw? {
+fn flaw_of(line: [Index], fewest_positions: Int, soundings: [Point]) -> Flaw? {
   claim if fewest_positions == 3 { (result is none) == is_shore(line, soundings) }
   claim if fewest_positions == 2 { (result is none) == is_breakline(line, soundings) }
 
@@ -71,13 +72,13 @@ fn flaw_of(line: [u32], fewest_positions: Int, soundings: [Point]) -> Flaw? {
 }
 
 // Counts a line's distinct positions, and stops at three.
-fn positions_up_to_three(line: [u32], soundings: [Point]) -> Int {
+fn positions_up_to_three(line: [Index], soundings: [Point]) -> Int {
   first = soundings[line.first() else return 0]
   second = soundings[line.first_where(index => soundings[index] != first) else return 1]
   if line.any(index => soundings[index] != first and soundings[index] != second) { 3 } else { 2 }
 }
 
-spec fn is_shore(line: [u32], soundings: [Point]) -> Bool {
+spec fn is_shore(line: [Index], soundings: [Point]) -> Bool {
   every index in line { index < soundings.size } and any a in line {
     any b in line {
       any c in line {
@@ -89,7 +90,7 @@ spec fn is_shore(line: [u32], soundings: [Point]) -> Bool {
   }
 }
 
-spec fn is_breakline(line: [u32], soundings: [Point]) -> Bool {
+spec fn is_breakline(line: [Index], soundings: [Point]) -> Bool {
   every index in line { index < soundings.size } and any a in line {
     any b in line { soundings[a] != soundings[b] }
   }
@@ -107,7 +108,7 @@ pub spec fn are_breaklines(all: [Line], soundings: [Point]) -> Bool {
 pub data Step { line: LineId, number: Size }
 
 // Passes each step to `visit` in order, with the indexes of its ends. Shores come first.
-pub inline fn Lines.each_step(self, visit: fn(Step, u32, u32)) {
+pub inline fn Lines.each_step(self, visit: fn(Step, Index, Index)) {
   for i, shore in @shores {
     for number, from in shore {
       visit(Step { line: :shore(i), number }, from, shore[(number + 1) % shore.size])

@@ -2,7 +2,7 @@
 // Tiles keep no links, which is what makes them lean, so these are found afterward.
 
 import ./geometry { Point }
-import ./triangulation { Edge, Site, edge_at, side_of, slot_of }
+import ./mesh { Edge, Index, Triangle, edge_at, side_of, slot_of }
 
 // No triangle has a side 3, so this is never a real edge.
 pub const no_edge: Edge = u32.max_value()
@@ -12,10 +12,10 @@ pub type Mark = free | piece | coast
 
 pub data LinkedMesh {
   points: [Point],
-  corners: List<[Site; 3]>,
+  corners: List<Triangle>,
   twins: List<[Edge; 3]>,  // The same edge in the neighbouring triangle, or `no_edge` on the hull.
   marks: List<[Mark; 3]>,  // An edge and its twin have the same mark.
-  leaving: List<Edge>,     // For each site that's a corner, one of the edges that start there.
+  leaving: List<Edge>,     // For each sounding that's a corner, one of the edges that start there.
 }
 
 // These go counterclockwise and clockwise around one triangle.
@@ -27,7 +27,7 @@ pub fn previous(edge: Edge) -> Edge {
   if side_of(edge) == 0 { edge + 2 } else { edge - 1 }
 }
 
-pub fn LinkedMesh.start(self, edge: Edge) -> Site { @corners[slot_of(edge)][side_of(edge)] }
+pub fn LinkedMesh.start(self, edge: Edge) -> Index { @corners[slot_of(edge)][side_of(edge)] }
 pub fn LinkedMesh.point_at(self, edge: Edge) -> Point { @points[@start(edge)] }
 pub fn LinkedMesh.twin(self, edge: Edge) -> Edge { @twins[slot_of(edge)][side_of(edge)] }
 pub fn LinkedMesh.mark(self, edge: Edge) -> Mark { @marks[slot_of(edge)][side_of(edge)] }
@@ -45,7 +45,7 @@ pub fn LinkedMesh.join(edit self, edge: Edge, twin: Edge, mark: Mark) {
   @marks[slot_of(twin)][side_of(twin)] = mark
 }
 
-pub fn LinkedMesh.new(points: [Point], take corners: List<[Site; 3]>) -> LinkedMesh {
+pub fn LinkedMesh.new(points: [Point], take corners: List<Triangle>) -> LinkedMesh {
   count = corners.size
   var mesh = LinkedMesh {
     points,
@@ -55,15 +55,15 @@ pub fn LinkedMesh.new(points: [Point], take corners: List<[Site; 3]>) -> LinkedM
     leaving: List.filled(points.size, no_edge),
   }
 
-  // To need no more memory, each site's edges are first chained together through `twins`. The link
-  // from an edge that leaves the site is kept at the edge that arrives just before it.
+  // To need no more memory, each sounding's edges are first chained together through `twins`. The
+  // link from an edge that leaves it is kept at the edge that arrives just before that one.
   each_edge(count, edge => {
-    site = mesh.start(edge)
-    mesh.set_twin(previous(edge), mesh.leaving[site])
-    mesh.leaving[site] = edge
+    sounding = mesh.start(edge)
+    mesh.set_twin(previous(edge), mesh.leaving[sounding])
+    mesh.leaving[sounding] = edge
   })
 
-  // Sites are taken in the triangles' order, since their own may jump all over the survey.
+  // Soundings are taken in the triangles' order, since their own may jump all over the survey.
   var edge_to = List.filled(points.size, no_edge)
   each_edge(count, edge => {
     if mesh.leaving[mesh.start(edge)] == edge { mesh.link_around(edge, edit edge_to) }
@@ -78,10 +78,10 @@ inline fn each_edge(triangle_count: Size, visit: fn(Edge)) {
   }
 }
 
-// Replaces one site's chain with the twins of the edges that arrive there. `edge_to` holds the last
-// edge that was seen to end at each site, which may be left over from another chain.
+// Replaces one sounding's chain with the twins of the edges that arrive there. `edge_to` holds the
+// last edge that was seen to end at each sounding, which may be left over from another chain.
 fn LinkedMesh.link_around(edit self, first: Edge, edit edge_to: [Edge]) {
-  site = @start(first)
+  sounding = @start(first)
   var edge = first
   while edge != no_edge {
     edge_to[@start(next(edge))] = edge
@@ -93,6 +93,6 @@ fn LinkedMesh.link_around(edit self, first: Edge, edit edge_to: [Edge]) {
     arriving = previous(edge)
     edge = @twin(arriving)
     back = edge_to[@start(arriving)]
-    @set_twin(arriving, if back != no_edge and @start(back) == site { back } else { no_edge })
+    @set_twin(arriving, if back != no_edge and @start(back) == sounding { back } else { no_edge })
   }
 }

@@ -3,7 +3,7 @@ import ./estuary
 
 // Checks the links against a table of every edge by its ends.
 fn expect_linked(mesh: LinkedMesh) {
-  var edges = Map<(Site, Site), Edge>()
+  var edges = Map<(Index, Index), Edge>()
   each_edge(mesh.corners.size, edge => { edges[(mesh.start(edge), mesh.start(next(edge)))] = edge })
   expect edges.size == 3 * mesh.corners.size
   for (from, to), edge in edges {

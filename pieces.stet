@@ -3,9 +3,9 @@
 
 import ./geometry { Point, orientation }
 import ./linked { LinkedMesh, Mark, next, previous }
+import ./mesh { Edge, Index, Slot, edge_at, slot_of }
 import ./pocket { rim }
 import ./spans { Span }
-import ./triangulation { Edge, Site, Slot, edge_at, slot_of }
 
 // The span crosses this earlier piece between soundings.
 pub data Blocked { from: Point, to: Point }
@@ -38,7 +38,7 @@ fn turned_toward(mesh: LinkedMesh, edge: Edge, goal: Point) -> Edge? {
 
 // Inserts the piece from the edge's start to the first sounding on the way to the goal, and returns
 // that sounding. The edge's triangle has to face the goal.
-fn insert_piece(edit mesh: LinkedMesh, edge: Edge, goal: Point, mark: Mark) -> Site fails Blocked {
+fn insert_piece(edit mesh: LinkedMesh, edge: Edge, goal: Point, mark: Mark) -> Index fails Blocked {
   here = mesh.point_at(edge)
   for (side, end) in [
     (edge, mesh.start(next(edge))),
@@ -59,10 +59,10 @@ fn insert_piece(edit mesh: LinkedMesh, edge: Edge, goal: Point, mark: Mark) -> S
 }
 
 // The triangles that a piece cuts, and the rims of its two pockets, each in clockwise order.
-type Trench { slots: List<Slot>, left: List<Border>, right: List<Border>, end: Site }
+type Trench { slots: List<Slot>, left: List<Border>, right: List<Border>, end: Index }
 
 // An edge of a rim, which runs from `from` back to the corner before it.
-type Border { from: Site, beyond: Beyond, mark: Mark }
+type Border { from: Index, beyond: Beyond, mark: Mark }
 
 // If the triangles on both sides of an edge are cut, it's on the rim twice and is its own
 // neighbour.
@@ -121,12 +121,12 @@ fn reversed(take borders: List<Border>) -> List<Border> {
 }
 
 // Meshes the pocket whose rim begins at `start`, and returns the edge that's on the piece.
-fn fill(edit mesh: LinkedMesh, start: Site, borders: [Border], slots: [Slot]) -> Edge {
-  sites = List.filled_by(borders.size + 1, i => if i == 0 { start } else { borders[i - 1].from })
-  nodes = pocket.triangulate(sites.map(site => mesh.points[site]))
+fn fill(edit mesh: LinkedMesh, start: Index, borders: [Border], slots: [Slot]) -> Edge {
+  corners = List.filled_by(borders.size + 1, i => if i == 0 { start } else { borders[i - 1].from })
+  nodes = pocket.triangulate(corners.map(corner => mesh.points[corner]))
   for i, slot in slots {
     node = nodes[i + 1]
-    mesh.corners[slot] = [sites[node.low], sites[node.high], sites[i + 1]]
+    mesh.corners[slot] = [corners[node.low], corners[node.high], corners[i + 1]]
     if node.after != rim {
       mesh.join(edge_at(slot, 1), side_at(slots, node.after, 0), :free)
     }

@@ -6,8 +6,8 @@ fn mesh_of(points: [Point]) -> LinkedMesh {
 }
 
 // Returns each marked edge once, by its ends, and checks that every edge agrees with its twin.
-fn marked(mesh: LinkedMesh) -> Map<(Site, Site), Mark> {
-  var found = Map<(Site, Site), Mark>()
+fn marked(mesh: LinkedMesh) -> Map<(Index, Index), Mark> {
+  var found = Map<(Index, Index), Mark>()
   for i in 0..3 * mesh.corners.size {
     edge = edge_at(u32(i / 3), u32(i % 3))
     (from, to, twin) = (mesh.start(edge), mesh.start(next(edge)), mesh.twin(edge))

@@ -12,13 +12,12 @@
 
 import parallel
 import ./cell { Cell, Level, max_float_level }
-import ./curve { Duplicate }
+import ./curve
 import ./geometry { Point }
+import ./mesh { Duplicate, Index, Triangle }
 import ./rounds
 import ./runs { Batch }
 import ./tile { OpenSites }
-
-type Triangle = [u32; 3]
 
 // How many sites a tile is used for. It affects the triangles' order, but not which ones there are.
 pub data TileSizes { fewest: Size, most: Size } where 1 <= fewest <= most <= tile.max_sites
@@ -157,7 +156,7 @@ fn Worker.mesh_halves(edit self, part: Part, edit room: [Triangle]) -> Region {
 fn Worker.close(edit self, edit region: Region, cell: Cell, edit room: [Triangle]) {
   var repeats = List<Duplicate>()
   order = curve.by_level(curve.order_in(cell, region.open.points, edit repeats))
-  region.duplicates.extend(renamed(repeats, region.open.sources))
+  region.duplicates.extend(by_source(repeats, region.open.sources))
   region.has_seams = false
   if @tiles.mesh(cell, region.open, order, edit room[region.triangle_count..]) is some(closing) {
     region.triangle_count += closing.triangle_count
@@ -168,7 +167,7 @@ fn Worker.close(edit self, edit region: Region, cell: Cell, edit room: [Triangle
 }
 
 fn sites_of(soundings: [Point], batches: [Batch], count: Size) -> OpenSites {
-  var points = List<Point>(), sources = List<u32>()
+  var points = List<Point>(), sources = List<Index>()
   points.reserve_exact(count)
   sources.reserve_exact(count)
   all = batches.flat_map(batch => batch.list())
@@ -187,8 +186,8 @@ fn sites_of(soundings: [Point], batches: [Batch], count: Size) -> OpenSites {
   OpenSites { points, sources, meshed: List.filled(count, 0) }
 }
 
-fn renamed(repeats: [Duplicate], names: [u32]) -> List<Duplicate> {
-  repeats.map(repeat => Duplicate { index: names[repeat.index], first: names[repeat.first] })
+fn by_source(repeats: [Duplicate], sources: [Index]) -> List<Duplicate> {
+  repeats.map(repeat => Duplicate { index: sources[repeat.index], first: sources[repeat.first] })
 }
 
 type Remainder { triangles: List<Triangle>, dropped_count: Int }
@@ -202,7 +201,7 @@ fn mesh_remainder(
 ) -> Remainder? {
   OpenSites { points, sources, meshed } = take open
   sites = arranged(points)
-  duplicates.append(renamed(sites.duplicates, sources))
+  duplicates.append(by_source(sites.duplicates, sources))
   schedule = rounds.Schedule.for_size(sites.points.size)
   var triangles = try rounds.triangulate(take sites.points, take sites.sources, schedule)
   triangles.parallel_each((_, edit corners) => {

@@ -24,7 +24,8 @@ part proofs/reservations
 import parallel
 import ./curve
 import ./geometry { Point }
-import ./triangulation { Cavity, Patch, Site, Slot, Triangulation, first_slot }
+import ./mesh { Index, Slot, Triangle }
+import ./triangulation { Cavity, Patch, Site, Triangulation, first_slot }
 
 type Count = Int where it >= 1
 
@@ -42,19 +43,19 @@ pub fn Schedule.for_size(sites: Size) -> Schedule {
   Schedule { owners: (sites / 4000).clamp(1, 48), lanes_per_owner: 21, shortest_lane: 32 }
 }
 
-// Triangulates distinct points that are in the curve's order, and calls each corner by its item of
-// `names`. Returns none if the points have no area.
+// Triangulates distinct points that are in the curve's order, and calls each corner by its source.
+// Returns none if the points have no area.
 pub fn triangulate(
   take points: List<Point>,
-  take names: List<u32>,
+  take sources: List<Index>,
   schedule: Schedule,
-) -> List<[u32; 3]>? {
-  require names.size == points.size
+) -> List<Triangle>? {
+  require sources.size == points.size
 
-  curve.mix_levels(edit points, edit names)
+  curve.mix_levels(edit points, edit sources)
   var mesh = try Triangulation.seeded(points)
   _ = insert_all(edit mesh, schedule)
-  mesh.into_triangles(names)
+  mesh.into_triangles(sources)
 }
 
 // Inserts every site that isn't a seed. Returns the lanes' total work, which tests can put a limit

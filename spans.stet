@@ -3,13 +3,14 @@
 
 import parallel
 import random
-import ./curve { Duplicate }
+import ./curve
 import ./geometry { Point, orientation, turn_between }
 import ./lines { Lines }
+import ./mesh { Duplicate, Index }
 
 // A straight stretch between two soundings that aren't duplicates. It may pass through others.
 // It's *coast* if shores run along it an odd number of times, so that just one side is water.
-pub data Span { from: u32, to: u32, is_coast: Bool }
+pub data Span { from: Index, to: Index, is_coast: Bool }
 
 // Returns the spans of lines that aren't bad, in an order that depends only on their positions.
 pub fn of(lines: Lines, soundings: [Point], duplicates: [Duplicate]) -> List<Span> {
@@ -17,8 +18,8 @@ pub fn of(lines: Lines, soundings: [Point], duplicates: [Duplicate]) -> List<Spa
   lines.each_step((step, from, to) => {
     if soundings[from] == soundings[to] { return }
     for (near, far) in [(from, to), (to, from)] {
-      (site, is_shore) = (first_at(near, duplicates), step.line is :shore(_))
-      ends.push(End { site, here: soundings[near], far: soundings[far], is_shore })
+      (sounding, is_shore) = (first_at(near, duplicates), step.line is :shore(_))
+      ends.push(End { sounding, here: soundings[near], far: soundings[far], is_shore })
     }
   })
 
@@ -29,8 +30,8 @@ pub fn of(lines: Lines, soundings: [Point], duplicates: [Duplicate]) -> List<Spa
   for i, end in ends {
     open_steps += if end.opens() { 1 } else { -1 }
     if end.is_shore { is_coast = not is_coast }
-    if open_steps > 0 and ends[i + 1].site != end.site {
-      spans.push(Span { from: end.site, to: ends[i + 1].site, is_coast })
+    if open_steps > 0 and ends[i + 1].sounding != end.sounding {
+      spans.push(Span { from: end.sounding, to: ends[i + 1].sounding, is_coast })
     }
   }
 
@@ -38,13 +39,13 @@ pub fn of(lines: Lines, soundings: [Point], duplicates: [Duplicate]) -> List<Spa
 }
 
 // Returns the index of the first sounding at this one's position.
-fn first_at(index: u32, duplicates: [Duplicate]) -> u32 {
+fn first_at(index: Index, duplicates: [Duplicate]) -> Index {
   place = duplicates.partition_point(duplicate => duplicate.index < index)
   if duplicates.get(place) is some(found) and found.index == index { found.first } else { index }
 }
 
 // One end of a step, with the position of its other end.
-type End { site: u32, here: Point, far: Point, is_shore: Bool }
+type End { sounding: Index, here: Point, far: Point, is_shore: Bool }
 
 fn End.opens(self) -> Bool { @here.precedes(@far) }
 

@@ -12,6 +12,7 @@ import cpu/simd
 import cpu/simd512
 import ./cell { Cell, max_float_level }
 import ./geometry { Point }
+import ./mesh { Index, Triangle }
 import ./rows { Mask, Offset, Row, load, pack, row }
 
 // A site takes 14 bits and an edge 17, so one word holds both.
@@ -45,8 +46,8 @@ inline fn turned(link: Link, sides: u32) -> u32 {
 // Soundings that are still to be meshed.
 pub data OpenSites {
   points: List<Point> = [],
-  sources: List<u32> = [],  // Their indexes among all of the soundings.
-  meshed: List<u8> = [],    // The level of the largest cell that each has been meshed in, or 0.
+  sources: List<Index> = [],  // Their indexes among all of the soundings.
+  meshed: List<u8> = [],      // The level of the largest cell that each has been meshed in, or 0.
 }
 
 pub fn OpenSites.size(self) -> Size { @points.size }
@@ -71,7 +72,7 @@ type Words = [u32; 2 * site_room * words_per_slot]
 type Tile {
   words: Words = [0; 2 * site_room * words_per_slot],
   spots: [Spot; site_room] = [0; site_room],
-  sources: [u32; site_room] = [0; site_room],
+  sources: [Index; site_room] = [0; site_room],
   meshed: [u32; site_room] = [0; site_room],
   rounds: Rounds = Rounds {},
   site_count: Int = 0,  // The frame's corners come after these.
@@ -92,7 +93,7 @@ pub fn Tiles.mesh(
   cell: Cell,
   sites: OpenSites,
   order: [u16],
-  edit room: [[u32; 3]],
+  edit room: [Triangle],
 ) -> Closing? {
   require cell.level <= max_float_level, 1 <= order.size <= max_sites
 

@@ -1,8 +1,9 @@
 import ./checks/helpers { plain_triangulate, tidy }
 import ./checks/surveys { at }
 import ./curve
+import ./mesh { Duplicate }
 
-type Meshed { closed: List<[u32; 3]>, open: OpenSites }
+type Meshed { closed: List<Triangle>, open: OpenSites }
 
 fn fresh(points: [Point]) -> OpenSites {
   sources = List.filled_by(points.size, i => u32(i))
@@ -10,7 +11,7 @@ fn fresh(points: [Point]) -> OpenSites {
 }
 
 fn run(edit tiles: Tiles, cell: Cell, sites: OpenSites) -> Meshed? {
-  var repeats = List<curve.Duplicate>()
+  var repeats = List<Duplicate>()
   order = curve.by_level(curve.order_in(cell, sites.points, edit repeats))
   var closed = List.filled(2 * order.size, [u32(0); 3])
   closing = try tiles.mesh(cell, sites, order, edit closed)
@@ -26,7 +27,7 @@ fn expect_the_plain_mesh(cell: Cell, points: [Point]) {
     run(edit tiles, cell, fresh(points)) else panic("these points aren't awkward")
   open_sources = Set.of(open.sources)
   (plain, _) = plain_triangulate(points) else ([], [])
-  var expected = List<[u32; 3]>()
+  var expected = List<Triangle>()
   for corners in plain {
     if cell.holds_circle(points[corners[0]], points[corners[1]], points[corners[2]]) {
       expected.push(corners)

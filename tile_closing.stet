@@ -6,7 +6,7 @@
 part of tile
 
 // Writes the newly closed triangles and returns how many there are. Marks the open ones' corners.
-simd fn Tile.close(self, cell: Cell, edit room: [[u32; 3]], edit is_open: [Bool]) -> Size {
+simd fn Tile.close(self, cell: Cell, edit room: [Triangle], edit is_open: [Bool]) -> Size {
   simd.enable_gathers()
   simd512.enable()
   slot_count = @frame_slot() + 2
@@ -42,12 +42,13 @@ simd fn Tile.close(self, cell: Cell, edit room: [[u32; 3]], edit is_open: [Bool]
   count
 }
 
+// These are the tile's own sites. `sources_at` gives the same triangle's soundings.
 inline fn Tile.corners(self, slot: Int) -> [u32; 3] {
   words = @words[slot * words_per_slot..][..3]
   [site_of(words[0]), site_of(words[1]), site_of(words[2])]
 }
 
-inline fn Tile.sources_at(self, slot: Int) -> [u32; 3] {
+inline fn Tile.sources_at(self, slot: Int) -> Triangle {
   [a, b, c] = @corners(slot)
   [@sources[a], @sources[b], @sources[c]]
 }

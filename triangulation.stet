@@ -5,12 +5,9 @@
 // away. So every edge has a triangle on both sides, and a site outside the hull is no special case.
 
 import ./geometry { Point, in_circle, orientation }
+import ./mesh { Edge, Index, Slot, Triangle, edge_at, side_of, slot_of }
 
-pub type Site = u32  // An index into the points.
-pub type Slot = u32  // An index into the triangles.
-
-// Four times a triangle's slot, plus a side. Side k runs from corner k to the next corner.
-pub type Edge = u32
+pub type Site = u32  // An index into the points, which are roughly in the curve's order.
 
 // With two slots for each site, this is the most whose edges can be numbered in 32 bits.
 pub const max_sites = 1 << 29
@@ -25,10 +22,6 @@ pub data Triangulation {
   twins: List<[Edge; 3]>,    // For each side, the same edge in the neighbouring triangle.
   seeds: [Site; 3],          // The sites that it began with.
 }
-
-pub fn slot_of(edge: Edge) -> Slot { edge >> 2 }
-pub fn side_of(edge: Edge) -> Int { Int(edge & 3) }
-pub fn edge_at(slot: Slot, side: u32) -> Edge { 4 * slot + side }
 
 // Up to the limit, each side of each site's two slots has its own edge, and no site is `infinity`.
 pub proof fn the_most_sites_can_be_numbered(site: Site, second: u32, side: u32) {
@@ -76,13 +69,13 @@ pub fn Triangulation.seeded(take points: List<Point>) -> Triangulation? {
   Triangulation { points, corners, twins, seeds }
 }
 
-// Returns the real triangles, with each corner replaced by its item of `names`.
-pub fn Triangulation.into_triangles(take self, names: [u32]) -> List<[u32; 3]> {
+// Returns the real triangles, with each corner replaced by its source.
+pub fn Triangulation.into_triangles(take self, sources: [Index]) -> List<Triangle> {
   var triangles = take @corners
   triangles.retain(corners => not is_ghost(corners))
   triangles.parallel_chunks(1 << 14, (_, edit chunk) => {
     for edit corners in chunk {
-      corners = [names[corners[0]], names[corners[1]], names[corners[2]]]
+      corners = [sources[corners[0]], sources[corners[1]], sources[corners[2]]]
     }
   })
 

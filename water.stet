@@ -1,14 +1,11 @@
 // Fits a survey's mesh to its lines, and keeps the triangles that are on water.
 
-import ./curve { Duplicate }
 import ./geometry { Point }
 import ./lines { Crossing, Lines }
 import ./linked { LinkedMesh, no_edge }
+import ./mesh { Duplicate, Slot, Triangle, slot_of }
 import ./pieces
 import ./spans
-import ./triangulation { Slot, slot_of }
-
-type Triangle = [u32; 3]
 
 // Takes the Delaunay mesh of the whole hull, and lines that aren't bad.
 pub fn fit(
@@ -108,7 +105,7 @@ pub fn the_rest(
 pub spec fn are_the_rest(
   rest: [u32],
   count: Int,
-  triangles: [[u32; 3]],
+  triangles: [Triangle],
   duplicates: [Duplicate],
   others: [u32],
 ) -> Bool {

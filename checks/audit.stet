@@ -5,9 +5,9 @@ part audit_water
 
 import big { Integer }
 import parallel
-import ../curve { Duplicate }
 import ../estuary { LimitedMesh, WaterMesh }
 import ../geometry { Point }
+import ../mesh { Duplicate, Triangle }
 import ./charts { Chart }
 
 pub type Fault =
@@ -30,7 +30,7 @@ pub type Fault =
 // then the triangles cover each part of the hull once. In such a mesh, every circumcircle is empty
 // if none holds the far corner of a neighbouring triangle (Delaunay's lemma). The rule for ties can
 // be checked an edge at a time too, so only one set of triangles passes.
-pub fn check(soundings: [Point], triangles: [[u32; 3]], duplicates: [Duplicate]) fails Fault {
+pub fn check(soundings: [Point], triangles: [Triangle], duplicates: [Duplicate]) fails Fault {
   check_every_sounding_counts(soundings, triangles, duplicates)
   check_turns(soundings, triangles)
   hull = hull_edges(soundings, duplicates.size)
@@ -38,7 +38,7 @@ pub fn check(soundings: [Point], triangles: [[u32; 3]], duplicates: [Duplicate])
   check_is_hull(outline, hull, soundings)
 }
 
-fn check_turns(soundings: [Point], triangles: [[u32; 3]]) fails Fault {
+fn check_turns(soundings: [Point], triangles: [Triangle]) fails Fault {
   if parallel.find_where(
     triangles,
     t => turn(soundings[t[0]], soundings[t[1]], soundings[t[2]]) <= 0,
@@ -64,7 +64,7 @@ fn check_is_hull(outline: [(u32, u32)], hull: Set<(Point, Point)>, soundings: [P
   if outline.size != hull.size or found != hull { fail :outline_is_not_the_hull }
 }
 
-fn check_every_sounding_counts(soundings: [Point], triangles: [[u32; 3]], duplicates: [Duplicate])
+fn check_every_sounding_counts(soundings: [Point], triangles: [Triangle], duplicates: [Duplicate])
     fails Fault {
   var is_corner = List.filled(soundings.size, false)
   for triangle in triangles {
@@ -112,7 +112,7 @@ type Edge { to: u32, apex: u32 }
 // The edges that leave each sounding are together in `all`, by rising `to`.
 type Edges { starts: List<Int>, all: List<Edge> }
 
-fn Edges.new(sounding_count: Size, triangles: [[u32; 3]]) -> Edges {
+fn Edges.new(sounding_count: Size, triangles: [Triangle]) -> Edges {
   var starts = List.filled(sounding_count + 1, 0)
   for triangle in triangles {
     for corner in triangle { starts[corner] += 1 }

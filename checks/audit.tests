@@ -7,7 +7,7 @@ fn diamond(scale: Int = 1) -> List<Point> {
   [at(-4 * scale, 0), at(0, -2 * scale), at(4 * scale, 0), at(0, 2 * scale)]
 }
 
-const halves: List<[u32; 3]> = [[0, 1, 3], [1, 2, 3]]
+const halves: List<Triangle> = [[0, 1, 3], [1, 2, 3]]
 
 test "only the short diagonal passes, at any scale" {
   soundings = diamond(each(1, 500_000_000))
@@ -39,9 +39,9 @@ test "each sounding has to be a corner or a true duplicate" {
 }
 
 // Returns every way to cut a convex polygon into triangles, given its first and last corners.
-fn cuttings(first: u32, last: u32) -> List<List<[u32; 3]>> {
+fn cuttings(first: u32, last: u32) -> List<List<Triangle>> {
   if last - first < 2 { return [[]] }
-  var all = List<List<[u32; 3]>>()
+  var all = List<List<Triangle>>()
   for apex in first + 1..last {
     for before in cuttings(first, apex) {
       for after in cuttings(apex, last) { all.push(before + after + [[first, apex, last]]) }
@@ -78,7 +78,7 @@ test "an island has to be left out, and just its soundings are ashore" {
   // A lake, an island in it, and a sounding on the island.
   corners = [(0, 0), (60, 0), (30, 60), (15, 10), (45, 10), (30, 40), (30, 20)]
   var lake = Chart { soundings: points(corners), shores: [[0, 1, 2], [3, 4, 5]] }
-  moat: List<[u32; 3]> = [[0, 1, 4], [0, 3, 5], [0, 4, 3], [0, 5, 2], [1, 2, 5], [1, 5, 4]]
+  moat: List<Triangle> = [[0, 1, 4], [0, 3, 5], [0, 4, 3], [0, 5, 2], [1, 2, 5], [1, 5, 4]]
   expect check_water(lake, moat, [], [6]) succeeds
   expect check_water(lake, moat, [], []) fails :lost_sounding
   expect check_water(lake, moat, [], [5, 6]) fails :wrong_ashore
@@ -94,7 +94,7 @@ test "an island has to be left out, and just its soundings are ashore" {
 // The first two triangles have edges of 5, 5 and 6, and the last has one of 16.
 fn check_kite(
   limit: Int,
-  take triangles: List<[u32; 3]>,
+  take triangles: List<Triangle>,
   take stranded: List<u32>,
   take ashore: List<u32> = [],
   take duplicates: List<Duplicate> = [],

@@ -7,7 +7,7 @@ type Pieces = Map<(u32, u32), Bool>
 
 // If the edges that aren't shared are just the coast, and each has its triangle on the water's
 // side, then the triangles cover each part of the water once and none of the land.
-pub fn check_water(chart: Chart, triangles: [[u32; 3]], duplicates: [Duplicate], ashore: [u32])
+pub fn check_water(chart: Chart, triangles: [Triangle], duplicates: [Duplicate], ashore: [u32])
     fails Fault {
   soundings = chart.soundings
   check_each_has_one_role(soundings.size, triangles, duplicates, ashore, stranded: [])
@@ -64,7 +64,7 @@ fn is_further(a: Point, b: Point, limit: Int) -> Bool {
 
 fn check_each_has_one_role(
   count: Size,
-  triangles: [[u32; 3]],
+  triangles: [Triangle],
   duplicates: [Duplicate],
   ashore: [u32],
   stranded: [u32],
@@ -162,16 +162,19 @@ fn place_of(x: Int, y: Int, sites: [Site]) -> Int {
   sites.partition_point(site => (Int(site.x), Int(site.y)) < (x, y))
 }
 
+// Soundings that stand for their mean. They needn't be distinct, so they aren't a Triangle.
+type Three = [u32; 3]
+
 // A position at three times the scale, so that the mean of three soundings is one.
 type Spot { x: Int, y: Int }
 
-fn mean_of(three: [u32; 3], soundings: [Point]) -> Spot {
+fn mean_of(three: Three, soundings: [Point]) -> Spot {
   Spot { x: three.sum(i => Int(soundings[i].x)), y: three.sum(i => Int(soundings[i].y)) }
 }
 
 // Counts the means from which a ray due north crosses the coast an odd number of times. They're
 // taken from west to east, with a list of the pieces that are due north or south.
-fn count_on_water(threes: [[u32; 3]], coast: [(u32, u32)], soundings: [Point]) -> Int {
+fn count_on_water(threes: [Three], coast: [(u32, u32)], soundings: [Point]) -> Int {
   var spots = threes.map(three => mean_of(three, soundings))
   parallel.sort_by_int(edit spots, spot => spot.x)
   var walls = coast.map(((a, b)) => {

@@ -1,9 +1,10 @@
 // What the tests of several modules share.
 
 import random
-import ../curve { Duplicate }
-import ../estuary { LimitedMesh, Triangle, WaterMesh }
+import ../curve
+import ../estuary { LimitedMesh, WaterMesh }
 import ../geometry { Point }
+import ../mesh { Duplicate, Triangle }
 import ../rounds { Schedule }
 import ./charts { Chart }
 import ./surveys { at }

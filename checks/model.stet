@@ -1,8 +1,8 @@
 // The mesh that the README describes, found the slow and obvious way, for a few small soundings.
 
 import arrays
-import ../estuary { Triangle }
 import ../geometry { Point }
+import ../mesh { Triangle }
 import ./audit { depth_in_circle, turn }
 
 // Each corner is the first sounding at its position.

@@ -2,9 +2,9 @@
 // the slow and obvious way, for a few small soundings.
 
 import big { Integer }
-import ../estuary { Triangle }
 import ../geometry { Point }
 import ../lines { Line, LineId, Step }
+import ../mesh { Triangle }
 import ./audit { depth_in_circle, turn }
 import ./model
 
