@@ -91,23 +91,28 @@ pub fn Cell.holds_circle(self, a: Point, b: Point, c: Point) -> Bool {
   if not (@has(a) and @has(b) and @has(c)) { return false }
   (x, y) = (Int(a.x) - @corner.x, Int(a.y) - @corner.y)
   stays_short(
-    Step { x: Int(b.x) - a.x, y: Int(b.y) - a.y },
-    Step { x: Int(c.x) - a.x, y: Int(c.y) - a.y },
-    Step { x: -1 - x, y: -1 - y },
-    Step { x: @width() - x, y: @height() - y },
+    Displacement { x: Int(b.x) - a.x, y: Int(b.y) - a.y },
+    Displacement { x: Int(c.x) - a.x, y: Int(c.y) - a.y },
+    Displacement { x: -1 - x, y: -1 - y },
+    Displacement { x: @width() - x, y: @height() - y },
   )
 }
 
-// The step from one position to another, within a cell of `max_float_level` or just outside it.
-pub data Step { x: Distance, y: Distance }
+// The way from one position to another, within a cell of `max_float_level` or just outside it.
+pub data Displacement { x: Distance, y: Distance }
 
 pub type Distance = Int where -max_distance <= it <= max_distance
 
 pub const max_distance = (1 << (max_float_level / 2)) + 1
 
-// Takes the steps from a triangle's first corner to its others, and to a rectangle's least and
-// greatest corners. Says whether the triangle's circle is strictly inside the rectangle.
-fn stays_short(u: Step, v: Step, least: Step, greatest: Step) -> Bool {
+// Takes the displacements from a triangle's first corner to its others, and to a rectangle's least
+// and greatest corners. Says whether the triangle's circle is strictly inside the rectangle.
+fn stays_short(
+  u: Displacement,
+  v: Displacement,
+  least: Displacement,
+  greatest: Displacement,
+) -> Bool {
   claim result
     == disc_through(u.x, u.y, v.x, v.y).is_within(least.x, least.y, greatest.x, greatest.y)
 

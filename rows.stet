@@ -6,7 +6,7 @@ part proofs/clearance_centre, proofs/clearance_scale, proofs/clearance_gap, proo
 
 import masks { Lane16 }
 import cpu/filters
-import ./cell { Cell, Distance, Step }
+import ./cell { Cell, Displacement, Distance }
 import ./geometry { Point }
 import ./proofs/bounds
 import ./proofs/rounding { is_near, real }
@@ -64,7 +64,7 @@ pub inline fn each_chosen(chosen: Mask, visit: fn(Lane16)) {
   }
 }
 
-// The step from one point to another, in whole numbers of at most 2^24, which an F32 holds exactly.
+// The way from one point to another, in whole numbers of at most 2^24, which an F32 holds exactly.
 pub data Offset { x: F32, y: F32 }
 
 // Says whether v points to the right of u. The answer is exact: `product` is rounded, but its error

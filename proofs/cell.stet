@@ -88,7 +88,7 @@ pub proof fn nothing_outside_reaches_a_held_circle(
   outside_the_circle(cell, a, b, c, p)
 }
 
-// The same answer, in the terms that a tile has: steps from the first corner.
+// The same answer, in the terms that a tile has: displacements from the first corner.
 pub proof fn held_means_within(cell: Cell, a: Point, b: Point, c: Point) {
   require cell.level <= max_float_level
 

@@ -19,13 +19,13 @@ pub proof fn a_clear_depth_is_right(
   claim if depth.value > depth.error { geometry.circle_side(a, b, c, p) == 1 }
   claim if depth.value < -depth.error { geometry.circle_side(a, b, c, p) == -1 }
 
-  spec determinant = exact_depth(step(p, a), step(p, b), step(p, c))
+  spec determinant = exact_depth(between(p, a), between(p, b), between(p, c))
   prove determinant == geometry.exact_circle(a, b, c, p)
-  depth_is_accurate(u, v, w, step(p, a), step(p, b), step(p, c))
+  depth_is_accurate(u, v, w, between(p, a), between(p, b), between(p, c))
   sign_is_certain(depth, determinant)
 }
 
-spec fn exact_depth(r: Step, s: Step, t: Step) -> Int {
+spec fn exact_depth(r: Displacement, s: Displacement, t: Displacement) -> Int {
   exact_square(r) * exact_cross(s, t)
     + exact_square(s) * exact_cross(t, r)
     + exact_square(t) * exact_cross(r, s)
@@ -49,9 +49,18 @@ proof fn sign_is_certain(estimate: Estimate, n: Int) {
 type Square = Int where 1 <= it <= 1 << 48
 type Area = Int where -(1 << 48) <= it <= 1 << 48
 
-proof fn depth_is_accurate(u: Offset, v: Offset, w: Offset, r: Step, s: Step, t: Step) {
+proof fn depth_is_accurate(
+  u: Offset,
+  v: Offset,
+  w: Offset,
+  r: Displacement,
+  s: Displacement,
+  t: Displacement,
+) {
   require u.is_exactly(r), v.is_exactly(s), w.is_exactly(t)
-  require r != Step { x: 0, y: 0 }, s != Step { x: 0, y: 0 }, t != Step { x: 0, y: 0 }
+  require r != Displacement { x: 0, y: 0 },
+    s != Displacement { x: 0, y: 0 },
+    t != Displacement { x: 0, y: 0 }
 
   spec (a, b, c) = (exact_square(r), exact_square(s), exact_square(t))
   spec depth = circle_depth(u, v, w)
@@ -94,13 +103,13 @@ spec fn is_rounded_square(x: F32, n: Int) -> Bool {
   1 <= n <= 1 << 48 and 0.5 <= F64(x) <= 1e15 and is_near(F64(x), F64(n), F64(n) * 1.2e-7)
 }
 
-proof fn square_is_accurate(u: Offset, s: Step) {
-  require u.is_exactly(s), s != Step { x: 0, y: 0 }
+proof fn square_is_accurate(u: Offset, s: Displacement) {
+  require u.is_exactly(s), s != Displacement { x: 0, y: 0 }
 
   claim is_rounded_square(square(u), exact_square(s))
 }
 
-// So is a cross product, and its terms add up to at most the mean of its two steps' squares.
+// So is a cross product, and its terms add up to at most the mean of its two sides' squares.
 spec fn is_rounded_cross(x: F32, n: Int, a: Square, b: Square) -> Bool {
   -(a + b) <= 2 * n <= a + b
     and F64(x).abs() <= 1e15
@@ -109,7 +118,7 @@ spec fn is_rounded_cross(x: F32, n: Int, a: Square, b: Square) -> Bool {
 
 spec fn mean(a: Square, b: Square) -> F64 { (F64(a) + F64(b)) * 0.50001 }
 
-proof fn cross_is_accurate(u: Offset, v: Offset, s: Step, t: Step) {
+proof fn cross_is_accurate(u: Offset, v: Offset, s: Displacement, t: Displacement) {
   require u.is_exactly(s), v.is_exactly(t)
   require 1 <= exact_square(s) <= 1 << 48, 1 <= exact_square(t) <= 1 << 48
 
@@ -155,7 +164,7 @@ proof fn cross_errors_add_up(x: F64, y: F64, z: F64, squares: F64, a: Square, b:
   claim is_near(x, z, mean(a, b) * 1.25e-7)
 }
 
-proof fn cross_is_at_most_the_mean(s: Step, t: Step) {
+proof fn cross_is_at_most_the_mean(s: Displacement, t: Displacement) {
   spec sum = exact_square(s) + exact_square(t)
   claim -sum <= 2 * exact_cross(s, t) <= sum
 
@@ -164,7 +173,7 @@ proof fn cross_is_at_most_the_mean(s: Step, t: Step) {
   prove (s.x + t.y) * (s.x + t.y) + (s.y - t.x) * (s.y - t.x) >= 0
 }
 
-// The most that the square a times a cross product can be, given the squares of its two steps.
+// The most that the square a times a cross product can be, given the squares of its two sides.
 spec fn most(a: Square, b: Square, c: Square) -> F64 {
   claim 0.9 <= result <= 1e29
 

@@ -26,12 +26,20 @@ pub proof fn a_clear_clearance_is_right(
 
   spec (left, bottom) = (area.corner.x - 1 - a.x, area.corner.y - 1 - a.y)
   spec (low, high) = (
-    Step { x: left, y: bottom },
-    Step { x: left + 1 + area.width(), y: bottom + 1 + area.height() },
+    Displacement { x: left, y: bottom },
+    Displacement { x: left + 1 + area.width(), y: bottom + 1 + area.height() },
   )
   cell.held_means_within(area, a, b, c)
-  circle_is_accurate(u, v, step(a, b), step(a, c))
-  clearance_is_accurate(Circle.through(u, v), step(a, b), step(a, c), least, greatest, low, high)
+  circle_is_accurate(u, v, between(a, b), between(a, c))
+  clearance_is_accurate(
+    Circle.through(u, v),
+    between(a, b),
+    between(a, c),
+    least,
+    greatest,
+    low,
+    high,
+  )
 }
 
 // Undoes the factor that keeps a circle's numbers from overflowing.
@@ -80,7 +88,7 @@ spec fn is_enough(error: F32, magnitude: F64) -> Bool {
   2.0 <= magnitude <= 2e22 and F64(error).abs() <= 1e15 and grown(error) >= magnitude * 18.5e-7
 }
 
-spec fn Circle.is_through(self, s: Step, t: Step) -> Bool {
+spec fn Circle.is_through(self, s: Displacement, t: Displacement) -> Bool {
   (a, b, disc) = (exact_square(s), exact_square(t), cell.disc_through(s.x, s.y, t.x, t.y))
   1 <= a <= 1 << 48
     and 1 <= b <= 1 << 48
@@ -93,7 +101,7 @@ spec fn Circle.is_through(self, s: Step, t: Step) -> Bool {
     )
 }
 
-proof fn circle_is_accurate(u: Offset, v: Offset, s: Step, t: Step) {
+proof fn circle_is_accurate(u: Offset, v: Offset, s: Displacement, t: Displacement) {
   require u.is_exactly(s), v.is_exactly(t), exact_cross(s, t) > 0
 
   claim Circle.through(u, v).is_through(s, t)
@@ -103,22 +111,22 @@ proof fn circle_is_accurate(u: Offset, v: Offset, s: Step, t: Step) {
   square_is_accurate(u, s)
   square_is_accurate(v, t)
   shrinking_is_accurate(square(u), a)
-  shrinking_is_accurate(square(v), b)  // The two steps are alike.
+  shrinking_is_accurate(square(v), b)  // The two sides are alike.
   centre_is_accurate(v.y, t.y, uu, a, u.y, s.y, vv, b)
   centre_is_accurate(u.x, s.x, vv, b, v.x, t.x, uu, a)
   scale_is_accurate(u, v, s, t, a, b)
   circles_error_is_enough(u, v, s, t, uu, vv, a, b)
 }
 
-spec fn magnitude_of(s: Step, t: Step, a: Square, b: Square) -> F64 {
+spec fn magnitude_of(s: Displacement, t: Displacement, a: Square, b: Square) -> F64 {
   (size_of(t.y, a) + size_of(s.y, b)) + (size_of(s.x, b) + size_of(t.x, a))
 }
 
 proof fn circles_error_is_enough(
   u: Offset,
   v: Offset,
-  s: Step,
-  t: Step,
+  s: Displacement,
+  t: Displacement,
   uu: F32,
   vv: F32,
   a: Square,
@@ -149,12 +157,12 @@ proof fn error_in_floats(ux: F32, uy: F32, vx: F32, vy: F32, uu: F32, vv: F32, a
 
 proof fn clearance_is_accurate(
   circle: Circle,
-  s: Step,
-  t: Step,
+  s: Displacement,
+  t: Displacement,
   least: Offset,
   greatest: Offset,
-  low: Step,
-  high: Step,
+  low: Displacement,
+  high: Displacement,
 ) {
   require circle.is_through(s, t), least.is_exactly(low), greatest.is_exactly(high)
 

@@ -3,7 +3,14 @@
 part of rows
 
 // The scale is a cross product, whose two terms are each at most half of the magnitude.
-proof fn scale_is_accurate(u: Offset, v: Offset, s: Step, t: Step, a: Square, b: Square) {
+proof fn scale_is_accurate(
+  u: Offset,
+  v: Offset,
+  s: Displacement,
+  t: Displacement,
+  a: Square,
+  b: Square,
+) {
   require u.is_exactly(s), v.is_exactly(t), a == exact_square(s), b == exact_square(t)
 
   spec (scale, magnitude) = (Circle.through(u, v).scale, magnitude_of(s, t, a, b))
@@ -305,7 +312,7 @@ proof fn scale_errors_add_up(scale: F64, cross: F64, exact: F64, twice: F64, mag
   prove twice.abs() <= magnitude * 2.3
 }
 
-proof fn terms_are_small(s: Step, t: Step, a: Square, b: Square) {
+proof fn terms_are_small(s: Displacement, t: Displacement, a: Square, b: Square) {
   require a == exact_square(s), b == exact_square(t)
 
   spec magnitude = magnitude_of(s, t, a, b)

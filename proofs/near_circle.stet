@@ -16,7 +16,7 @@ pub proof fn a_near_answer_is_exact(
 
   claim near_in_circle(u, v, w) == geometry.in_circle(a, b, c, p)
 
-  spec (r, s, t) = (step(p, a), step(p, b), step(p, c))
+  spec (r, s, t) = (between(p, a), between(p, b), between(p, c))
   small_numbers_fit(u, v, w, r, s, t)
   nothing_is_lost(u.as_point(), v.as_point(), w.as_point(), r, s, t)
   prove exact_depth(r, s, t) == geometry.exact_circle(a, b, c, p)
@@ -27,16 +27,25 @@ pub proof fn a_near_answer_is_exact(
 
 spec fn fits(n: Int) -> Bool { -(1 << 31) < n < 1 << 31 }
 
-spec fn all_fit(r: Step, s: Step, t: Step) -> Bool {
+spec fn all_fit(r: Displacement, s: Displacement, t: Displacement) -> Bool {
   fits(exact_depth(r, s, t))
     and fits(exact_cross(s, t))
     and fits(exact_cross(t, r))
     and fits(exact_cross(r, s))
 }
 
-proof fn small_numbers_fit(u: Offset, v: Offset, w: Offset, r: Step, s: Step, t: Step) {
+proof fn small_numbers_fit(
+  u: Offset,
+  v: Offset,
+  w: Offset,
+  r: Displacement,
+  s: Displacement,
+  t: Displacement,
+) {
   require u.is_exactly(r), v.is_exactly(s), w.is_exactly(t), circle_depth(u, v, w).is_small()
-  require r != Step { x: 0, y: 0 }, s != Step { x: 0, y: 0 }, t != Step { x: 0, y: 0 }
+  require r != Displacement { x: 0, y: 0 },
+    s != Displacement { x: 0, y: 0 },
+    t != Displacement { x: 0, y: 0 }
 
   claim all_fit(r, s, t)
 
@@ -87,7 +96,7 @@ proof fn a_product_is_small(a: Square, b: Square, c: Square) {
   rounding.real_limits(a * b)
 }
 
-proof fn a_cross_fits(s: Step, t: Step) {
+proof fn a_cross_fits(s: Displacement, t: Displacement) {
   require exact_square(s) * exact_square(t) <= 1 << 60
 
   claim fits(exact_cross(s, t))
@@ -96,7 +105,14 @@ proof fn a_cross_fits(s: Step, t: Step) {
   prove cross * cross + dot * dot == exact_square(s) * exact_square(t)
 }
 
-proof fn nothing_is_lost(a: Point, b: Point, c: Point, r: Step, s: Step, t: Step) {
+proof fn nothing_is_lost(
+  a: Point,
+  b: Point,
+  c: Point,
+  r: Displacement,
+  s: Displacement,
+  t: Displacement,
+) {
   require a.x == r.x, a.y == r.y, b.x == s.x, b.y == s.y, c.x == t.x, c.y == t.y, all_fit(r, s, t)
 
   spec (x, y, z) = (wrapping_cross(b, c), wrapping_cross(c, a), wrapping_cross(a, b))

@@ -119,7 +119,7 @@ proof fn digits_product(a: Natural, b: Natural, high: Natural, low: Natural) {
   claim is_near(joined(high, low), F64(a) * F64(b), F64(a) * F64(b) * 1e-14 + 1e-20)
 }
 
-// Compares a length with that of the step (x, y), by their squares.
+// Compares a length with that of the displacement (x, y), by their squares.
 pub proof fn real_length(x: Int, y: Int, length: Int) {
   require 0 <= x <= 1 << 75, 0 <= y <= 1 << 75, 0 <= length <= 1 << 76
 

@@ -1,4 +1,4 @@
-// Proves that `turns_right` notices the smallest turn. For steps that are in line it relies on a
+// Proves that `turns_right` notices the smallest turn. For offsets that are in line it relies on a
 // rounding being exact, which the prover can't follow, so that case is only tested.
 
 part of rows
@@ -8,7 +8,7 @@ pub proof fn every_turn_is_noticed(a: Point, b: Point, p: Point, u: Offset, v: O
 
   claim turns_right(u, v) == (geometry.orientation(p, a, b) < 0)
 
-  spec (s, t) = (step(p, a), step(p, b))
+  spec (s, t) = (between(p, a), between(p, b))
   prove geometry.orientation(p, a, b) == exact_cross(s, t)
   a_turn_in_integers(s.x, s.y, t.x, t.y)
   a_turn_in_floats(u.x, u.y, v.x, v.y)
