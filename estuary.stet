@@ -8,8 +8,9 @@ import ./geometry
 import ./lines { Lines }
 import ./mesh
 import ./regions
+import ./roles
 import ./triangulation
-import ./water { is_corner, is_duplicate, is_listed }
+import ./water
 
 // A sounding's position, as `Point { x, y }`. Each coordinate can be any i32.
 pub type Point = geometry.Point
@@ -100,18 +101,23 @@ pub fn triangulate_water(soundings: [Point], shores: [Line], breaklines: [Line])
   }
 
   claim if succeeds {
-    water.are_the_rest(result.ashore, soundings.size, result.triangles, result.duplicates, [])
+    roles.are_ashore(result.ashore, soundings.size, result.triangles, result.duplicates)
   }
 
   claim if succeeds and shores.is_empty() { result.ashore.is_empty() }
 
-  Mesh { triangles, duplicates } = mesh_water(soundings, shores, breaklines)
-  ashore = water.the_rest(soundings.size, triangles, duplicates, others: [])
-  if shores.is_empty() and not ashore.is_empty() { panic("a sounding was lost") }
-  WaterMesh { triangles, duplicates, ashore }
+  whole = unchecked_water_mesh(soundings, shores, breaklines)
+  if shores.is_empty() {
+    roles.check_all_are_placed(soundings.size, whole.triangles, whole.duplicates)
+  }
+
+  whole
 }
 
-fn mesh_water(soundings: [Point], shores: [Line], breaklines: [Line]) -> Mesh fails WaterError {
+// Gives `triangulate_water`'s answer, without its check that no sounding was lost. A call with a
+// limit starts from here, since that check would cost it another pass over the triangles.
+fn unchecked_water_mesh(soundings: [Point], shores: [Line], breaklines: [Line]) -> WaterMesh
+    fails WaterError {
   if soundings.size > max_soundings { fail :too_many_soundings }
   given = Lines { shores, breaklines }
   if given.first_bad(soundings) is some(bad) { fail :bad_line(bad) }
@@ -121,7 +127,11 @@ fn mesh_water(soundings: [Point], shores: [Line], breaklines: [Line]) -> Mesh fa
   }
 
   if triangles.is_empty() { fail :no_area }
-  Mesh { triangles, duplicates }
+
+  // With no shores there's no land.
+  if shores.is_empty() { return WaterMesh { triangles, duplicates, ashore: [] } }
+  ashore = roles.find_ashore(soundings.size, triangles, duplicates)
+  WaterMesh { triangles, duplicates, ashore }
 }
 
 // The greatest length of an edge, in grid units. It's an Int that's zero or more.
@@ -151,21 +161,12 @@ pub fn triangulate_water_within(
   breaklines: [Line],
   limit: Limit,
 ) -> LimitedMesh fails WaterError | LimitError {
-  // No sounding is lost, and none that's ashore or stranded is anything else too.
-  claim if succeeds {
-    every i in 0..soundings.size {
-      is_placed = is_corner(i, result.triangles) or is_duplicate(i, result.duplicates)
-      Int(is_placed) + Int(is_listed(i, result.ashore)) + Int(is_listed(i, result.stranded)) == 1
-    }
-  }
-
-  claim if succeeds and shores.is_empty() { result.ashore.is_empty() }
+  // Any refusal of `triangulate_water`'s comes first.
   claim if triangulate_water(soundings, shores, breaklines) fails refusal {
     fails WaterError(same) and same == refusal
   }
 
-  // A survey is never refused while it has a triangle to chart, and a limit never changes which
-  // soundings are ashore or duplicates.
+  // Otherwise the answer is its mesh, with just the short triangles, so long as there are any.
   claim if triangulate_water(soundings, shores, breaklines) returns whole {
     short = gaps.short_ones(whole.triangles, soundings, limit)
     if short.size == 0 {
@@ -175,38 +176,24 @@ pub fn triangulate_water_within(
         and result.triangles == short
         and result.duplicates == whole.duplicates
         and result.ashore == whole.ashore
+        and roles.are_stranded(
+          result.stranded, soundings.size, whole.triangles, short, whole.duplicates,
+        )
     }
   }
 
-  // The stranded soundings are just those that the limit stopped from being corners.
-  claim if succeeds and triangulate_water(soundings, shores, breaklines) returns whole {
-    water.rise_below(result.stranded, soundings.size) and every i in 0..soundings.size {
-      is_listed(i, result.stranded)
-        == (is_corner(i, whole.triangles)
-          and not is_corner(i, result.triangles)
-          and not is_duplicate(i, whole.duplicates))
-    }
+  // No sounding is lost, none that's ashore or stranded is anything else too, and only a shore can
+  // put one ashore.
+  claim if succeeds {
+    LimitedMesh { triangles, duplicates, ashore, stranded } = result
+    roles.each_has_one(soundings.size, triangles, duplicates, ashore, stranded)
+      and if shores.is_empty() { ashore.is_empty() }
   }
 
-  claim if succeeds and triangulate_water(soundings, shores, breaklines) returns whole {
-    if every triangle in whole.triangles { gaps.has_no_long_edge(triangle, soundings, limit) } {
-      result.triangles == whole.triangles and result.stranded.is_empty()
-    }
-  }
-
-  var mesh = mesh_water(soundings, shores, breaklines)
-
-  // With no shores there's no land, which saves a pass over the triangles.
-  ashore: List<u32> = if shores.is_empty() {
-    []
-  } else {
-    water.the_rest(soundings.size, mesh.triangles, mesh.duplicates, others: [])
-  }
-
-  gaps.keep_short(edit mesh.triangles, soundings, limit)
-  if mesh.triangles.is_empty() { fail LimitError.no_short_triangle }
-  Mesh { triangles, duplicates } = take mesh
-  stranded = water.the_rest(soundings.size, triangles, duplicates, others: ashore)
-  prove stranded.is_empty() or is_listed(stranded[0], stranded)
+  var water_mesh = unchecked_water_mesh(soundings, shores, breaklines)
+  gaps.keep_short(edit water_mesh.triangles, soundings, limit)
+  WaterMesh { triangles, duplicates, ashore } = take water_mesh
+  if triangles.is_empty() { fail LimitError.no_short_triangle }
+  stranded = roles.find_stranded(soundings.size, triangles, duplicates, ashore)
   LimitedMesh { triangles, duplicates, ashore, stranded }
 }

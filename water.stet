@@ -70,75 +70,3 @@ fn grounds_of(mesh: LinkedMesh) -> List<Ground> {
 
   grounds
 }
-
-// Returns the soundings that aren't corners, duplicates or among the `others`, in rising order.
-pub fn the_rest(
-  count: Size,
-  triangles: [Triangle],
-  duplicates: [Duplicate],
-  others: [u32],
-) -> List<u32> {
-  claim are_the_rest(result, count, triangles, duplicates, others)
-
-  var is_used = List.filled(count, false), left = List<u32>()
-  for triangle in triangles {
-    for corner in triangle { is_used[corner] = true }
-  }
-
-  for duplicate in duplicates { is_used[duplicate.index] = true }
-
-  for at, other in others {
-    invariant every i in 0..count {
-      is_used[i] == has_role(i, triangles, duplicates, others[..at])
-    }
-
-    is_used[other] = true
-  }
-
-  for index in 0..count {
-    if not is_used[index] { left.push(u32(index)) }
-  }
-
-  left
-}
-
-pub spec fn are_the_rest(
-  rest: [u32],
-  count: Int,
-  triangles: [Triangle],
-  duplicates: [Duplicate],
-  others: [u32],
-) -> Bool {
-  rise_below(rest, count)
-    and every i in rest { not has_role(i, triangles, duplicates, others) }
-    and every i in 0..count {
-      has_role(i, triangles, duplicates, others) or is_listed(i, rest)
-    }
-}
-
-pub spec fn rise_below(indexes: [u32], count: Int) -> Bool {
-  every k in 1..indexes.size { indexes[k - 1] < indexes[k] } and every i in indexes { i < count }
-}
-
-spec fn has_role(
-  index: Int,
-  triangles: [Triangle],
-  duplicates: [Duplicate],
-  others: [u32],
-) -> Bool {
-  is_corner(index, triangles) or is_duplicate(index, duplicates) or is_listed(index, others)
-}
-
-pub spec fn is_corner(index: Int, triangles: [Triangle]) -> Bool {
-  any triangle in triangles {
-    triangle[0] == index or triangle[1] == index or triangle[2] == index
-  }
-}
-
-pub spec fn is_duplicate(index: Int, duplicates: [Duplicate]) -> Bool {
-  any duplicate in duplicates { duplicate.index == index }
-}
-
-pub spec fn is_listed(index: Int, indexes: [u32]) -> Bool {
-  any item in indexes { item == index }
-}
