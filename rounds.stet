@@ -6,15 +6,16 @@
 // lane tries to insert its next site. Lanes are far apart, so they seldom want the same triangle,
 // and each moves in small steps, so it finds its next site in a short walk.
 //
-// The slots are cut into equal ranges, and each range has an *owner*. A round has three steps, in
-// each of which the owners work in parallel:
+// The slots are cut into equal ranges, and each range has an *owner*. A round has four steps, and
+// the owners work in parallel in the first three:
 // 1. Plan: each lane works out its patches, and posts them to the owners of the slots they write.
+//    A lane whose cavity is large posts nothing, and is *set aside*.
 // 2. Judge: each owner gives each of its slots to the insertion of lowest rank that wants it.
 // 3. Apply: each owner applies the patches of the lanes that lost nowhere. The others try again.
+// 4. Catch up: the lanes that were set aside insert their sites one at a time, so they can't lose.
 //
-// A loser's plan is wasted, and it may lose for many rounds in a row. One sounding beside a long
-// line can replace millions of triangles, so a lane whose cavity is large posts nothing. It's *set
-// aside*, and gets a round to itself straight afterward, which it can't lose.
+// The last step is there because a loser's plan is wasted, and it may lose for many rounds in a
+// row. One sounding beside a long line can replace millions of triangles.
 //
 // No step writes what another owner reads in that step, and nothing depends on the number of
 // threads, so every run does exactly the same work. The lowest rank always wins, so rounds end.
@@ -33,8 +34,12 @@ type Count = Int where it >= 1
 pub data Schedule {
   owners: Count,
   lanes_per_owner: Count,
-  shortest_lane: Count,         // A level that's small uses fewer lanes, to keep them apart.
-  largest_cavity: Count = 256,  // A lane that would replace more triangles is set aside.
+  shortest_lane: Count,  // A level that's small uses fewer lanes, to keep them apart.
+
+  // A lane that would replace more triangles is set aside. A cavity has about four, so this leaves
+  // little to the one thread that catches up, and still keeps a lost plan cheap. Limits from 16 to
+  // 16,384 took about the same time on two million sites.
+  largest_cavity: Count = 256,
 }
 
 // About a thousand lanes make a round worth sharing out, while their triangles still fit in cache.
@@ -68,9 +73,7 @@ fn insert_all(edit mesh: Triangulation, schedule: Schedule) -> Int {
       rounds.plan(mesh)
       rounds.judge()
       rounds.apply(edit mesh)
-      for edit lane in rounds.lanes {
-        if lane.is_set_aside { lane.insert_alone(edit mesh) }
-      }
+      rounds.catch_up(edit mesh)
     }
   }
 
@@ -86,20 +89,26 @@ type Lane {
   near: Slot = 0,
   done: u32 = 0,
   is_set_aside: Bool = false,
-  work: Int = 0,  // How many triangles it has looked at, in all levels.
+  work: Int = 0,  // The steps of its walks and the borders of its cavities, in all levels.
 }
 
 fn Lane.is_busy(self) -> Bool { @next < @end }
 
-fn Lane.advance(edit self) {
-  @next += @step
-  @done += 1
+// The seeds are in from the start, so a lane never rests on one.
+fn Lane.is_on_seed(self, seeds: [Site; 3]) -> Bool { @is_busy() and seeds.has(@next) }
+
+// Moves on to the next site that has to be inserted, if there is one.
+fn Lane.advance(edit self, seeds: [Site; 3]) {
+  loop {
+    @next += @step
+    @done += 1
+    if not @is_on_seed(seeds) { return }
+  }
 }
 
-fn Lane.skip_seeds(edit self, seeds: [Site; 3]) {
-  while @is_busy() and seeds.has(@next) { @advance() }
-}
-
+// A lane's next site is usually a few steps away, so a walk of this many probably started in the
+// wrong place. A restart costs a walk of its own, so it shouldn't be much less. Limits from 8 to
+// 128 took about the same time on two million sites, but another would change the triangles' order.
 const short_walk = 32
 
 // Moves `near` to a triangle that the next site would replace. A start can be far away, if the
@@ -117,18 +126,6 @@ fn Lane.locate(edit self, mesh: Triangulation) {
     ahead += @step
     most *= 2
   }
-}
-
-// Other insertions have gone in since it was set aside, so it has to plan afresh.
-fn Lane.insert_alone(edit self, edit mesh: Triangulation) {
-  var cavity = Cavity.new()
-  @locate(mesh)
-  _ = cavity.explore(mesh, @next, @near, most: mesh.corners.size)
-  @work += cavity.size()
-  cavity.fill(patch => patch.apply(0, edit mesh.corners, edit mesh.twins))
-  @is_set_aside = false
-  @advance()
-  @skip_seeds(mesh.seeds)
 }
 
 // An insertion's priority is fixed: every lane's first site comes before any lane's second. If it
@@ -189,7 +186,7 @@ fn Rounds.begin_level(edit self, mesh: Triangulation, gap: Int) {
   for i, edit lane in @lanes {
     near = first_slot(bounds[i] - u32(gap))
     lane = Lane { next: bounds[i], end: bounds[i + 1], step: u32(2 * gap), near, work: lane.work }
-    lane.skip_seeds(mesh.seeds)
+    if lane.is_on_seed(mesh.seeds) { lane.advance(mesh.seeds) }
   }
 }
 
@@ -217,8 +214,8 @@ fn Rounds.plan(edit self, mesh: Triangulation) {
     var cavity = Cavity.new()
     for i, edit lane in own_lanes {
       if not lane.is_busy() { continue }
-      lane.is_set_aside = not cavity.explore(mesh, lane.next, lane.near, most: largest_cavity)
-      lane.work += cavity.size()
+      lane.is_set_aside = not cavity.explore(mesh, lane.next, lane.near, largest_cavity)
+      lane.work += cavity.border_count()
       if lane.is_set_aside { continue }
       number = u32(k * lanes_per_owner + i)
       cavity.fill(patch => post(Message { lane: number, patch }, slots_per_owner, edit boxes))
@@ -431,8 +428,22 @@ fn Rounds.apply(edit self, edit mesh: Triangulation) {
 
     for i, edit lane in lanes.chunk(k, lanes_per_owner) {
       if not lane.is_busy() or lane.is_set_aside or has_lost[k * lanes_per_owner + i] { continue }
-      lane.advance()
-      lane.skip_seeds(seeds)
+      lane.advance(seeds)
     }
   })
+}
+
+fn Rounds.catch_up(edit self, edit mesh: Triangulation) {
+  for edit lane in @lanes {
+    if not lane.is_set_aside { continue }
+
+    // Other insertions have gone in since it was set aside, so it has to plan afresh.
+    var cavity = Cavity.new()
+    lane.locate(mesh)
+    _ = cavity.explore(mesh, lane.next, lane.near, most_triangles: mesh.corners.size)
+    lane.work += cavity.border_count()
+    cavity.fill(patch => patch.apply(0, edit mesh.corners, edit mesh.twins))
+    lane.is_set_aside = false
+    lane.advance(mesh.seeds)
+  }
 }

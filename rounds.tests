@@ -1,6 +1,6 @@
 import random
 import ./checks/audit
-import ./checks/helpers { plain_triangulate, tidy }
+import ./checks/helpers { plain_triangulate, points, tidy }
 import ./checks/surveys
 
 type Few = Int where 1 <= it <= 6
@@ -81,6 +81,16 @@ test "moving one sounding of any two rows at most doubles the work" (seed: u32) 
   start = any_shift(Point { x: 0, y: 0 }, 30, edit rng)
   (spacing, apart) = (rng.between(1, 10), 1 + any_distance(24, edit rng))
   expect_no_move_doubles_the_work(surveys.two_rows(20_000, start, spacing, apart), edit rng)
+}
+
+test "a cavity is explored just if it has no more triangles than the most that are allowed" {
+  // The last point is beyond the seeds' long side and inside their circle, so it replaces that
+  // side's ghost and their triangle.
+  mesh = Triangulation.seeded(points([(0, 0), (10, 0), (0, 10), (6, 6)])) else panic("it has area")
+  var cavity = Cavity.new(), work = 0
+  root = mesh.locate(3, first_slot(0), 10, edit work) else panic("the walk is short")
+  expect not cavity.explore(mesh, 3, root, 1)
+  expect cavity.explore(mesh, 3, root, 2) and cavity.border_count() == 4
 }
 
 // Lane `lane` wants to write `slot`, and to link `neighbour` to it.

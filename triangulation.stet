@@ -145,15 +145,21 @@ pub type Cavity { site: Site, borders: List<Border>, unexplored: List<Border> }
 
 pub fn Cavity.new() -> Cavity { Cavity { site: 0, borders: [], unexplored: [] } }
 
-// The number of its borders that have been found.
-pub fn Cavity.size(self) -> Int { @borders.size + @unexplored.size }
+// Counts the borders that have been found, even if `explore` gave up.
+pub fn Cavity.border_count(self) -> Int { @borders.size + @unexplored.size }
 
 // Finds the site's cavity, given one triangle of it, and lists its borders counterclockwise. Gives
-// up and returns false if it has more than `most` triangles.
+// up and returns false if it has more than `most_triangles`.
 //
 // No site is inside a cavity, so its triangles form a tree, and the search needs no marks. It has
 // two more borders than triangles, and those get the site's own slots.
-pub fn Cavity.explore(edit self, mesh: Triangulation, site: Site, root: Slot, most: Int) -> Bool {
+pub fn Cavity.explore(
+  edit self,
+  mesh: Triangulation,
+  site: Site,
+  root: Slot,
+  most_triangles: Int,
+) -> Bool {
   point = mesh.points[site]
   (corners, twins) = (mesh.corners[root], mesh.twins[root])
   @site = site
@@ -173,6 +179,7 @@ pub fn Cavity.explore(edit self, mesh: Triangulation, site: Site, root: Slot, mo
     slot: first_slot(site),
   })
 
+  var triangle_count = 1
   var border = Border { from: corners[0], to: corners[1], outside: twins[0], slot: root }
   loop {
     (slot, side) = (slot_of(border.outside), side_of(border.outside))
@@ -180,7 +187,8 @@ pub fn Cavity.explore(edit self, mesh: Triangulation, site: Site, root: Slot, mo
     mesh.twins.prefetch(slot)
     apex = mesh.corners[slot][third]
     if mesh.is_replaced(border.to, border.from, apex, point) {
-      if @size() > most { return false }
+      triangle_count += 1
+      if triangle_count > most_triangles { return false }
       mesh.prefetch(slot_of(mesh.twins[slot][third]))
       @unexplored.push(Border { from: apex, to: border.to, outside: mesh.twins[slot][third], slot })
       border = Border { ..border, to: apex, outside: mesh.twins[slot][second] }
