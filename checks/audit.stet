@@ -1,13 +1,13 @@
 // Checks a mesh against the rules in NOTES.md, fast enough for a whole estuary. It does its own
 // arithmetic and calls nothing of the mesher's, so that one slip can't be in both.
 
-part audit_water
+part audit_roles, audit_water, audit_limit
 
 import big { Integer }
 import parallel
 import ../estuary { LimitedMesh, WaterMesh }
 import ../geometry { Point }
-import ../mesh { Duplicate, Triangle }
+import ../mesh { Duplicate, Index, Triangle }
 import ./charts { Chart }
 
 pub type Fault =
@@ -31,9 +31,9 @@ pub type Fault =
 // if none holds the far corner of a neighbouring triangle (Delaunay's lemma). The rule for ties can
 // be checked an edge at a time too, so only one set of triangles passes.
 pub fn check(soundings: [Point], triangles: [Triangle], duplicates: [Duplicate]) fails Fault {
-  check_every_sounding_counts(soundings, triangles, duplicates)
+  check_each_has_one_role(soundings.size, triangles, duplicates, ashore: [], stranded: [])
+  hull = hull_edges(checked_originals(soundings, duplicates))
   check_turns(soundings, triangles)
-  hull = hull_edges(soundings, duplicates.size)
   outline = checked_outline(Edges.new(soundings.size, triangles), soundings, Pieces())
   check_is_hull(outline, hull, soundings)
 }
@@ -64,30 +64,9 @@ fn check_is_hull(outline: [(u32, u32)], hull: Set<(Point, Point)>, soundings: [P
   if outline.size != hull.size or found != hull { fail :outline_is_not_the_hull }
 }
 
-fn check_every_sounding_counts(soundings: [Point], triangles: [Triangle], duplicates: [Duplicate])
-    fails Fault {
-  var is_corner = List.filled(soundings.size, false)
-  for triangle in triangles {
-    for corner in triangle { is_corner[corner] = true }
-  }
-
-  for i, duplicate in duplicates {
-    Duplicate { index, first } = duplicate
-    is_in_order = first < index and (i == 0 or duplicates[i - 1].index < index)
-    is_replaced = is_corner[first] and not is_corner[index] and soundings[index] == soundings[first]
-    if not (is_in_order and is_replaced) { fail :wrong_duplicate }
-  }
-
-  if is_corner.count(is_one => is_one) + duplicates.size != soundings.size { fail :lost_sounding }
-}
-
 // Returns the hull's edges, counterclockwise, and split at each sounding that lies on one.
-fn hull_edges(soundings: [Point], duplicate_count: Int) -> Set<(Point, Point)> fails Fault {
-  var points = copy soundings
-  parallel.sort_by(edit points, point => (point.x, point.y))
-  points.dedup()
-  if points.size + duplicate_count != soundings.size { fail :repeated_position }
-
+fn hull_edges(originals: [Original]) -> Set<(Point, Point)> {
+  var points = originals.map(original => original.point)
   var edges = Set<(Point, Point)>()
   for _ in 0..2 {
     var chain = List<Point>()

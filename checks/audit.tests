@@ -38,6 +38,23 @@ test "each sounding has to be a corner or a true duplicate" {
   expect check(repeated, [[0, 1, 3], [1, 2, 4]], []) fails :repeated_position
 }
 
+test "the duplicates have to be listed once each, in order, with the earliest at their position" {
+  // Soundings 4 and 5 repeat sounding 3.
+  repeated = diamond() + [at(0, 2), at(0, 2)]
+  expect_wrong_duplicates(repeated, halves, [(5, 3), (4, 3)])
+  expect_wrong_duplicates(repeated, halves, [(4, 3), (4, 3)])
+  expect_wrong_duplicates(repeated, halves, [(4, 3), (5, 4)])
+  expect_wrong_duplicates(repeated, halves, [(4, 3), (5, 3), (5, 3)])
+  expect_wrong_duplicates(repeated, [[0, 1, 4], [1, 2, 4]], [(4, 3), (5, 3)])
+  expect_wrong_duplicates(repeated, [[0, 1, 4], [1, 2, 4]], [(3, 4), (5, 4)])
+}
+
+fn expect_wrong_duplicates(soundings: [Point], triangles: [Triangle], pairs: [(Index, Index)]) {
+  duplicates = pairs.map(((index, first)) => Duplicate { index, first })
+  expect check(soundings, triangles, duplicates) fails :wrong_duplicate
+  expect check_water(Chart { soundings }, triangles, duplicates, []) fails :wrong_duplicate
+}
+
 // Returns every way to cut a convex polygon into triangles, given its first and last corners.
 fn cuttings(first: u32, last: u32) -> List<List<Triangle>> {
   if last - first < 2 { return [[]] }
