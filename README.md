@@ -1,13 +1,49 @@
 # estuary
 
-A Stet package that turns soundings on an integer grid into their Delaunay triangulation, on all
-cores. It can mesh their whole hull, or just the water between shores, with edges along breaklines,
-and can leave the survey's gaps unmeshed. The same input gives the same mesh on any number of
-threads.
+A *sounding* is a measurement of the water's depth at one position. This Stet package joins a
+survey's soundings into a mesh of triangles, from which a program can draw a chart or work out the
+depth anywhere between them.
 
-## Using it
+It's for hydrographers who compare surveys. If the same soundings could give two different meshes,
+a change in the mesh might be mistaken for a change in the seabed. So the package uses all of a
+machine's cores, but gives the same mesh every time, on any number of them. That mesh is the
+*Delaunay triangulation*, in which no sounding lies inside the circle through any triangle's
+corners. Two million soundings usually take under a second, and fifty million a few seconds.
 
-Add it to your program with `stet add PATH/TO/THIS/FOLDER survey/estuary`.
+It can mesh the soundings' *hull*, which is the smallest convex area that holds them all, or just
+the water between shores. It can keep edges along *breaklines*, such as the side of a dredged
+channel, and it can take a *limit* on an edge's length, to leave the survey's gaps unmeshed.
+
+## What's proved, and what's only tested
+
+That the mesh as a whole is right, and the same every time, is only tested. The tests check meshes
+of up to fifty million soundings with an audit that does its own arithmetic.
+
+| Promise | How it's known |
+|-|-|
+| The same input gives the same mesh on any number of threads. | It's only tested. |
+| The triangles cover the water once, cover no land, and follow the shores and breaklines. | It's only tested. |
+| The mesh is the Delaunay one, and repeated positions are reported rightly. | It's only tested. |
+| Rounding never changes a decision about a line, a circle or a length. | It's proved of the arithmetic, under some conditions. The code that uses it is only tested. |
+| A call that takes shores lists each sounding that isn't a corner of its mesh. | It's proved. That those it calls ashore are on land is only tested. |
+| A limit takes away just the triangles with a longer edge, and lists the soundings that lose all of theirs. | It's proved. |
+| Too many soundings are refused, and so is a line with a bad index or too few positions. | It's proved. |
+| Lines that cross between soundings are refused, and so is a survey with no area. | It's only tested. |
+| A call ends without crashing, in about the time and memory given below. | It's only tested. |
+
+[The last section](#the-proofs-and-tests-in-full) gives each proof's conditions.
+
+## Meshing a survey
+
+These commands make a new program and add this package to it. Adding it can take a couple of minutes
+the first time.
+
+    stet new charting tool empty
+    cd charting
+    stet add PATH/TO/THIS/FOLDER survey/estuary
+
+Put this in src/main.stet, and `stet run` prints the lines that are shown under it. It meshes the
+corners of a square, one of which was sounded twice.
 
 ```stet
 import survey/estuary { Point }
@@ -32,7 +68,8 @@ corners [0, 1, 3]
 4 repeats 1
 ```
 
-- **Positions** can be any i32. Keep depths in a list of your own, in the same order.
+- **Positions** can be any i32. They're on a grid of whole numbers, in a unit that you choose,
+  such as centimetres. Keep depths in a list of your own, in the same order.
 - **A triangle** is three indexes into the soundings, counterclockwise when x points east and y north.
 - **Duplicates.** The first sounding at a position is the one in the mesh. Each later one is listed
   in `mesh.duplicates`, in order, with the index of that first one.
@@ -138,6 +175,10 @@ also prints as a sentence.
 
 ## Speed
 
+The times here are from a good day on a shared virtual machine with AVX-512. On a busy machine they
+were up to about three times as long, and the version before was no quicker there. With only AVX2,
+they're about 1.6 times as long.
+
 Set `STET_CORES` to limit the threads. The demo charts a small survey with a bending shore, an
 island and a breakline. The benchmark meshes a large one, of a shape from checks/surveys.stet or a
 layout of lines from checks/charts.stet. A layout can have a limit, as in `--limit 15`, and a shape
@@ -151,9 +192,7 @@ can have one sounding moved, as in `--move INDEX X Y`. With `--audit` it also ch
 | 2 million soundings | 0.2 to 0.4 s | 0.08 s | 0.08 GB |
 | 50 million | 6.2 s | 1.5 to 1.7 s | 1.65 GB |
 
-The input and the result are 1.6 GB of that. The times are from a shared virtual machine with
-AVX-512. They can be nearly twice as long when it's busy, and are about 1.6 times as long with only
-AVX2. Fifty million in a random order take 3.1 s and 2.5 GB.
+The input and the result are 1.6 GB of that. Fifty million in a random order take 3.1 s and 2.5 GB.
 
 Soundings that tiles can't help with, such as a few long lines or a thin scatter over the whole
 grid, take 4 to 25 times as long as a survey, and 2 to 3 times the memory. Moving one sounding makes
@@ -197,8 +236,8 @@ that win everywhere are applied, and the rest try again. The rounds come in two 
   sounding in fourteen, are meshed again with those of the neighbouring cells.
 - **Shared rounds.** What's left, about one in five hundred, goes into one triangulation that all
   threads share (rounds.stet). Each insertion posts its claims and edits to the owners of the
-  triangles. One that would replace more than 256 gets a round to itself, so that a large plan is
-  never lost and made again.
+  triangles. One that would replace more than 256 is set aside, and goes in alone at the end of the
+  round, so that a large plan is never lost and made again.
 
 Both insert from coarse to fine along a Hilbert curve (curve.stet). The shared rounds pick their
 coarse soundings by a hash of all of their positions, so a slow order is very unlikely for any
@@ -209,13 +248,17 @@ Lines are fitted into that finished mesh (water.stet), with exact tests only. St
 each other are merged (spans.stet), and go in one at a time, in an order drawn from a hash of their
 positions. A piece removes the triangles that it cuts (pieces.stet), and the hole on each side is
 meshed again (pocket.stet). Then a flood from outside the hull tells water from land. A limit
-is applied last (gaps.stet).
+is applied after that (gaps.stet), and roles.stet lists the soundings that are ashore or stranded.
+The words that these modules share are in mesh.stet.
 
-## What's proved, and what's tested
+To check a change, run `stet prove --thorough` and `stet test --thorough --scripts`, and then the
+scripts in slow/. The audit, the models and the helpers of the tests and scripts are in checks/.
 
-That the mesh as a whole is right is only tested. The proofs cover some of the refusals, what a
-limit does to a mesh, and single decisions inside the mesher. They don't show that a call ends, or
-that it never panics. The longer ones are in proofs/, and none of them is compiled.
+## The proofs and tests in full
+
+The proofs cover some of the refusals, what a limit does to a mesh, and single decisions inside the
+mesher. They don't show that a call ends, or that it never panics. The longer ones are in proofs/,
+and none of them is compiled.
 
 **Proved about a call's answer:**
 - **Too many soundings.** Each call fails with `:too_many_soundings` exactly when there are more
@@ -223,15 +266,15 @@ that it never panics. The longer ones are in proofs/, and none of them is compil
 - **Bad lines.** Otherwise, a call that takes lines fails with `:bad_line` exactly when one is bad.
   The search for it returns the first (lines.stet). Which flaw it names is only tested.
 - **`ashore`,** with no limit, is exactly the soundings that are neither a corner nor a duplicate in
-  the answer, in rising order. That they're on land, and that no corner is also a duplicate, are
-  only tested.
+  the answer, in rising order. With no shores, that rests on a check that's made on every call, as
+  listed below. That they're on land, and that no corner is also a duplicate, are only tested.
 - **A limit** keeps exactly those of `triangulate_water`'s triangles that have no edge longer than
   it, in the same order and from the same corners. The duplicates and the soundings ashore are the
-  same, and with no shores none is ashore. If no edge exceeds the limit, every triangle stays and
-  nothing is stranded.
+  same, and with no shores none is ashore.
 - **`stranded`** is exactly the soundings that are corners with no limit and not with it, leaving
   aside duplicates, in rising order. Every sounding is a corner, a duplicate, ashore or stranded,
-  and one that's ashore or stranded is nothing else.
+  and one that's ashore or stranded is nothing else. It follows that if no edge exceeds the limit,
+  every triangle stays and nothing is stranded.
 - **A limit's refusals.** Any refusal of `triangulate_water`'s comes first. Then the call fails with
   `:no_short_triangle` if no triangle stays, and otherwise it succeeds.
 
@@ -281,9 +324,10 @@ only tested. "How it works", above, describes tiles, cells and rounds.
 - The output is identical on one to four threads (test/threads.sh). Many simultaneous insertions
   give the same triangles as one at a time, and the soundings' order and origin don't change them.
 - Soundings that are moved to fall in step with the shared rounds' order get another order.
-- Moving one sounding of a generated survey of 20,000 at most doubles the triangles that the shared
-  rounds look at. For some chosen moves it at most triples the time, on up to four million
-  (test/moved.sh) and fifty million (slow/moved_sizes.sh, which is run by hand).
+- Moving one sounding of a generated survey of 20,000 at most doubles the shared rounds' work,
+  counted as the steps of their walks and the borders of the holes that they plan to fill. For some
+  chosen moves it at most triples the time, on up to four million (test/moved.sh) and fifty million
+  (slow/moved_sizes.sh, which is run by hand).
 - `:no_area` is given just when there's no area or no water, and the rounds and flips end.
 - With lines, the triangles cover the water once and no land, have each piece beside water as an
   edge, and follow the rules for circles and ties. The audit checks that on generated charts, on
@@ -295,6 +339,8 @@ only tested. "How it works", above, describes tiles, cells and rounds.
 - With a limit, the output is identical on one to four threads, and the audit checks it on up to
   fifty million soundings (test/limit.sh). With no lines, leaving out the stranded soundings and
   their duplicates strands no others.
+- This page's examples print what's shown (test/readme.sh), also in a program that adds the package
+  (slow/readme_added.sh, which is run by hand).
 
 **Checked at run time,** with a panic if it fails:
 - The tiles finish as many triangles as Euler's formula calls for. That catches a seam's triangle

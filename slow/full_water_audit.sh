@@ -1,6 +1,6 @@
 #!/bin/bash
-# Audits the mesh of test/full_water.sh, and compares it with one thread's. Run it from the project's
-# top. It takes about three minutes and 4.5 GB.
+# Audits the mesh of test/full_water.sh, and compares it with one thread's. Run it from the
+# project's top. It takes about three minutes and 5 GB.
 set -e
 source checks/bench.sh
 
