@@ -179,7 +179,7 @@ pub fn Cavity.explore(
     slot: first_slot(site),
   })
 
-  var triangle_count = 1
+  most_borders = most_triangles + 2
   var border = Border { from: corners[0], to: corners[1], outside: twins[0], slot: root }
   loop {
     (slot, side) = (slot_of(border.outside), side_of(border.outside))
@@ -187,8 +187,8 @@ pub fn Cavity.explore(
     mesh.twins.prefetch(slot)
     apex = mesh.corners[slot][third]
     if mesh.is_replaced(border.to, border.from, apex, point) {
-      triangle_count += 1
-      if triangle_count > most_triangles { return false }
+      // The border in hand gives way to two more.
+      if @border_count() + 2 > most_borders { return false }
       mesh.prefetch(slot_of(mesh.twins[slot][third]))
       @unexplored.push(Border { from: apex, to: border.to, outside: mesh.twins[slot][third], slot })
       border = Border { ..border, to: apex, outside: mesh.twins[slot][second] }
