@@ -1,13 +1,13 @@
 // The mesh that the README describes, found the slow and obvious way, for a few small soundings.
 
-import arrays
 import ../geometry { Point }
 import ../mesh { Triangle }
 import ./audit { depth_in_circle, turn }
 
 // Each corner is the first sounding at its position.
 pub fn triangle_at(corners: [Point; 3], soundings: [Point]) -> Triangle {
-  arrays.map(corners, corner => u32(soundings.find(corner) else panic("it's a sounding")))
+  indexes = corners.map(corner => u32(soundings.find(corner) else panic("it's a sounding")))
+  [indexes[0], indexes[1], indexes[2]]
 }
 
 // Finds each empty circle through three or more soundings, and cuts up the polygon on it.
