@@ -25,7 +25,7 @@ of up to fifty million soundings with an audit that does its own arithmetic.
 | The triangles cover the water once, cover no land, and follow the shores and breaklines. | It's only tested. |
 | The mesh is the Delaunay one, and repeated positions are reported rightly. | It's only tested. |
 | Rounding never changes a decision about a line, a circle or a length. | It's proved of the arithmetic, under some conditions. The code that uses it is only tested. |
-| A call that takes shores lists each sounding that isn't a corner of its mesh. | It's proved. That those it calls ashore are on land is only tested. |
+| A call that meshes the water lists each sounding that isn't a corner of its mesh. | It's proved, or with no shores and no limit, checked on every call. That those it calls ashore are on land is only tested. |
 | A limit takes away just the triangles with a longer edge, and lists the soundings that lose all of theirs. | It's proved. |
 | Too many soundings are refused, and so is a line with a bad index or too few positions. | It's proved. |
 | Lines that cross between soundings are refused, and so is a survey with no area. | It's only tested. |
